@@ -1,0 +1,14 @@
+# Notes
+
+## Open questions about the spec
+- **What does a family guarantee to an unknown model?** We take the careful reading: the family's own abilities, the lowest limit that any of its models has for each budget, and the faults of all its models. An unknown model may be a listed one under another name. The price is that one bad model lowers what all unknown ones get.
+- **What if a set's software version is missing or unreadable?** We assume that it has all of its model's faults, whichever versions they're listed for.
+- **What if nothing that plays has what the viewer requires?** Nothing is offered, and the answer says why. The portal can ask the viewer, and call again with a weaker wish.
+- **Do subtitles or description in another language meet a requirement?** We say no. Nor do forced subtitles, which cover only signs and foreign speech.
+
+## Rules that must always hold
+1. My television is never offered a track that it can't decode, or a combination that's over one of its budgets.
+2. My television is never offered a combination that triggers a fault listed for its software.
+3. If I require subtitles or audio description, every offer has them, in a language that I asked for, whatever that costs in picture quality.
+4. If my model is unknown, I'm offered only what its family and every model in that family could play.
+5. I'm offered the best that plays, in order, and each better combination comes with the true reasons why it was ruled out.

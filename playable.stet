@@ -1,0 +1,1 @@
+// Chooses a picture, a sound and subtitles that play together on a viewer's television.
