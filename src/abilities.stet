@@ -1,0 +1,48 @@
+// What a television can decode, taking one track at a time.
+
+import json { Json }
+import ./tracks {
+  DynamicRange, Measure, Picture, PictureCodec, Sound, SoundCodec, Subtitle, SubtitleFormat,
+}
+
+// What a catalog leaves out is the least, so that it never grants HDR by accident.
+pub data PictureAbility {
+  codec: PictureCodec,
+  max_width: Measure,
+  max_height: Measure,
+  max_frame_rate: Measure,
+  max_bit_depth: Measure = 8,
+  ranges: List<DynamicRange> = [:sdr],
+}
+
+pub data SoundAbility { codec: SoundCodec, max_channels: Measure }
+
+pub data Abilities {
+  pictures: List<PictureAbility> = [],
+  sounds: List<SoundAbility> = [],
+  subtitles: List<SubtitleFormat> = [],
+}
+
+pub Abilities is Json
+
+// One ability has to cover the whole picture: 4K at 30 and HD at 60 don't make 4K at 60.
+pub fn Abilities.decodes_picture(self, picture: Picture) -> Bool {
+  @pictures.any(ability => ability.covers(picture))
+}
+
+fn PictureAbility.covers(self, picture: Picture) -> Bool {
+  picture.codec == @codec
+    and picture.width <= @max_width
+    and picture.height <= @max_height
+    and picture.frame_rate <= @max_frame_rate
+    and picture.bit_depth <= @max_bit_depth
+    and @ranges.has(picture.range)
+}
+
+pub fn Abilities.decodes_sound(self, sound: Sound) -> Bool {
+  @sounds.any(ability => sound.codec == ability.codec and sound.channels <= ability.max_channels)
+}
+
+pub fn Abilities.decodes_subtitle(self, subtitle: Subtitle) -> Bool {
+  @subtitles.has(subtitle.format)
+}

@@ -1,0 +1,35 @@
+// Tracks that the tests share.
+
+import ./tracks { Picture, Sound, Subtitle }
+
+pub const hd = Picture {
+  codec: :h264,
+  width: 1920,
+  height: 1080,
+  frame_rate: 25,
+  bit_depth: 8,
+  range: :sdr,
+  kbps: 6000,
+}
+
+pub const uhd = Picture {
+  codec: :hevc,
+  width: 3840,
+  height: 2160,
+  frame_rate: 50,
+  bit_depth: 10,
+  range: :hlg,
+  kbps: 20_000,
+}
+
+pub const stereo = Sound {
+  codec: :aac,
+  channels: 2,
+  kbps: 128,
+  language: "en",
+  is_described: false,
+}
+
+pub const surround = Sound { ..stereo, codec: :eac3, channels: 6, kbps: 384 }
+
+pub const english = Subtitle { format: :ttml, kind: :dialogue, language: "en" }
