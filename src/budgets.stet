@@ -1,0 +1,35 @@
+// Something that a television's decoders share, such as memory or bandwidth. A budget says what
+// each track costs in points, and each television that has the budget sets its own limit.
+
+import json { Json }
+import ./filters { PictureFilter, SoundFilter, SubtitleFilter }
+import ./tracks { Mix }
+
+pub data PictureCost { when: PictureFilter = PictureFilter {}, points: u32 }
+pub data SoundCost { when: SoundFilter = SoundFilter {}, points: u32 }
+pub data SubtitleCost { when: SubtitleFilter = SubtitleFilter {}, points: u32 }
+
+// A track pays every cost that it matches.
+pub data Budget {
+  pictures: List<PictureCost> = [],
+  sounds: List<SoundCost> = [],
+  subtitles: List<SubtitleCost> = [],
+  // Whether the picture and the sound also pay a point for each kbit/s.
+  counts_kbps: Bool = false,
+}
+
+pub Budget is Json
+
+// Returns what the tracks cost together.
+pub fn Budget.cost(self, mix: Mix) -> Int {
+  bitrate = if @counts_kbps { Int(mix.picture.kbps) + mix.sound.kbps } else { 0 }
+  picture = @pictures.sum(cost => if cost.when.matches(mix.picture) { Int(cost.points) } else { 0 })
+  sound = @sounds.sum(cost => if cost.when.matches(mix.sound) { Int(cost.points) } else { 0 })
+  subtitle = if mix.subtitle is some(shown) {
+    @subtitles.sum(cost => if cost.when.matches(shown) { Int(cost.points) } else { 0 })
+  } else {
+    0
+  }
+
+  bitrate + picture + sound + subtitle
+}
