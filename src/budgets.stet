@@ -11,6 +11,7 @@ pub data SubtitleCost { when: SubtitleFilter = SubtitleFilter {}, points: u32 }
 
 // A track pays every cost that it matches.
 pub data Budget {
+  name: Text,
   pictures: List<PictureCost> = [],
   sounds: List<SoundCost> = [],
   subtitles: List<SubtitleCost> = [],

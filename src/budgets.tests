@@ -5,6 +5,7 @@ import ./tracks { Picture, Sound }
 test "each track pays every cost that it matches" {
   budget = json.decode_strict<Budget>(`
     {
+      "name": "decoder",
       "pictures": [{"points": 30}, {"when": {"width": {"min": 1921}}, "points": 50}],
       "sounds": [{"points": 5}, {"when": {"channels": {"min": 3}}, "points": 20}],
       "subtitles": [{"points": 2}, {"when": {"formats": ["imsc_image"]}, "points": 9}]
@@ -16,7 +17,7 @@ test "each track pays every cost that it matches" {
 }
 
 test "a budget can count bitrates, however large" {
-  budget = Budget { counts_kbps: true }
+  budget = Budget { name: "network", counts_kbps: true }
   expect budget.cost(Mix { picture: hd, sound: stereo, subtitle: english }) == 6128
 
   picture = Picture { ..hd, kbps: u32.max_value() }

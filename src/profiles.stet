@@ -1,0 +1,59 @@
+// All that's known about one kind of television, and the verdict on playing some tracks with it.
+
+import ./abilities { Abilities }
+import ./budgets { Budget }
+import ./faults { Fault }
+import ./tracks { Mix }
+import ./versions { Version }
+
+pub data Profile {
+  abilities: Abilities = Abilities {},
+  // The most points that a combination may cost in each budget.
+  limits: Map<Budget, u32> = Map(),
+  faults: Set<Fault> = Set(),
+}
+
+pub data Overrun { budget: Text, cost: Int, limit: u32 }
+
+// Why a television can't play a combination.
+pub type Reason =
+  | unsupported_picture
+  | unsupported_sound
+  | unsupported_subtitle
+  | over_budget(Overrun)
+  | fault(Text)
+
+pub Reason is Shown {
+  fn text(self) -> Text {
+    match self {
+      :unsupported_picture => "can't decode the picture"
+      :unsupported_sound => "can't decode the sound"
+      :unsupported_subtitle => "can't show the subtitles"
+      :over_budget(over) => "costs {over.cost} of the {over.budget} budget's {over.limit}"
+      :fault(name) => "known fault: {name}"
+    }
+  }
+}
+
+// Returns every reason why the tracks wouldn't play, so an empty list means that they would.
+pub fn Profile.objections(self, software: Version?, mix: Mix) -> List<Reason> {
+  var reasons = List<Reason>()
+  if not @abilities.decodes_picture(mix.picture) { reasons.push(:unsupported_picture) }
+  if not @abilities.decodes_sound(mix.sound) { reasons.push(:unsupported_sound) }
+  if mix.subtitle is some(shown) and not @abilities.decodes_subtitle(shown) {
+    reasons.push(:unsupported_subtitle)
+  }
+
+  for budget, limit in @limits {
+    cost = budget.cost(mix)
+    if cost > limit {
+      reasons.push(:over_budget(Overrun { budget: budget.name, cost, limit }))
+    }
+  }
+
+  for fault in @faults {
+    if fault.is_triggered_by(mix) and fault.affects(software) { reasons.push(:fault(fault.name)) }
+  }
+
+  reasons
+}
