@@ -46,3 +46,9 @@ pub fn Abilities.decodes_sound(self, sound: Sound) -> Bool {
 pub fn Abilities.decodes_subtitle(self, subtitle: Subtitle) -> Bool {
   @subtitles.has(subtitle.format)
 }
+
+pub fn Abilities.add_all(edit self, other: Abilities) {
+  @pictures.extend(other.pictures)
+  @sounds.extend(other.sounds)
+  @subtitles.extend(other.subtitles)
+}

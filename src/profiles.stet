@@ -57,3 +57,13 @@ pub fn Profile.objections(self, software: Version?, mix: Mix) -> List<Reason> {
 
   reasons
 }
+
+// Returns the profile of a family or a model that inherits this one. It has the abilities and the
+// faults of both, and its own limits replace those that it inherits.
+pub fn Profile.extended(self, own: Profile) -> Profile {
+  var heir = copy self
+  heir.abilities.add_all(own.abilities)
+  for budget, limit in own.limits { heir.limits[budget] = limit }
+  heir.faults.add_all(own.faults)
+  heir
+}

@@ -1,0 +1,75 @@
+const sample = `
+  {
+    "budgets": [{"name": "decoder"}, {"name": "network"}],
+    "families": [
+      {
+        "name": "old",
+        "abilities": {"subtitles": ["ttml"]},
+        "limits": {"decoder": 100},
+        "faults": [{"name": "of old"}],
+        "models": [{"name": "A", "abilities": {"subtitles": ["dvb"]}, "faults": [{"name": "of old A"}]}]
+      },
+      {
+        "name": "new",
+        "inherits": "old",
+        "abilities": {"subtitles": ["webvtt"]},
+        "limits": {"network": 50},
+        "models": [
+          {"name": "A", "abilities": {"subtitles": ["srt"]}, "limits": {"decoder": 150}, "faults": [{"name": "of new A"}]},
+          {"name": "B", "inherits": "A", "limits": {"network": 40}},
+          {"name": "C"}
+        ]
+      }
+    ]
+  }
+  `
+
+// Lists a profile's subtitle formats, limits and faults.
+fn summary(family: Str, model: Str) -> Text {
+  catalog = compile(sample)
+  profile = catalog.profile(family, model) else return "none"
+  formats = profile.abilities.subtitles.map(format => format.name).join(" ")
+  limits = profile.limits.map((budget, limit) => "{budget.name}={limit}").join(" ")
+  "{formats}; {limits}; {profile.faults.map(fault => fault.name).join(", ")}"
+}
+
+test "a model has what it lists, and all that it inherits" {
+  expect summary("old", "A") == "ttml dvb; decoder=100; of old, of old A"
+  expect summary("new", "A") == "ttml webvtt srt; decoder=150 network=50; of old, of new A"
+  expect summary("new", "B") == "ttml webvtt srt; decoder=150 network=40; of old, of new A"
+  expect summary("new", "C") == "ttml webvtt; decoder=100 network=50; of old"
+}
+
+expect summary("other", "A") == "none"
+
+// Returns the complaint about the sample, after one change to it.
+fn complaint(before: Str, after: Str) -> Text {
+  expect sample.contains(before)
+  _ = compile(sample.replace(before, after)) catch e { return e.message }
+  "accepted"
+}
+
+test "names have to be unique" {
+  expect complaint(`{"name": "network"}`, `{"name": "decoder"}`)
+    == `budget "decoder" is listed twice`
+  expect complaint(`"name": "new"`, `"name": "old"`) == `family "old" is listed twice`
+  expect complaint(`"C"`, `"B"`) == `model "B" of family "new" is listed twice`
+}
+
+test "a name has to refer to something earlier" {
+  expect complaint(`"inherits": "old"`, `"inherits": "new"`)
+    == `family "new" inherits "new", which isn't listed before it`
+  expect complaint(`"inherits": "A"`, `"inherits": "C"`)
+    == `model "B" of family "new" inherits "C", which isn't listed before it`
+  expect complaint(`"network": 50`, `"net": 50`)
+    == `family "new" limits "net", which isn't a budget`
+}
+
+test "nothing that's misspelled or repeated is skipped" {
+  expect complaint(`"faults"`, `"fualts"`).contains("fualts isn't allowed here")
+  expect complaint(`"of old A"`, `"x", "sound": {"codecs": ["ec3"]}`)
+    .starts_with(`"families[0].models[0].faults[0].sound.codecs[0]": must be`)
+  expect complaint(`"name": "C"`, `"name": "C", "faults": [], "faults": []`)
+    .ends_with("appears twice")
+  expect complaint(`"decoder": 100`, `"decoder": 100, "decoder": 200`).ends_with("appears twice")
+}
