@@ -52,3 +52,10 @@ pub fn Abilities.add_all(edit self, other: Abilities) {
   @sounds.extend(other.sounds)
   @subtitles.extend(other.subtitles)
 }
+
+// Keeps only the abilities that both list.
+pub fn Abilities.retain_all(edit self, other: Abilities) {
+  @pictures.retain(ability => other.pictures.has(ability))
+  @sounds.retain(ability => other.sounds.has(ability))
+  @subtitles.retain(format => other.subtitles.has(format))
+}

@@ -4,6 +4,7 @@ import format { Flat }
 import json { Json }
 import ./abilities { Abilities }
 import ./budgets { Budget }
+import ./families { Family }
 import ./faults { Fault }
 import ./profiles { Profile }
 
@@ -26,8 +27,6 @@ Source is Json
 // What's wrong with a catalog, and where, for the person who maintains it.
 pub data CatalogError { message: Text }
 
-type Family { shared: Profile, models: Map<Text, Profile> = Map() }
-
 pub type Catalog { families: Map<Text, Family> }
 
 pub fn compile(text: Str) -> Catalog fails CatalogError {
@@ -45,6 +44,7 @@ pub fn compile(text: Str) -> Catalog fails CatalogError {
     catalog.add_family(family.entry.value, family.models, budgets)
   }
 
+  catalog.allow_for_heirs(source.families)
   catalog
 }
 
@@ -58,24 +58,36 @@ fn Catalog.add_family(edit self, entry: Entry, models: [Entry], budgets: Map<Tex
     shared = parent.shared.extended(shared)
   }
 
-  var family = Family { shared }
+  var family = Family(shared)
   for model in models {
-    family.add_model(model, budgets, "model \"{model.name}\" of {place}")
+    add_model(edit family, model, budgets, "model \"{model.name}\" of {place}")
   }
 
   @families[entry.name] = family
 }
 
-fn Family.add_model(edit self, entry: Entry, budgets: Map<Text, Budget>, place: Str) {
-  if @models.has(entry.name) { fail mistake(place, "is listed twice") }
+fn add_model(edit family: Family, entry: Entry, budgets: Map<Text, Budget>, place: Str) {
+  if family.models.has(entry.name) { fail mistake(place, "is listed twice") }
 
   parent = if entry.inherits is some(name) {
-    @models.get(name) else fail missing_parent(place, name)
+    family.models.get(name) else fail missing_parent(place, name)
   } else {
-    @shared
+    family.shared
   }
 
-  @models[entry.name] = parent.extended(entry.own_profile(budgets, place))
+  family.add_model(entry.name, parent.extended(entry.own_profile(budgets, place)))
+}
+
+// A set that's only known by an older or a wider family may be any model below that. Heirs come
+// after their parents, so going backward carries each guarantee all the way up.
+fn Catalog.allow_for_heirs(edit self, entries: [FamilyEntry]) {
+  for listed in reverse entries {
+    entry = listed.entry.value
+    parent_name = entry.inherits else continue
+    heir = copy (@families.get(entry.name) else panic("every family was added")).guaranteed
+    edit parent = @families.get(parent_name) else panic("every parent was found")
+    parent.allow_for(heir)
+  }
 }
 
 fn Entry.own_profile(self, budgets: Map<Text, Budget>, place: Str) -> Profile {
@@ -97,7 +109,4 @@ fn missing_parent(place: Str, parent: Str) -> CatalogError {
   mistake(place, "inherits \"{parent}\", which isn't listed before it")
 }
 
-// Returns none if the catalog doesn't list the model.
-pub fn Catalog.profile(self, family: Str, model: Str) -> read Profile? {
-  (try @families.get(family)).models.get(model)
-}
+pub fn Catalog.family(self, name: Str) -> read Family? { @families.get(name) }

@@ -27,7 +27,7 @@ const sample = `
 // Lists a profile's subtitle formats, limits and faults.
 fn summary(family: Str, model: Str) -> Text {
   catalog = compile(sample)
-  profile = catalog.profile(family, model) else return "none"
+  profile = (catalog.family(family) else return "none").profile(model)
   formats = profile.abilities.subtitles.map(format => format.name).join(" ")
   limits = profile.limits.map((budget, limit) => "{budget.name}={limit}").join(" ")
   "{formats}; {limits}; {profile.faults.map(fault => fault.name).join(", ")}"
@@ -38,6 +38,15 @@ test "a model has what it lists, and all that it inherits" {
   expect summary("new", "A") == "ttml webvtt srt; decoder=150 network=50; of old, of new A"
   expect summary("new", "B") == "ttml webvtt srt; decoder=150 network=40; of old, of new A"
   expect summary("new", "C") == "ttml webvtt; decoder=100 network=50; of old"
+}
+
+test "an unknown model has its family's abilities, and the worst limits and faults of its models" {
+  expect summary("new", each("Z", "a", ""))
+    == "ttml webvtt; decoder=100 network=40; of old, of new A"
+}
+
+test "an unknown model may also belong to a family that inherits from its own" {
+  expect summary("old", "B") == "ttml; decoder=100 network=40; of old, of old A, of new A"
 }
 
 expect summary("other", "A") == "none"

@@ -67,3 +67,14 @@ pub fn Profile.extended(self, own: Profile) -> Profile {
   heir.faults.add_all(own.faults)
   heir
 }
+
+// Cuts this profile down until it plays nothing that the other doesn't.
+pub fn Profile.narrow_to(edit self, other: Profile) {
+  @abilities.retain_all(other.abilities)
+  for budget, limit in other.limits {
+    edit lowest = @limits.get_or_insert(budget, limit)
+    lowest = min(lowest, limit)
+  }
+
+  @faults.add_all(other.faults)
+}

@@ -1,0 +1,25 @@
+// A family of models, and what it guarantees to a model that it doesn't list.
+
+import ./profiles { Profile }
+
+pub type Family {
+  // What the family's models inherit.
+  pub readonly shared: Profile,
+  pub readonly models: Map<Text, Profile>,
+  // An unknown model may be a listed one under another name, so this plays only what they all do.
+  pub readonly guaranteed: Profile,
+}
+
+pub fn Family.new(shared: Profile) -> Family {
+  Family { shared, models: Map(), guaranteed: shared }
+}
+
+pub fn Family.add_model(edit self, name: Str, take profile: Profile) {
+  @guaranteed.narrow_to(profile)
+  @models[name] = profile
+}
+
+// Allows for an unknown model's being one of another family's, which inherits from this one.
+pub fn Family.allow_for(edit self, heir: Profile) { @guaranteed.narrow_to(heir) }
+
+pub fn Family.profile(self, model: Str) -> read Profile { @models.get(model) else @guaranteed }
