@@ -1,0 +1,23 @@
+test "regions, case and separators don't make another language" {
+  expect is_same(each("en", "EN", "en-GB", "en_us", "en-Latn-IE"), each("en", "en-AU"))
+}
+
+expect not is_same("en", each("enm", "e", "fr-EN", ""))
+
+test "scripts differ only if both are named" {
+  expect not is_same("zh-Hans", "zh-Hant-TW")
+  expect is_same("zh-hant", each("zh-Hant-TW", "zh", "zh-TW"))
+  expect is_same("de-1901", "de-1996")
+}
+
+test "a dialect has each subtag of the wish" {
+  expect is_dialect_of("zh-Hant-TW", each("zh", "zh_tw", "zh-Hant"))
+  expect not is_dialect_of(each("pt", "pt-PT", "br-PT"), "pt-BR")
+}
+
+test "a tag ranks by the first wish that it meets" {
+  wishes: List<Text> = ["cy", "en-GB", "en"]
+  expect (language_rank(wishes, "en-US"), dialect_rank(wishes, "en-US")) == (1, 2)
+  expect (language_rank(wishes, "fr"), dialect_rank(wishes, "fr")) == (3, 3)
+  expect accepts(wishes, "en-US") and not accepts(wishes, "fr") and accepts([], "fr")
+}
