@@ -1,0 +1,100 @@
+import ./samples { english, hd, stereo, surround, uhd }
+
+// Writes each combination as its picture's, sound's and subtitles' positions, with - for none.
+fn order(title: Title, wishes: Preferences) -> Text {
+  ranked(title, wishes)
+    .map(candidate => {
+      Combination { picture, sound, subtitle } = candidate.combination
+      "{picture}{sound}{subtitle.map(at => "{at}") else "-"}"
+    })
+    .join(" ")
+}
+
+fn with_sounds(sounds: [Sound]) -> Title { Title { pictures: [hd], sounds, subtitles: [] } }
+
+fn with_subtitles(subtitles: [Subtitle]) -> Title {
+  Title { pictures: [hd], sounds: [stereo], subtitles }
+}
+
+test "the viewer says whether picture or sound comes first" {
+  title = Title { pictures: [hd, uhd], sounds: [stereo, surround], subtitles: [] }
+  expect order(title, Preferences {}) == "11- 10- 01- 00-"
+  expect order(title, Preferences { priority: :sound }) == "11- 01- 10- 00-"
+}
+
+test "pictures rank by size, range, frame rate and then bitrate" {
+  pictures: List<Picture> = [
+    hd,
+    Picture { ..hd, kbps: 9000 },
+    Picture { ..hd, frame_rate: 50 },
+    Picture { ..hd, range: :hlg },
+    Picture { ..hd, width: 2048 },
+  ]
+  expect order(Title { pictures, sounds: [stereo], subtitles: [] }, Preferences {})
+    == "40- 30- 20- 10- 00-"
+}
+
+test "surround sound beats a higher bitrate" {
+  title = Title {
+    pictures: [hd, Picture { ..hd, kbps: 9000 }],
+    sounds: [stereo, surround],
+    subtitles: [],
+  }
+
+  expect order(title, Preferences {}) == "11- 01- 10- 00-"
+}
+
+test "language beats quality, and the title's first language is the fallback" {
+  title =
+    with_sounds([stereo, Sound { ..surround, language: "de" }, Sound { ..stereo, language: "cy" }])
+  expect order(title, Preferences { sound_languages: ["cy", "de"] }) == "02- 01- 00-"
+  expect order(title, Preferences { sound_languages: ["fr"] }) == "00- 01- 02-"
+  expect order(title, Preferences {}) == "00- 01- 02-"
+}
+
+test "description comes first, last or alone" {
+  title =
+    with_sounds([Sound { ..stereo, is_described: true }, surround, Sound { ..stereo, kbps: 64 }])
+  expect order(title, Preferences {}) == "01- 02- 00-"
+  expect order(title, Preferences { description: :preferred }) == "00- 01- 02-"
+  expect order(title, Preferences { description: :required }) == "00-"
+  expect order(title, Preferences { description: :required, sound_languages: ["cy"] }) == ""
+}
+
+test "a dialect beats quality, but not description" {
+  title = with_sounds([
+    Sound { ..surround, language: "en-US" },
+    Sound { ..stereo, language: "en-GB" },
+    Sound { ..stereo, language: "en-US", is_described: true },
+  ])
+  expect order(title, Preferences { sound_languages: ["en-GB"], description: :preferred })
+    == "02- 01- 00-"
+}
+
+test "forced subtitles go with their sound, and never meet a requirement" {
+  forced = Subtitle { ..english, kind: :forced }
+  title = with_subtitles([forced, Subtitle { ..forced, language: "de" }, english])
+  expect order(title, Preferences {}) == "000 00-"
+  expect order(title, Preferences { subtitles: :preferred }) == "002 000 00-"
+  expect order(title, Preferences { subtitles: :required }) == "002"
+}
+
+test "subtitles rank by language, and then by kind" {
+  title = with_subtitles([
+    Subtitle { ..english, kind: :captions },
+    english,
+    Subtitle { ..english, language: "cy" },
+  ])
+  wishes = Preferences { subtitles: :required, sound_languages: ["en"] }
+  expect order(title, wishes) == "001 000"
+  expect order(title, Preferences { ..wishes, prefers_captions: true }) == "000 001"
+  expect order(title, Preferences { ..wishes, subtitle_languages: ["cy", "en"] }) == "002 001 000"
+}
+
+test "subtitles that were asked for beat a sharper picture" {
+  title = Title { pictures: [hd, uhd], sounds: [stereo], subtitles: [english] }
+  expect order(title, Preferences { subtitles: :preferred }) == "100 000 10- 00-"
+}
+
+expect order(Title { pictures: [hd, hd], sounds: [stereo, stereo], subtitles: [] }, Preferences {})
+  == "00- 10- 01- 11-"
