@@ -1,0 +1,89 @@
+import ./src/choice { RuledOut }
+import ./src/profiles { Overrun }
+import ./src/samples { english, hd, stereo, surround, uhd }
+import ./src/tracks { Combination, Sound }
+
+const example: Str = embed "examples/catalog.json"
+
+const film = Title {
+  pictures: [uhd, hd],
+  sounds: [surround, stereo, Sound { ..surround, is_described: true }],
+  subtitles: [english],
+}
+
+fn aurora(model: Str, software: Str) -> Device { Device { family: "aurora", model, software } }
+
+fn ask(device: Device, wishes: Preferences, count: Count = 1, title: Title = film) -> Answer {
+  choose(compile(example), device, title, wishes, count).answer
+}
+
+fn at(picture: Size, sound: Size, subtitle: Size? = none) -> Combination {
+  Combination { picture, sound, subtitle }
+}
+
+test "a set manages surround sound or the sharpest picture, but not both" {
+  over: Reason = :over_budget(Overrun { budget: "decoder", cost: 110, limit: 100 })
+  answer = ask(aurora("A50", "4"), Preferences {}, 2)
+  expect answer.choices == [at(0, 1), at(1, 0)]
+  expect answer.ruled_out == [RuledOut { combination: at(0, 0), choices_ahead: 0, reasons: [over] }]
+
+  expect ask(aurora("A50", "4"), Preferences { priority: :sound }).choices == [at(1, 0)]
+  expect ask(aurora("A90", "4"), Preferences {}).choices == [at(0, 0)]
+}
+
+test "required subtitles cost the picture, until the fault is fixed" {
+  wishes = Preferences { subtitles: :required }
+  answer = ask(aurora("A90", each("3.2", "3.9", "", "3.10-beta")), wishes)
+  expect answer.choices == [at(1, 0, 0)]
+  expect answer.ruled_out.map(each => each.reasons.map(explain).join("; "))
+    == ["known fault: subtitles freeze a 4K picture"; 2]
+
+  expect ask(aurora("A90", each("3.1", "3.10")), wishes).choices == [at(0, 0, 0)]
+}
+
+test "required description costs the picture" {
+  expect ask(aurora("A50", "4"), Preferences { description: :required }, 9).choices == [at(1, 2)]
+}
+
+test "what's required is never dropped, and what's preferred can be" {
+  basic = Device { family: "basic", model: "", software: "1" }
+  answer = ask(basic, Preferences { description: :required })
+  expect answer.choices.is_empty() and answer.lacks.is_empty()
+  expect answer.ruled_out.map(each => each.combination) == [at(0, 2), at(1, 2)]
+
+  expect ask(basic, Preferences { description: :preferred }).choices == [at(1, 1)]
+}
+
+test "only what's better than some choice is reported" {
+  answer = ask(aurora("A50", "4"), Preferences { description: :preferred }, Int.max_value())
+  expect answer.choices == [at(1, 2), at(0, 1), at(1, 0), at(1, 1)]
+  expect answer.ruled_out.map(each => (each.combination, each.choices_ahead))
+    == [(at(0, 2), 0), (at(0, 0), 1)]
+
+  // The described sound doesn't play here either, but it ranks below the only choice.
+  basic = ask(Device { family: "basic", model: "", software: "1" }, Preferences {}, 9)
+  expect basic.choices == [at(1, 1)]
+  expect basic.ruled_out.map(each => each.combination) == [at(0, 0), at(0, 1), at(1, 0)]
+}
+
+test "the answer says what a title lacks" {
+  welsh = Preferences { sound_languages: ["cy"], description: :required, subtitles: :required }
+  expect ask(aurora("A90", "4"), welsh)
+    == Answer { choices: [], ruled_out: [], lacks: [:required_description, :required_subtitles] }
+
+  empty = Title { pictures: [], sounds: [], subtitles: [] }
+  expect ask(aurora("A90", "4"), Preferences {}, 1, empty).lacks == [:picture, :sound]
+}
+
+test "an unknown model isn't given what only some models have" {
+  selection = choose(compile(example), aurora("A99", "4"), film, Preferences {}, 1)
+  expect selection.answer.choices == [at(1, 0)]
+  expect not selection.is_model_listed and selection.is_software_known
+}
+
+test "an unknown family is refused" {
+  expect ask(
+    Device { family: "other", model: "A50", software: "4" },
+    Preferences {},
+  ) fails UnknownFamily { name: "other" }
+}
