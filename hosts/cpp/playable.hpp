@@ -1,0 +1,142 @@
+// A C++20 layer over the generated playable.h, which has the structs and their documentation. This
+// frees what the library returns, and turns its failures into exceptions.
+#pragma once
+
+#include <memory>
+#include <new>
+#include <span>
+#include <stdexcept>
+#include <string>
+#include <string_view>
+#include <vector>
+
+#include "playable.h"
+
+namespace playable {
+
+// The catalog has a mistake, which the message describes.
+struct CatalogError : std::runtime_error {
+  using std::runtime_error::runtime_error;
+};
+
+// The catalog doesn't have the device's family.
+struct UnknownFamily : std::runtime_error {
+  using std::runtime_error::runtime_error;
+};
+
+// The library stopped the call, as it does for a zero measurement or text that isn't UTF-8. The
+// catalog can still be used.
+struct Stopped : std::runtime_error {
+  using std::runtime_error::runtime_error;
+};
+
+// playable.h hides its types from other shared objects, so what's built on them is hidden too.
+#pragma GCC visibility push(hidden)
+
+// These lend the caller's data to the library. Like a string_view, what they return mustn't outlive
+// that data. The library only reads it, despite the casts.
+inline playable_Text borrow(const char *text) { return {text, std::string_view(text).size(), 0}; }
+inline playable_Text borrow(std::string_view text) { return {text.data(), text.size(), 0}; }
+inline playable_TextList borrow(const std::vector<playable_Text> &items) {
+  return {const_cast<playable_Text *>(items.data()), items.size(), 0};
+}
+inline playable_PictureList borrow(const std::vector<playable_Picture> &items) {
+  return {const_cast<playable_Picture *>(items.data()), items.size(), 0};
+}
+inline playable_SoundList borrow(const std::vector<playable_Sound> &items) {
+  return {const_cast<playable_Sound *>(items.data()), items.size(), 0};
+}
+inline playable_SubtitleList borrow(const std::vector<playable_Subtitle> &items) {
+  return {const_cast<playable_Subtitle *>(items.data()), items.size(), 0};
+}
+void borrow(std::string &&) = delete;
+template <class Item>
+void borrow(std::vector<Item> &&) = delete;
+
+// These read a text or a list that the library returned.
+inline std::string_view view(const playable_Text &text) { return {text.data, text.size}; }
+template <class List>
+auto items(const List &list) {
+  return std::span<const std::remove_pointer_t<decltype(list.data)>>(list.data, list.size);
+}
+
+namespace detail {
+
+// The memory of one call's result. Each call has its own, so one that stops loses nothing else. A
+// heap mustn't move once it's used, so it's kept behind a pointer.
+struct FreeHeap {
+  void operator()(playable_Heap *heap) const {
+    playable_free_heap(heap);
+    delete heap;
+  }
+};
+using Heap = std::unique_ptr<playable_Heap, FreeHeap>;
+
+inline void check(playable_TryStatus status) {
+  if (status == playable_OUT_OF_MEMORY) throw std::bad_alloc();
+  if (status != playable_RETURNED) throw Stopped(playable_stopped());
+}
+
+}  // namespace detail
+
+// The answer for one viewer. It refers to neither the catalog nor the arguments, and its spans last
+// as long as it does.
+class Selection {
+ public:
+  std::span<const playable_Combination> choices() const { return items(value_.answer.choices); }
+  std::span<const playable_RuledOut> ruled_out() const { return items(value_.answer.ruled_out); }
+  std::span<const playable_Lack> lacks() const { return items(value_.answer.lacks); }
+  bool is_model_listed() const { return value_.is_model_listed; }
+  bool is_software_known() const { return value_.is_software_known; }
+
+ private:
+  friend class Catalog;
+  Selection(detail::Heap heap, const playable_Selection &value)
+      : heap_(std::move(heap)), value_(value) {}
+
+  detail::Heap heap_;
+  playable_Selection value_;
+};
+
+// A compiled catalog. Any number of threads may call `choose` at once.
+class Catalog {
+ public:
+  explicit Catalog(std::string_view json) : heap_(new playable_Heap{}) {
+    playable_CatalogOrCatalogError result;
+    detail::check(playable_try_compile(heap_.get(), {json.data(), json.size()}, &result));
+    if (result.kind == playable_CatalogOrCatalogError_failed) {
+      throw CatalogError(std::string(view(result.failed.message)));
+    }
+    value_ = result.ok;
+  }
+
+  // Returns up to `count` combinations that play on the device, and why better ones don't.
+  Selection choose(const playable_Device &device, const playable_Title &title,
+                   const playable_Preferences &wishes, int64_t count) const {
+    detail::Heap heap(new playable_Heap{});
+    playable_SelectionOrUnknownFamily result;
+    detail::check(
+        playable_try_choose(heap.get(), &value_, &device, &title, &wishes, count, &result));
+    if (result.kind == playable_SelectionOrUnknownFamily_failed) {
+      throw UnknownFamily("the catalog has no family named " +
+                          std::string(view(result.failed.name)));
+    }
+    return Selection(std::move(heap), result.ok);
+  }
+
+ private:
+  detail::Heap heap_;
+  playable_Catalog value_;
+};
+
+// Words a reason for a log or a support page.
+inline std::string explain(const playable_Reason &reason) {
+  detail::Heap heap(new playable_Heap{});
+  playable_Text text;
+  detail::check(playable_try_explain(heap.get(), &reason, &text));
+  return std::string(view(text));
+}
+
+#pragma GCC visibility pop
+
+}  // namespace playable
