@@ -5,6 +5,8 @@ set -eu
 stet build --lib c playable.stet -o dist/c
 make -s -j3 -C hosts/cpp
 
+dist/tests
+
 dist/pick examples/catalog.json aurora A50 3.9 subtitles > dist/pick.txt
 diff - dist/pick.txt <<'END'
 plays      HD, surround, English subtitles

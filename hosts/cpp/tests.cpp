@@ -1,0 +1,155 @@
+// Tests what only C++ can show: that values cross intact, and that memory, errors and threads
+// behave. It runs in the package's folder.
+#include <cstdlib>
+#include <fstream>
+#include <iostream>
+#include <sstream>
+#include <thread>
+
+#include "playable.hpp"
+
+using playable::borrow;
+
+#define EXPECT(condition) expect(condition, #condition, __LINE__)
+
+namespace {
+
+void expect(bool is_true, const char *what, int line) {
+  if (is_true) return;
+  std::cerr << "tests.cpp:" << line << ": failed: " << what << '\n';
+  std::abort();
+}
+
+// Returns the message of the Error that the call throws.
+template <class Error, class Call>
+std::string thrown(Call call) {
+  try {
+    call();
+  } catch (const Error &error) {
+    return error.what();
+  }
+  return "";
+}
+
+playable::Catalog example() {
+  std::ostringstream text;
+  text << std::ifstream("examples/catalog.json").rdbuf();
+  return playable::Catalog(text.str());
+}
+
+playable_Device aurora(const char *model, const char *software) {
+  return {.family = borrow("aurora"), .model = borrow(model), .software = borrow(software)};
+}
+
+struct Film {
+  std::vector<playable_Picture> pictures = {
+      {.codec = playable_PictureCodec_hevc, .width = 3840, .height = 2160, .frame_rate = 50,
+       .bit_depth = 10, .range = playable_DynamicRange_hlg, .kbps = 20000},
+      {.codec = playable_PictureCodec_h264, .width = 1920, .height = 1080, .frame_rate = 25,
+       .bit_depth = 8, .range = playable_DynamicRange_sdr, .kbps = 6000}};
+  std::vector<playable_Sound> sounds = {{.codec = playable_SoundCodec_eac3, .channels = 6,
+                                         .kbps = 384, .language = borrow("en"),
+                                         .is_described = false}};
+  std::vector<playable_Subtitle> subtitles = {{.format = playable_SubtitleFormat_ttml,
+                                               .kind = playable_SubtitleKind_captions,
+                                               .language = borrow("en")}};
+
+  playable_Title title() const { return {borrow(pictures), borrow(sounds), borrow(subtitles)}; }
+};
+
+playable_Preferences with_subtitles() {
+  playable_Preferences wishes{};
+  wishes.subtitles = playable_Need_required;
+  return wishes;
+}
+
+void an_answer_outlives_its_catalog_and_arguments() {
+  const auto selection = example().choose(aurora("A50", "3.9"), Film().title(), with_subtitles(), 5);
+  EXPECT(selection.is_model_listed() && selection.is_software_known());
+  EXPECT(selection.choices().size() == 1 && selection.lacks().empty());
+
+  const auto &choice = selection.choices()[0];
+  EXPECT(choice.picture == 1 && choice.sound == 0);
+  EXPECT(choice.subtitle.is_some && choice.subtitle.value == 0);
+
+  EXPECT(selection.ruled_out().size() == 1);
+  const auto reasons = playable::items(selection.ruled_out()[0].reasons);
+  EXPECT(reasons.size() == 2 && reasons[0].kind == playable_Reason_over_budget);
+  EXPECT(playable::view(reasons[0].over_budget.budget) == "decoder");
+  EXPECT(reasons[0].over_budget.cost == 110 && reasons[0].over_budget.limit == 100);
+  EXPECT(playable::explain(reasons[1]) == "known fault: subtitles freeze a 4K picture");
+}
+
+void empty_structs_are_valid() {
+  const auto selection = example().choose({borrow("basic"), {}, {}}, {}, {}, 1);
+  EXPECT(!selection.is_model_listed() && !selection.is_software_known());
+  EXPECT(selection.choices().empty() && selection.lacks().size() == 2);
+  EXPECT(selection.lacks()[0] == playable_Lack_picture);
+}
+
+void a_bad_catalog_throws() {
+  const auto complaint = [](std::string_view json) {
+    return thrown<playable::CatalogError>([&] { playable::Catalog catalog(json); });
+  };
+  EXPECT(complaint(R"({"families": [{"name": "a"}, {"name": "a"}]})") ==
+         "family \"a\" is listed twice");
+  EXPECT(complaint("") != "");
+  EXPECT(complaint(R"({"families": )" + std::string(1'000'000, '[')) != "");
+}
+
+void a_bad_argument_throws_and_spares_the_catalog() {
+  const auto catalog = example();
+  const auto is_stopped = [&](const playable_Device &device, const Film &film, int64_t count) {
+    return thrown<playable::Stopped>([&] { catalog.choose(device, film.title(), {}, count); }) != "";
+  };
+
+  Film no_width, bad_codec;
+  no_width.pictures[1].width = 0;
+  bad_codec.sounds[0].codec = 200;
+  EXPECT(is_stopped(aurora("A50", "4"), no_width, 1));
+  EXPECT(is_stopped(aurora("A50", "4"), bad_codec, 1));
+  EXPECT(is_stopped(aurora("A\xff", "4"), Film(), 1));
+  EXPECT(is_stopped(aurora("A50", "4"), Film(), 0));
+  EXPECT(thrown<playable::UnknownFamily>([&] { catalog.choose({borrow("x"), {}, {}}, {}, {}, 1); }) ==
+         "the catalog has no family named x");
+
+  EXPECT(catalog.choose(aurora("A90", "4"), Film().title(), {}, 1).choices().size() == 1);
+}
+
+void a_catalog_can_be_replaced() {
+  playable::Catalog catalog(R"({"families": []})");
+  catalog = example();
+  EXPECT(catalog.choose(aurora("A90", "4"), Film().title(), {}, 1).choices().size() == 1);
+}
+
+// Some of the calls stop, and that mustn't disturb the others.
+void threads_share_a_catalog() {
+  const auto catalog = example();
+  const Film film;
+  std::vector<std::jthread> threads;
+  for (int thread = 0; thread < 8; thread++) {
+    threads.emplace_back([&, thread] {
+      for (int call = 0; call < 2000; call++) {
+        const bool is_faulty = (thread + call) % 2 == 0;
+        const auto device = aurora("A90", is_faulty ? "3.9" : "3.10");
+        const auto selection = catalog.choose(device, film.title(), with_subtitles(), 1);
+        EXPECT(selection.choices().size() == 1);
+        EXPECT(selection.choices()[0].picture == (is_faulty ? 1 : 0));
+        EXPECT(selection.ruled_out().size() == (is_faulty ? 1u : 0u));
+        if (call % 10 != 0) continue;
+        EXPECT(thrown<playable::Stopped>([&] { catalog.choose(device, {}, {}, 0); }) != "");
+      }
+    });
+  }
+}
+
+}  // namespace
+
+int main() {
+  an_answer_outlives_its_catalog_and_arguments();
+  empty_structs_are_valid();
+  a_bad_catalog_throws();
+  a_bad_argument_throws_and_spares_the_catalog();
+  a_catalog_can_be_replaced();
+  threads_share_a_catalog();
+}
