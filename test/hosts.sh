@@ -6,6 +6,7 @@ stet build --lib c playable.stet -o dist/c
 make -s -j3 -C hosts/cpp
 
 dist/tests
+dist/scale
 
 dist/pick examples/catalog.json aurora A50 3.9 subtitles > dist/pick.txt
 diff - dist/pick.txt <<'END'

@@ -4,7 +4,7 @@ CFLAGS = -O2
 CXXFLAGS = -std=c++20 -O2 -Wall -Wextra -Werror
 LIBRARY = $(DIST)/playable_rt.o $(DIST)/playable_try.o $(DIST)/c/libplayable.a
 
-all: $(DIST)/pick $(DIST)/tests
+all: $(DIST)/pick $(DIST)/tests $(DIST)/scale
 
 $(DIST)/%.o: $(DIST)/c/%.c $(DIST)/c/playable.h
 	$(CC) $(CFLAGS) -c $< -o $@

@@ -1,0 +1,101 @@
+// Runs a portal-sized catalog and a very large title through the library, and prints how long each
+// call takes. All 900 models are in one family, which is the worst case for an unknown model.
+#include <chrono>
+#include <cstdio>
+#include <cstdlib>
+
+#include "playable.hpp"
+
+using playable::borrow;
+
+namespace {
+
+constexpr int model_count = 900;
+
+// Each model has a fault of its own, in subtitles over a picture that's wider than 1280.
+std::string catalog_json() {
+  std::string json = R"({
+    "budgets": [{"name": "decoder",
+                 "pictures": [{"points": 30}, {"when": {"width": {"min": 1921}}, "points": 50}],
+                 "sounds": [{"when": {"channels": {"min": 3}}, "points": 30}]}],
+    "families": [{"name": "all", "limits": {"decoder": 100},
+      "abilities": {
+        "pictures": [{"codec": "hevc", "max_width": 3840, "max_height": 2160, "max_frame_rate": 60}],
+        "sounds": [{"codec": "aac", "max_channels": 6}], "subtitles": ["ttml"]},
+      "models": [)";
+  for (int model = 0; model < model_count; model++) {
+    const std::string name = std::to_string(model);
+    json += (model ? ", " : "") + (R"({"name": "M)" + name) + R"(", "faults": [{"name": "fault )" +
+            name + R"(", "since": ")" + std::to_string(model % 30) + R"(.1", "fixed_in": ")" +
+            std::to_string(model % 30) + R"(.5", "picture": {"width": {"min": 1281}}, "subtitle": {}}]})";
+  }
+  return json + "]}]}";
+}
+
+// 24 pictures, 60 sounds and 40 subtitles, in 20 languages.
+struct LargeTitle {
+  std::vector<std::string> languages;
+  std::vector<playable_Picture> pictures;
+  std::vector<playable_Sound> sounds;
+  std::vector<playable_Subtitle> subtitles;
+
+  LargeTitle() {
+    for (uint32_t step = 1; step <= 24; step++) {
+      pictures.push_back({.codec = playable_PictureCodec_hevc, .width = 160 * step,
+                          .height = 90 * step, .frame_rate = 25, .bit_depth = 8,
+                          .range = playable_DynamicRange_sdr, .kbps = 500 * step});
+    }
+    for (char letter = 'a'; letter < 'a' + 20; letter++) languages.push_back({'e', letter});
+    for (const auto &language : languages) {
+      sounds.push_back({playable_SoundCodec_aac, 6, 384, borrow(language), false});
+      sounds.push_back({playable_SoundCodec_aac, 2, 128, borrow(language), false});
+      sounds.push_back({playable_SoundCodec_aac, 2, 128, borrow(language), true});
+      for (playable_SubtitleKind kind : {playable_SubtitleKind_dialogue, playable_SubtitleKind_captions}) {
+        subtitles.push_back({playable_SubtitleFormat_ttml, kind, borrow(language)});
+      }
+    }
+  }
+};
+
+template <class Call>
+void time_calls(const char *name, int calls, Call call) {
+  const auto start = std::chrono::steady_clock::now();
+  for (int done = 0; done < calls; done++) call();
+  const std::chrono::duration<double, std::milli> spent = std::chrono::steady_clock::now() - start;
+  std::printf("%9.3f ms  %s\n", spent.count() / calls, name);
+}
+
+}  // namespace
+
+int main() {
+  const std::string json = catalog_json();
+  time_calls("compiling the catalog", 5, [&] { playable::Catalog compiled(json); });
+
+  const playable::Catalog catalog(json);
+  const LargeTitle large;
+  const playable_Title title = {borrow(large.pictures), borrow(large.sounds), borrow(large.subtitles)};
+  const std::vector<playable_Text> english = {borrow("en")};
+  playable_Preferences plain{}, reader{}, any_language{};
+  plain.sound_languages = reader.sound_languages = borrow(english);
+  reader.subtitles = any_language.subtitles = playable_Need_required;
+
+  const auto run = [&](const char *name, int calls, const char *model, const char *software,
+                       const playable_Preferences &wishes, int64_t count, uint32_t best_width) {
+    time_calls(name, calls, [&] {
+      const auto selection =
+          catalog.choose({borrow("all"), borrow(model), borrow(software)}, title, wishes, count);
+      if (!selection.choices().empty() &&
+          large.pictures[selection.choices()[0].picture].width == best_width) return;
+      std::fprintf(stderr, "%s: the best choice isn't %u wide\n", name, best_width);
+      std::exit(1);
+    });
+  };
+
+  run("a listed model", 100, "M7", "7.2", plain, 5, 3840);
+  run("a listed model, with subtitles", 100, "M7", "7.2", reader, 5, 1280);
+  run("an unknown model, with subtitles", 100, "new", "7.2", reader, 5, 1280);
+  run("an unknown model and software, with subtitles", 20, "new", "", reader, 5, 1280);
+  run("subtitles in any language", 5, "M7", "7.2", any_language, 5, 1280);
+  run("all 57,600 combinations", 2, "M7", "7.2", any_language, INT64_MAX, 1280);
+  run("all of them, for an unknown model", 1, "new", "7.2", any_language, INT64_MAX, 1280);
+}
