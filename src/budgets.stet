@@ -21,8 +21,22 @@ pub data Budget {
 
 pub Budget is Json
 
+// What `cost` has to return, for claims.
+pub spec fn Budget.total(self, mix: Mix) -> Int {
+  bitrate = if @counts_kbps { Int(mix.picture.kbps) + mix.sound.kbps } else { 0 }
+  picture = @pictures.filter(cost => cost.when.matches(mix.picture)).sum(cost => cost.points)
+  sound = @sounds.filter(cost => cost.when.matches(mix.sound)).sum(cost => cost.points)
+  shown = mix.subtitle else return bitrate + picture + sound
+  bitrate
+    + picture
+    + sound
+    + @subtitles.filter(cost => cost.when.matches(shown)).sum(cost => cost.points)
+}
+
 // Returns what the tracks cost together.
 pub fn Budget.cost(self, mix: Mix) -> Int {
+  claim result == @total(mix)
+
   bitrate = if @counts_kbps { Int(mix.picture.kbps) + mix.sound.kbps } else { 0 }
   picture = @pictures.sum(cost => if cost.when.matches(mix.picture) { Int(cost.points) } else { 0 })
   sound = @sounds.sum(cost => if cost.when.matches(mix.sound) { Int(cost.points) } else { 0 })

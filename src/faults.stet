@@ -24,6 +24,11 @@ pub Fault is Json
 
 // Software whose version isn't known may have any fault.
 pub fn Fault.affects(self, software: Version?) -> Bool {
+  // The only ways to escape a fault are to be known to be too old for it, or to have the fix.
+  claim result
+    != (software is some(known)
+      and ((@since is some(start) and known < start) or (@fixed_in is some(end) and known >= end)))
+
   version = software else return true
   if @since is some(first) and version < first { return false }
   @fixed_in is not some(fix) or version < fix

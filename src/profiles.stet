@@ -35,8 +35,44 @@ pub Reason is Shown {
   }
 }
 
+pub spec fn Profile.decodes(self, mix: Mix) -> Bool {
+  @abilities.decodes_picture(mix.picture)
+    and @abilities.decodes_sound(mix.sound)
+    and (mix.subtitle is not some(shown) or @abilities.decodes_subtitle(shown))
+}
+
+pub spec fn Profile.affords(self, mix: Mix) -> Bool {
+  every budget, limit in @limits { budget.total(mix) <= limit }
+}
+
+pub spec fn Profile.avoids_faults(self, software: Version?, mix: Mix) -> Bool {
+  every fault in @faults { not (fault.affects(software) and fault.is_triggered_by(mix)) }
+}
+
+pub spec fn Profile.plays(self, software: Version?, mix: Mix) -> Bool {
+  @decodes(mix) and @affords(mix) and @avoids_faults(software, mix)
+}
+
+// Whether a reason is true of the tracks on this television.
+pub spec fn Profile.bears_out(self, software: Version?, mix: Mix, reason: Reason) -> Bool {
+  match reason {
+    :unsupported_picture => not @abilities.decodes_picture(mix.picture)
+    :unsupported_sound => not @abilities.decodes_sound(mix.sound)
+    :unsupported_subtitle => mix.subtitle is some(shown) and not @abilities.decodes_subtitle(shown)
+    :over_budget(over) => over.cost > over.limit and any budget, limit in @limits {
+      budget.name == over.budget and budget.total(mix) == over.cost and limit == over.limit
+    }
+    :fault(name) => any fault in @faults {
+      fault.name == name and fault.affects(software) and fault.is_triggered_by(mix)
+    }
+  }
+}
+
 // Returns every reason why the tracks wouldn't play, so an empty list means that they would.
 pub fn Profile.objections(self, software: Version?, mix: Mix) -> List<Reason> {
+  claim result.is_empty() == @plays(software, mix)
+  claim every reason in result { @bears_out(software, mix, reason) }
+
   var reasons = List<Reason>()
   if not @abilities.decodes_picture(mix.picture) { reasons.push(:unsupported_picture) }
   if not @abilities.decodes_sound(mix.sound) { reasons.push(:unsupported_sound) }
