@@ -47,6 +47,12 @@ pub fn Abilities.decodes_subtitle(self, subtitle: Subtitle) -> Bool {
   @subtitles.has(subtitle.format)
 }
 
+pub spec fn Abilities.is_within(self, other: Abilities) -> Bool {
+  (every ability in @pictures { other.pictures.has(ability) })
+    and (every ability in @sounds { other.sounds.has(ability) })
+    and (every format in @subtitles { other.subtitles.has(format) })
+}
+
 pub fn Abilities.add_all(edit self, other: Abilities) {
   @pictures.extend(other.pictures)
   @sounds.extend(other.sounds)

@@ -9,6 +9,8 @@ pub type Family {
   // An unknown model may be a listed one under another name, so this plays only what they all do.
   pub readonly guaranteed: Profile,
 }
+  claim @guaranteed.is_within(@shared)
+  claim every _, model in @models { @guaranteed.is_within(model) }
 
 pub fn Family.new(shared: Profile) -> Family {
   Family { shared, models: Map(), guaranteed: shared }

@@ -97,6 +97,17 @@ pub fn Profile.objections(self, software: Version?, mix: Mix) -> List<Reason> {
 // Returns the profile of a family or a model that inherits this one. It has the abilities and the
 // faults of both, and its own limits replace those that it inherits.
 pub fn Profile.extended(self, own: Profile) -> Profile {
+  claim result.abilities.pictures == @abilities.pictures + own.abilities.pictures
+  claim result.abilities.sounds == @abilities.sounds + own.abilities.sounds
+  claim result.abilities.subtitles == @abilities.subtitles + own.abilities.subtitles
+  claim every budget: Budget {
+    result.limits.get(budget) == (own.limits.get(budget) else @limits.get(budget))
+  }
+
+  claim every fault: Fault {
+    result.faults.has(fault) == (@faults.has(fault) or own.faults.has(fault))
+  }
+
   var heir = copy self
   heir.abilities.add_all(own.abilities)
   for budget, limit in own.limits { heir.limits[budget] = limit }
@@ -104,8 +115,21 @@ pub fn Profile.extended(self, own: Profile) -> Profile {
   heir
 }
 
+// Whether this profile has no more abilities than the other, and all of its limits and faults.
+pub spec fn Profile.is_within(self, other: Profile) -> Bool {
+  @abilities.is_within(other.abilities)
+    and (every budget, limit in other.limits { @limits.get(budget) is some(own) and own <= limit })
+    and (every fault in other.faults { @faults.has(fault) })
+}
+
+pub proof fn narrower_is_safe(narrow: Profile, wide: Profile, software: Version?, mix: Mix) {
+  claim if narrow.is_within(wide) and narrow.plays(software, mix) { wide.plays(software, mix) }
+}
+
 // Cuts this profile down until it plays nothing that the other doesn't.
 pub fn Profile.narrow_to(edit self, other: Profile) {
+  claim @is_within(other) and @is_within(old self)
+
   @abilities.retain_all(other.abilities)
   for budget, limit in other.limits {
     edit lowest = @limits.get_or_insert(budget, limit)
