@@ -78,44 +78,119 @@ fn quality(priority: Priority, picture: Picture, sound: Sound) -> Quality {
   }
 }
 
+// Whether the title has these tracks, and the viewer would accept them.
+pub spec fn is_acceptable(title: Title, wishes: Preferences, tracks: Combination) -> Bool {
+  title.has(tracks) and wishes.accepts(title.mix(tracks))
+}
+
+pub spec fn rank_of(title: Title, wishes: Preferences, tracks: Combination) -> Rank {
+  require title.has(tracks)
+
+  mix = title.mix(tracks)
+  Rank {
+    fit: fit(title, wishes, mix.sound, mix.subtitle),
+    quality: quality(wishes.priority, mix.picture, mix.sound),
+  }
+}
+
 pub data Candidate { combination: Combination, rank: Rank }
+
+spec fn are_valid(candidates: [Candidate], title: Title, wishes: Preferences) -> Bool {
+  every each in candidates {
+    is_acceptable(title, wishes, each.combination)
+      and each.rank == rank_of(title, wishes, each.combination)
+  }
+}
+
+spec fn lists(candidates: [Candidate], tracks: Combination) -> Bool {
+  any each in candidates { each.combination == tracks }
+}
 
 // Returns every combination that the viewer would accept, best first. A tie goes to the earlier
 // sound, then the earlier subtitles, and then the earlier picture.
 pub fn ranked(title: Title, wishes: Preferences) -> List<Candidate> {
+  claim are_valid(result, title, wishes)
+  claim every tracks: Combination {
+    if is_acceptable(title, wishes, tracks) { lists(result, tracks) }
+  }
+
+  claim every i in 0..result.size {
+    every j in i..result.size { result[i].rank <= result[j].rank }
+  }
+
   var candidates = List<Candidate>()
   for sound_at, sound in title.sounds {
-    if not wishes.accepts_sound(sound) { continue }
-
-    for subtitle_at, subtitle in title.subtitles {
-      if wishes.accepts_subtitle(subtitle, sound) {
-        add_pictures(edit candidates, title, wishes, sound_at, subtitle_at)
+    invariant are_valid(candidates, title, wishes)
+    invariant every tracks: Combination {
+      if is_acceptable(title, wishes, tracks) and tracks.sound < sound_at {
+        lists(candidates, tracks)
       }
     }
 
-    if wishes.subtitles != :required {
-      add_pictures(edit candidates, title, wishes, sound_at, none)
-    }
+    if wishes.accepts_sound(sound) { candidates.append(with_sound(title, wishes, sound_at)) }
   }
 
   candidates.sort_by(candidate => candidate.rank)
   candidates
 }
 
-// Adds a candidate for each picture. They share a fit, so languages are compared only once.
-fn add_pictures(
-  edit candidates: List<Candidate>,
+fn with_sound(title: Title, wishes: Preferences, sound: Size) -> List<Candidate> {
+  require sound < title.sounds.size
+  proved require wishes.accepts_sound(title.sounds[sound])
+  claim are_valid(result, title, wishes)
+  claim every tracks: Combination {
+    if is_acceptable(title, wishes, tracks) and tracks.sound == sound { lists(result, tracks) }
+  }
+
+  var candidates = List<Candidate>()
+  for at, subtitle in title.subtitles {
+    invariant are_valid(candidates, title, wishes)
+    invariant every tracks: Combination {
+      if is_acceptable(title, wishes, tracks)
+          and tracks.sound == sound
+          and tracks.subtitle is some(shown)
+          and shown < at {
+        lists(candidates, tracks)
+      }
+    }
+
+    if wishes.accepts_subtitle(subtitle, title.sounds[sound]) {
+      candidates.append(with_each_picture(title, wishes, sound, at))
+    }
+  }
+
+  if wishes.subtitles != :required {
+    candidates.append(with_each_picture(title, wishes, sound, none))
+  }
+
+  candidates
+}
+
+// These candidates share a fit, so their languages are compared only once.
+fn with_each_picture(
   title: Title,
   wishes: Preferences,
   sound: Size,
   subtitle: Size?,
-) {
+) -> List<Candidate> {
+  require sound < title.sounds.size, subtitle is not some(shown) or shown < title.subtitles.size
+  claim every each in result {
+    each.combination.sound == sound
+      and each.combination.subtitle == subtitle
+      and title.has(each.combination)
+      and each.rank == rank_of(title, wishes, each.combination)
+  }
+
+  claim every tracks: Combination {
+    if title.has(tracks) and tracks.sound == sound and tracks.subtitle == subtitle {
+      lists(result, tracks)
+    }
+  }
+
   track = title.sounds[sound]
   shared = fit(title, wishes, track, if subtitle is some(at) { title.subtitles[at] } else { none })
-  for at, picture in title.pictures {
-    candidates.push(Candidate {
-      combination: Combination { picture: at, sound, subtitle },
-      rank: Rank { fit: shared, quality: quality(wishes.priority, picture, track) },
-    })
-  }
+  List.filled_by(title.pictures.size, picture => Candidate {
+    combination: Combination { picture, sound, subtitle },
+    rank: Rank { fit: shared, quality: quality(wishes.priority, title.pictures[picture], track) },
+  })
 }
