@@ -2,7 +2,7 @@
 
 import ./preferences { Preferences }
 import ./profiles { Profile, Reason }
-import ./ranking
+import ./ranking { is_acceptable, rank_of }
 import ./tracks { Combination, Title }
 import ./versions { Version }
 
@@ -29,6 +29,30 @@ pub data Answer {
   lacks: List<Lack>,
 }
 
+pub spec fn can_offer(
+  profile: Profile,
+  software: Version?,
+  title: Title,
+  wishes: Preferences,
+  tracks: Combination,
+) -> Bool {
+  is_acceptable(title, wishes, tracks) and profile.plays(software, title.mix(tracks))
+}
+
+spec fn RuledOut.is_justified(self, profile: Profile, software: Version?, title: Title) -> Bool {
+  title.has(@combination)
+    and not @reasons.is_empty()
+    and every reason in @reasons { profile.bears_out(software, title.mix(@combination), reason) }
+}
+
+spec fn are_in_order(choices: [Combination], title: Title, wishes: Preferences) -> Bool {
+  (every tracks in choices { title.has(tracks) }) and every i in 0..choices.size {
+    every j in i..choices.size {
+      rank_of(title, wishes, choices[i]) <= rank_of(title, wishes, choices[j])
+    }
+  }
+}
+
 // Returns the best `count` combinations that play, or all of them if there are fewer.
 pub fn choose(
   profile: Profile,
@@ -37,8 +61,60 @@ pub fn choose(
   wishes: Preferences,
   count: Count,
 ) -> Answer {
+  claim every tracks in result.choices { can_offer(profile, software, title, wishes, tracks) }
+  claim result.choices.size <= count and are_in_order(result.choices, title, wishes)
+  claim every each in result.ruled_out { each.is_justified(profile, software, title) }
+
+  // What plays is left out only to make room for choices that are at least as good.
+  claim every tracks: Combination {
+    if can_offer(profile, software, title, wishes, tracks) and not result.choices.has(tracks) {
+      result.choices.size == count and every chosen in result.choices {
+        rank_of(title, wishes, chosen) <= rank_of(title, wishes, tracks)
+      }
+    }
+  }
+
+  // Nothing better goes unexplained.
+  claim every tracks: Combination {
+    if is_acceptable(title, wishes, tracks)
+        and not result.choices.has(tracks)
+        and (result.choices.is_empty() or any chosen in result.choices {
+          rank_of(title, wishes, tracks) < rank_of(title, wishes, chosen)
+        }) {
+      any each in result.ruled_out { each.combination == tracks }
+    }
+  }
+
   var choices = List<Combination>(), ruled_out = List<RuledOut>()
-  for candidate in ranking.ranked(title, wishes) {
+  candidates = ranking.ranked(title, wishes)
+  for at, candidate in candidates {
+    invariant choices.size <= count and are_in_order(choices, title, wishes)
+    invariant every tracks in choices { can_offer(profile, software, title, wishes, tracks) }
+    invariant every each in ruled_out { each.is_justified(profile, software, title) }
+    invariant every chosen in choices {
+      every later in at..candidates.size {
+        rank_of(title, wishes, chosen) <= candidates[later].rank
+      }
+    }
+
+    invariant every earlier in 0..at {
+      tracks = candidates[earlier].combination
+      if profile.plays(software, title.mix(tracks)) {
+        choices.has(tracks)
+      } else {
+        any each in ruled_out { each.combination == tracks }
+      }
+    }
+
+    invariant every each in ruled_out { each.choices_ahead <= choices.size }
+
+    // What's been ruled out since the last choice is no better than any choice.
+    invariant every each in ruled_out {
+      each.choices_ahead < choices.size or every chosen in choices {
+        rank_of(title, wishes, chosen) <= rank_of(title, wishes, each.combination)
+      }
+    }
+
     if choices.size == count { break }
 
     combination = candidate.combination
