@@ -2,6 +2,7 @@
 
 import ./src/catalog as catalogs { Catalog, CatalogError }
 import ./src/choice { Answer, Count }
+import ./src/languages
 import ./src/preferences { Preferences }
 import ./src/profiles { Reason }
 import ./src/tracks { Title }
@@ -36,6 +37,49 @@ export fn choose(
   wishes: Preferences,
   count: Count,
 ) -> Selection fails UnknownFamily {
+  claim fails == (catalog.family(device.family) is none)
+
+  // The answer is the one for this model and software, so all of `choice.choose`'s claims hold.
+  claim if succeeds and catalog.family(device.family) is some(listed) {
+    result.answer == choice.choose(
+      listed.models.get(device.model) else listed.guaranteed,
+      versions.parse(device.software),
+      title,
+      wishes,
+      count,
+    )
+  }
+
+  // Nobody who requires subtitles or description goes without them, or can't understand them.
+  claim if succeeds and wishes.subtitles == :required {
+    every tracks in result.answer.choices {
+      tracks.subtitle is some(at)
+        and title.subtitles.get(at) is some(shown)
+        and shown.kind != :forced
+        and languages.accepts(wishes.reading_languages(), shown.language)
+    }
+  }
+
+  claim if succeeds and wishes.description == :required {
+    every tracks in result.answer.choices {
+      title.sounds.get(tracks.sound) is some(sound)
+        and sound.is_described
+        and languages.accepts(wishes.sound_languages, sound.language)
+    }
+  }
+
+  // An unknown model gets nothing that would fail on its family, or on any of the family's models.
+  claim if succeeds
+      and catalog.family(device.family) is some(listed)
+      and not listed.models.has(device.model) {
+    every tracks in result.answer.choices {
+      version = versions.parse(device.software)
+      title.has(tracks)
+        and listed.shared.plays(version, title.mix(tracks))
+        and every _, model in listed.models { model.plays(version, title.mix(tracks)) }
+    }
+  }
+
   family = catalog.family(device.family) else fail UnknownFamily { name: device.family }
   software = versions.parse(device.software)
   Selection {

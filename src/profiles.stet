@@ -123,6 +123,7 @@ pub spec fn Profile.is_within(self, other: Profile) -> Bool {
 }
 
 pub proof fn narrower_is_safe(narrow: Profile, wide: Profile, software: Version?, mix: Mix) {
+  about narrow.is_within(wide), narrow.plays(software, mix)
   claim if narrow.is_within(wide) and narrow.plays(software, mix) { wide.plays(software, mix) }
 }
 
