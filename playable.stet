@@ -1,5 +1,8 @@
 // Chooses a picture, a sound and subtitles that play together on a viewer's television.
 
+// A stop would cost a viewer their answer, so each index and sum has to be proved.
+must only panic explicitly
+
 import ./src/catalog as catalogs { Catalog, CatalogError }
 import ./src/choice { Answer, Count }
 import ./src/languages

@@ -37,14 +37,16 @@ pub spec fn Budget.total(self, mix: Mix) -> Int {
 pub fn Budget.cost(self, mix: Mix) -> Int {
   claim result == @total(mix)
 
-  bitrate = if @counts_kbps { Int(mix.picture.kbps) + mix.sound.kbps } else { 0 }
-  picture = @pictures.sum(cost => if cost.when.matches(mix.picture) { Int(cost.points) } else { 0 })
-  sound = @sounds.sum(cost => if cost.when.matches(mix.sound) { Int(cost.points) } else { 0 })
+  bitrate = if @counts_kbps { i128(mix.picture.kbps) + mix.sound.kbps } else { 0 }
+  picture =
+    @pictures.sum(cost => if cost.when.matches(mix.picture) { i128(cost.points) } else { 0 })
+  sound = @sounds.sum(cost => if cost.when.matches(mix.sound) { i128(cost.points) } else { 0 })
   subtitle = if mix.subtitle is some(shown) {
-    @subtitles.sum(cost => if cost.when.matches(shown) { Int(cost.points) } else { 0 })
+    @subtitles.sum(cost => if cost.when.matches(shown) { i128(cost.points) } else { 0 })
   } else {
     0
   }
 
-  bitrate + picture + sound + subtitle
+  Int.of(bitrate + picture + sound + subtitle)
+    else panic("a budget has fewer than two billion costs")
 }

@@ -84,6 +84,9 @@ pub fn Title.has(self, combination: Combination) -> Bool {
 
 pub fn Title.mix(self, combination: Combination) -> Mix {
   require @has(combination)
+  claim result.picture == @pictures[combination.picture]
+  claim result.sound == @sounds[combination.sound]
+  claim result.subtitle == if combination.subtitle is some(at) { @subtitles.get(at) } else { none }
 
   Mix {
     picture: @pictures[combination.picture],
