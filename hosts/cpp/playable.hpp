@@ -83,11 +83,16 @@ inline void check(playable_TryStatus status) {
 // as long as it does.
 class Selection {
  public:
-  std::span<const playable_Combination> choices() const { return items(value_.answer.choices); }
-  std::span<const playable_RuledOut> ruled_out() const { return items(value_.answer.ruled_out); }
-  std::span<const playable_Lack> lacks() const { return items(value_.answer.lacks); }
+  std::span<const playable_Combination> choices() const & { return items(value_.answer.choices); }
+  std::span<const playable_RuledOut> ruled_out() const & { return items(value_.answer.ruled_out); }
+  std::span<const playable_Lack> lacks() const & { return items(value_.answer.lacks); }
   bool is_model_listed() const { return value_.is_model_listed; }
   bool is_software_known() const { return value_.is_software_known; }
+
+  // A loop over `catalog.choose(...).choices()` would read freed memory, so it doesn't compile.
+  void choices() const && = delete;
+  void ruled_out() const && = delete;
+  void lacks() const && = delete;
 
  private:
   friend class Catalog;

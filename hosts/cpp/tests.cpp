@@ -80,6 +80,10 @@ void an_answer_outlives_its_catalog_and_arguments() {
   EXPECT(playable::explain(reasons[1]) == "known fault: subtitles freeze a 4K picture");
 }
 
+template <class Owner>
+constexpr bool lends_choices = requires { std::declval<Owner>().choices(); };
+static_assert(lends_choices<playable::Selection &> && !lends_choices<playable::Selection>);
+
 void empty_structs_are_valid() {
   const auto selection = example().choose({borrow("basic"), {}, {}}, {}, {}, 1);
   EXPECT(!selection.is_model_listed() && !selection.is_software_known());
@@ -113,13 +117,15 @@ void a_bad_argument_throws_and_spares_the_catalog() {
   EXPECT(thrown<playable::UnknownFamily>([&] { catalog.choose({borrow("x"), {}, {}}, {}, {}, 1); }) ==
          "the catalog has no family named x");
 
-  EXPECT(catalog.choose(aurora("A90", "4"), Film().title(), {}, 1).choices().size() == 1);
+  const auto selection = catalog.choose(aurora("A90", "4"), Film().title(), {}, 1);
+  EXPECT(selection.choices().size() == 1);
 }
 
 void a_catalog_can_be_replaced() {
   playable::Catalog catalog(R"({"families": []})");
   catalog = example();
-  EXPECT(catalog.choose(aurora("A90", "4"), Film().title(), {}, 1).choices().size() == 1);
+  const auto selection = catalog.choose(aurora("A90", "4"), Film().title(), {}, 1);
+  EXPECT(selection.choices().size() == 1);
 }
 
 // Some of the calls stop, and that mustn't disturb the others.
