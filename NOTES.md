@@ -12,3 +12,14 @@
 3. If I require subtitles or audio description, every offer has them, in a language that I asked for, whatever that costs in picture quality.
 4. If my model is unknown, I'm offered only what its family and every model in that family could play.
 5. I'm offered the best that plays, in order, and each better combination comes with the true reasons why it was ruled out.
+
+## Other rules
+- Versions compare number by number, and missing numbers are zero, so 3.9 is before 3.10, and 3 is 3.0. One with anything else in it, such as 3.1-beta, is unreadable.
+- A model can't shed an ability or a fault that it inherits. To take an ability away, list a fault with no versions.
+- Two language tags are the same language if their first parts match and they don't name different scripts. Case doesn't matter, and `_` does for `-`. Codes aren't translated, so "eng" and "und" aren't "en".
+- A viewer with no subtitle languages reads their sound languages, and one with no languages at all accepts any.
+- Unless description is required, a viewer may be offered a sound in a language that they didn't list, or a described one that they didn't want, below all those that fit.
+- With subtitles off, only forced ones are offered, and they come before a sharper picture without them.
+- Subtitles with only the dialogue meet a requirement even for a viewer who prefers captions.
+- A title with no sound track gets no choices.
+- A track whose codec or format the library doesn't name can't be described, so the server leaves it out.

@@ -1,2 +1,82 @@
 # playable
-A library for C++ servers that chooses a picture, a sound and subtitles that play together on a viewer's television. SPEC.md has the brief, and NOTES.md the rules.
+A library for C++ servers that chooses a picture, a sound and subtitles that play together on a viewer's television. It compiles a catalog of model families, abilities, shared budgets and software faults. Given a device, a title's tracks and the viewer's preferences, it returns ranked combinations, and the reasons why better ones were ruled out. It never touches media, files or the network.
+
+## Try it
+```sh
+stet release playable.stet --lib c -o dist/c
+make -C hosts/cpp
+dist/pick examples/catalog.json aurora A50 3.9 subtitles
+```
+```text
+plays      HD, surround, English subtitles
+plays      HD, stereo, English subtitles
+ruled out  4K, surround, English subtitles
+             costs 110 of the decoder budget's 100
+             known fault: subtitles freeze a 4K picture
+ruled out  4K, stereo, English subtitles
+             known fault: subtitles freeze a 4K picture
+```
+
+## Call it from C++
+Include [hosts/cpp/playable.hpp](hosts/cpp/playable.hpp), which needs C++20, and link as the [Makefile](hosts/cpp/Makefile) beside it does. [pick.cpp](hosts/cpp/pick.cpp) is a whole caller, and the generated dist/c/playable.h documents each struct.
+```cpp
+using playable::borrow;
+const playable::Catalog catalog(json);  // Compile it once, and share it between threads.
+
+const std::vector<playable_Text> languages = {borrow("en-GB")};
+playable_Preferences wishes{};
+wishes.sound_languages = borrow(languages);
+wishes.subtitles = playable_Need_required;
+
+const playable_Device device = {borrow("aurora"), borrow("A50"), borrow("3.9")};
+const playable_Title title = {borrow(pictures), borrow(sounds), borrow(subtitles)};
+const auto selection = catalog.choose(device, title, wishes, 3);
+for (const auto &choice : selection.choices()) offer(pictures[choice.picture], sounds[choice.sound]);
+```
+- `choices()` has up to as many combinations as you asked for, best first, as positions in your lists.
+- `ruled_out()` has each combination that ranks above the last choice but doesn't play, with all of its reasons. If nothing plays, it has each one that the viewer would have accepted.
+- `lacks()` says if the title itself has no picture, no sound, or not the subtitles or description that the viewer requires.
+- A mistake in the catalog throws `CatalogError`, and a family that it doesn't list throws `UnknownFamily`. A zero measurement or count, or text that isn't UTF-8, throws `Stopped`.
+
+With 900 models and a title of 24 pictures, 60 sounds and 40 subtitles, `dist/scale` compiled the catalog in about 4 ms, and answered a viewer of one language in 0.3 to 3 ms. Time and memory grow with pictures × sounds × acceptable subtitles, and with the model's faults.
+
+## The catalog
+It's JSON with `budgets` and `families`, as in [examples/catalog.json](examples/catalog.json). A field that's misspelled or repeated is refused. A family has `models`, and both have these fields, of which only `name` is needed:
+
+| Field | What it says |
+|-|-|
+| `name` | What a device reports. It has to match exactly. |
+| `inherits` | An earlier family, or for a model, an earlier model of its family. A model always inherits from its family. |
+| `abilities` | Adds to those inherited. Each of `pictures` has `codec`, `max_width`, `max_height` and `max_frame_rate`, and may have `max_bit_depth` (8) and `ranges` (`["sdr"]`). Each of `sounds` has `codec` and `max_channels`. `subtitles` lists formats. |
+| `limits` | The most points that a combination may cost, by the budget's name. It replaces an inherited limit. A budget with no limit doesn't apply. |
+| `faults` | Adds to those inherited. Each has a `name`, and may have versions `since` (included) and `fixed_in` (not included), and `picture`, `sound` and `subtitle` filters, which all have to match. `"subtitle": {}` means any subtitles. |
+
+A **budget** has a `name`, and lists of costs for `pictures`, `sounds` and `subtitles`. A track pays the `points` of every cost whose `when` filter it matches. With `"counts_kbps": true`, each kbit/s costs a point too.
+
+A **filter** on a picture may have `codecs`, `ranges`, `width`, `height`, `frame_rate`, `bit_depth` and `kbps`. One on a sound may have `codecs`, `channels` and `kbps`, and one on subtitles `formats`. Numbers are given as `{"min": 3, "max": 6}`, with both ends included and optional. What's left out, or an empty list, matches everything. [src/tracks.stet](src/tracks.stet) names the codecs, ranges and formats.
+
+A model that isn't listed gets its family's abilities, with the lowest limits and all the faults of that family's models, and of the families that inherit from it.
+
+## The ranking
+Subtitles and description are each `off`, `preferred` or `required`. Combinations without what's required are never considered. The rest are ordered by these, where each outweighs all that follow:
+1. The sound's language, in the viewer's order, and then the language of the title's first sound.
+2. Description if it's wanted, and none if it's off.
+3. Subtitles that were asked for (by language, then captions or dialogue as preferred, then dialect), then forced subtitles in the sound's language, then none.
+4. The sound's dialect, such as en-GB.
+5. The picture's pixels, dynamic range and frame rate, and then the sound's channels. With `priority` set to sound, channels come first.
+6. The picture's bitrate, the sound's bitrate, and the order in the title.
+
+## What's proved
+For any compiled catalog, device, title and preferences, when a call returns:
+- Each choice is within the abilities and every budget of the model's profile, and triggers none of its faults for that software.
+- If subtitles or description are required, each choice has them in an accepted language, and never just forced subtitles.
+- An unknown model is offered only what would play on its family and on each model listed in that family.
+- The choices are in rank order. An acceptable combination that plays is left out only if the list is full of ones that rank at least as well.
+- Each acceptable combination that ranks above a choice is either a choice or is reported as ruled out, with at least one reason. Every reason given is true.
+- One step of inheritance keeps every ability and fault, and every limit that isn't replaced.
+- No index or sum of the library's own goes out of range, unless a budget has billions of costs.
+
+## What's only tested
+Those proofs take these parts as they are: reading the JSON and linking each entry to its parents, whether one ability or filter matches one track, reading versions, comparing languages, which optional tracks a viewer accepts, and how a rank is worked out. Also only tested are that an unknown model allows for inheriting families and gets no less than it should, that a list of reasons is complete, and `lacks()`. The tests are examples, and a comparison with a plain model on random catalogs. The C++ layer is tested by [tests.cpp](hosts/cpp/tests.cpp), threads included. Arguments from C++ are checked on every call.
+
+Nothing can check that the catalog is true to the televisions.
