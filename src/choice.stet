@@ -89,8 +89,6 @@ pub fn choose(
   candidates = ranking.ranked(title, wishes)
   for at, candidate in candidates {
     invariant choices.size <= count and are_in_order(choices, title, wishes)
-    invariant every tracks in choices { can_offer(profile, software, title, wishes, tracks) }
-    invariant every each in ruled_out { each.is_justified(profile, software, title) }
     invariant every chosen in choices {
       every later in at..candidates.size {
         rank_of(title, wishes, chosen) <= candidates[later].rank

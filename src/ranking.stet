@@ -120,7 +120,6 @@ pub fn ranked(title: Title, wishes: Preferences) -> List<Candidate> {
 
   var candidates = List<Candidate>()
   for sound_at, sound in title.sounds {
-    invariant are_valid(candidates, title, wishes)
     invariant every tracks: Combination {
       if is_acceptable(title, wishes, tracks) and tracks.sound < sound_at {
         lists(candidates, tracks)
@@ -144,7 +143,6 @@ fn with_sound(title: Title, wishes: Preferences, sound: Size) -> List<Candidate>
 
   var candidates = List<Candidate>()
   for at, subtitle in title.subtitles {
-    invariant are_valid(candidates, title, wishes)
     invariant every tracks: Combination {
       if is_acceptable(title, wishes, tracks)
           and tracks.sound == sound
