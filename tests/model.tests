@@ -1,154 +1,64 @@
 // Compares the library with a plain model, on small random catalogs, titles and viewers. The model
 // is written from the README, and calls nothing of the library's.
 
-import random { Rng }
+import random
 import /playable { Device }
-import /src/preferences { Need, Preferences, Priority }
+import /src/preferences { Preferences }
 import /src/profiles { Reason }
-import /src/tracks { Combination, Picture, Sound, Subtitle, SubtitleFormat, SubtitleKind, Title }
+import /src/tracks { Combination, Picture, Sound, Subtitle, SubtitleKind, Title }
+import ./drawing { Bug, Cost, Filter, Node, Pool, Screen }
 
-// The software versions are 1.8 to 1.12, so `since` and `fixed_in` are the second number.
-data Bug {
-  name: Text,
-  since: Int,
-  fixed_in: Int,
-  min_width: Int,
-  min_channels: Int,
-  needs_subtitles: Bool,
-}
+// What a filter can ask about a track, by the filter's names.
+data Facts { names: Map<Text, Text>, numbers: Map<Text, u32> = Map() }
 
-// A family, if `family` is its own position, or else a model.
-data Node {
-  family: Size,
-  parent: Size?,
-  max_width: Int,
-  max_channels: Int,
-  format: SubtitleFormat,
-  limit: Int?,
-  bugs: List<Bug>,
-}
-
-const widths: List<Int> = [1280, 1920, 3840]
-const channel_counts: List<Int> = [1, 2, 6]
-const formats: List<SubtitleFormat> = [:ttml, :webvtt]
-const tags: List<Text> = ["en", "en-GB", "en-US", "cy"]
-
-fn pick<T: Copy>(edit rng: Rng, choices: [T]) -> T { choices[rng.below(choices.size)] }
-
-fn draw_bug(edit rng: Rng, name: Str) -> Bug {
-  since = 8 + rng.below(4)
-  Bug {
-    name,
-    since,
-    fixed_in: since + 1 + rng.below(2),
-    min_width: pick(edit rng, widths),
-    min_channels: pick(edit rng, channel_counts),
-    needs_subtitles: rng.below(2) == 0,
+fn picture_facts(picture: Picture) -> Facts {
+  Facts {
+    names: Map.of_pairs([("codecs", picture.codec.name), ("ranges", picture.range.name)]),
+    numbers: Map.of_pairs([
+      ("width", picture.width),
+      ("height", picture.height),
+      ("frame_rate", picture.frame_rate),
+      ("bit_depth", picture.bit_depth),
+      ("kbps", picture.kbps),
+    ]),
   }
 }
 
-fn draw_nodes(edit rng: Rng) -> List<Node> {
-  var nodes = List<Node>(), families = List<Size>()
-  for at in 0..1 + rng.below(8) {
-    is_family = at == 0 or rng.below(3) == 0
-    var parent: Size? = none
-    if is_family {
-      if at > 0 and rng.below(4) > 0 { parent = pick(edit rng, families) }
-      families.push(at)
-    } else {
-      first = families[families.size - 1]
-      parent = first + rng.below(at - first)
-    }
+fn sound_facts(sound: Sound) -> Facts {
+  Facts {
+    names: Map.of_pairs([("codecs", sound.codec.name)]),
+    numbers: Map.of_pairs([("channels", sound.channels), ("kbps", sound.kbps)]),
+  }
+}
 
-    nodes.push(Node {
-      family: families[families.size - 1],
-      parent,
-      max_width: pick(edit rng, widths),
-      max_channels: pick(edit rng, channel_counts),
-      format: pick(edit rng, formats),
-      limit: if rng.below(2) == 0 { 2 + rng.below(5) } else { none },
-      bugs: List.filled_by(rng.below(3) / 2, _ => draw_bug(edit rng, "bug {at}")),
+fn subtitle_facts(subtitle: Subtitle) -> Facts {
+  Facts { names: Map.of_pairs([("formats", subtitle.format.name)]) }
+}
+
+fn passes(facts: Facts, given: Filter?) -> Bool {
+  filter = given else return true
+  filter.one_of.all(each => each.names.is_empty() or each.names.has(facts.names[each.field]))
+    and filter.between.all(each => {
+      value = Int(facts.numbers[each.field])
+      (each.min else value) <= value <= (each.max else value)
     })
-  }
-
-  nodes
 }
 
-fn draw_title(edit rng: Rng) -> Title {
-  Title {
-    pictures: List.filled_by(1 + rng.below(3), _ => Picture {
-      codec: :h264,
-      width: u32(pick(edit rng, widths)),
-      height: 720,
-      frame_rate: u32(25 + 25 * rng.below(2)),
-      bit_depth: 8,
-      range: :sdr,
-      kbps: u32(1 + rng.below(2)),
-    }),
-    sounds: List.filled_by(1 + rng.below(4), _ => Sound {
-      codec: :aac,
-      channels: u32(pick(edit rng, channel_counts)),
-      kbps: u32(1 + rng.below(2)),
-      language: pick(edit rng, tags),
-      is_described: rng.below(2) == 0,
-    }),
-    subtitles: List.filled_by(rng.below(5), _ => Subtitle {
-      format: pick(edit rng, formats),
-      kind: pick(edit rng, SubtitleKind.all),
-      language: pick(edit rng, tags),
-    }),
-  }
+fn points(facts: Facts, costs: [Cost]) -> Int {
+  costs.sum(cost => if passes(facts, cost.when) { cost.points } else { 0 })
 }
 
-fn draw_wishes(edit rng: Rng) -> Preferences {
-  Preferences {
-    sound_languages: List.filled_by(rng.below(3), _ => pick(edit rng, tags)),
-    description: pick(edit rng, Need.all),
-    subtitles: pick(edit rng, Need.all),
-    subtitle_languages: List.filled_by(rng.below(3), _ => pick(edit rng, tags)),
-    prefers_captions: rng.below(2) == 0,
-    priority: pick(edit rng, Priority.all),
-  }
+fn shows(screen: Screen, picture: Picture) -> Bool {
+  screen.codec == picture.codec.name
+    and screen.width >= picture.width
+    and screen.height >= picture.height
+    and screen.frame_rate >= picture.frame_rate
+    and (screen.bit_depth else 8) >= picture.bit_depth
+    and (screen.ranges else ["sdr"]).has(picture.range.name)
 }
 
-// The catalog's JSON is written with ' for ", to spare the escapes.
-fn catalog_json(nodes: [Node]) -> Text {
-  var families = List<Text>()
-  for at, node in nodes {
-    if node.family != at { continue }
-    var models = List<Text>()
-    for other in at + 1..nodes.size {
-      if nodes[other].family == at { models.push("\{{members(nodes, other)}}") }
-    }
-
-    families.push("\{{members(nodes, at)}, 'models': [{models.join(", ")}]}")
-  }
-
-  budget = `
-    {'name': 'pool',
-     'pictures': [{'points': 1}, {'when': {'width': {'min': 1921}}, 'points': 2}],
-     'sounds': [{'when': {'channels': {'min': 3}}, 'points': 2}],
-     'subtitles': [{'points': 1}]}
-    `
-  "\{'budgets': [{budget}], 'families': [{families.join(", ")}]}".replace("'", "\"")
-}
-
-fn members(nodes: [Node], at: Size) -> Text {
-  node = nodes[at]
-  var text = "'name': 'n{at}', 'faults': [{node.bugs.map(bug_json).join(", ")}], 'abilities': \{"
-  text += "'pictures': [\{'codec': 'h264', 'max_width': {node.max_width}, 'max_height': 720, "
-  text += "'max_frame_rate': 50}], 'subtitles': ['{node.format.name}'], "
-  text += "'sounds': [\{'codec': 'aac', 'max_channels': {node.max_channels}}]}"
-  if node.limit is some(limit) { text += ", 'limits': \{'pool': {limit}}" }
-  if node.parent is some(parent) and parent != node.family { text += ", 'inherits': 'n{parent}'" }
-  text
-}
-
-fn bug_json(bug: Bug) -> Text {
-  var text = "\{'name': '{bug.name}', 'since': '1.{bug.since}', 'fixed_in': '1.{bug.fixed_in}', "
-  if bug.needs_subtitles { text += "'subtitle': \{}, " }
-  text += "'picture': \{'width': \{'min': {bug.min_width}}}, "
-  text + "'sound': \{'channels': \{'min': {bug.min_channels}}}}"
+fn has_bug(version: Size?, bug: Bug) -> Bool {
+  version is not some(known) or (bug.since else 0) <= known < (bug.fixed_in else 99)
 }
 
 // Returns a node's position and then those of its ancestors, nearest first.
@@ -158,44 +68,85 @@ fn lineage(nodes: [Node], at: Size) -> List<Size> {
   line
 }
 
+// Returns why the tracks would fail on any of some sets, each given by its lineage. A budget is
+// reported once, with the lowest limit.
 fn complaints(
-  nodes: [Node],
-  at: Size,
-  version: Int?,
+  pools: [Pool],
+  lines: [List<Node>],
+  version: Size?,
   title: Title,
   tracks: Combination,
-) -> List<Text> {
-  line = lineage(nodes, at).map(each => nodes[each])
-  width = Int(title.pictures[tracks.picture].width)
-  channels = Int(title.sounds[tracks.sound].channels)
-  var found = List<Text>()
-  if line.all(node => node.max_width < width) { found.push("unsupported_picture") }
-  if line.all(node => node.max_channels < channels) { found.push("unsupported_sound") }
-  if tracks.subtitle is some(shown)
-      and line.all(node => node.format != title.subtitles[shown].format) {
-    found.push("unsupported_subtitle")
+) -> Set<Text> {
+  picture = title.pictures[tracks.picture]
+  sound = title.sounds[tracks.sound]
+  seen = picture_facts(picture)
+  heard = sound_facts(sound)
+  subtitle = tracks.subtitle.map(at => subtitle_facts(title.subtitles[at]))
+
+  var found = Set<Text>()
+  for line in lines {
+    if not line.any(node => node.screens.any(screen => shows(screen, picture))) {
+      found.add("unsupported_picture")
+    }
+
+    speakers = line.flat_map(node => node.speakers)
+    if not speakers.any(
+      each => each.codec == sound.codec.name and each.channels >= sound.channels
+    ) {
+      found.add("unsupported_sound")
+    }
+
+    if subtitle is some(shown) and not line.any(node => node.formats.has(shown.names["formats"])) {
+      found.add("unsupported_subtitle")
+    }
+
+    for bug in line.flat_map(node => node.bugs) {
+      if not has_bug(version, bug) { continue }
+      if bug.subtitle is not none and subtitle is none { continue }
+      if subtitle is some(shown) and not passes(shown, bug.subtitle) { continue }
+      if passes(seen, bug.picture) and passes(heard, bug.sound) { found.add(bug.name) }
+    }
   }
 
-  cost = 1 + 2 * Int(width == 3840) + 2 * Int(channels == 6) + Int(tracks.subtitle is not none)
-  if line.filter_map(node => node.limit).first() is some(limit) and cost > limit {
-    found.push("pool")
-  }
-
-  for bug in line.flat_map(node => node.bugs) {
-    if version is some(known) and not bug.since <= known < bug.fixed_in { continue }
-    if bug.needs_subtitles and tracks.subtitle is none { continue }
-    if width >= bug.min_width and channels >= bug.min_channels { found.push(bug.name) }
+  for pool in pools {
+    var cost = points(seen, pool.pictures) + points(heard, pool.sounds)
+    if subtitle is some(shown) { cost += points(shown, pool.subtitles) }
+    if pool.counts_kbps { cost += picture.kbps + sound.kbps }
+    if lines.filter_map(line => nearest_limit(line, pool)).min() is some(limit) and cost > limit {
+      found.add("{pool.name}: {cost} of {limit}")
+    }
   }
 
   found
 }
 
+fn nearest_limit(line: [Node], pool: Pool) -> Int? {
+  for node in line {
+    if node.limits.has(pool.name) { return node.limits[pool.name] }
+  }
+
+  none
+}
+
+const scripts: List<Text> = ["hans", "hant", "latn"]
+const richest_first: List<Text> = ["dolby_vision", "hdr10_plus", "hdr10", "hlg", "sdr"]
+
+fn subtags(tag: Str) -> List<Text> {
+  tag.lower_ascii().replace("_", "-").split('-').map(subtag => copy subtag)
+}
+
+fn is_same_language(a: Str, b: Str) -> Bool {
+  both = subtags(a) + subtags(b)
+  subtags(a)[0] == subtags(b)[0] and scripts.count(script => both.has(script)) <= 1
+}
+
 fn language_place(wishes: [Text], tag: Str) -> Int {
-  wishes.find_where(wish => wish[..2] == tag[..2]) else 9
+  wishes.find_where(wish => is_same_language(wish, tag)) else 9
 }
 
 fn dialect_place(wishes: [Text], tag: Str) -> Int {
-  wishes.find_where(wish => tag.starts_with(wish)) else 9
+  has = subtags(tag)
+  wishes.find_where(wish => subtags(wish).all(subtag => has.has(subtag))) else 9
 }
 
 // Returns what the combination sorts by, or none if the viewer wouldn't accept it.
@@ -212,7 +163,7 @@ fn sort_key(title: Title, wishes: Preferences, tracks: Combination) -> List<Int>
     reads = if wishes.subtitle_languages.is_empty() { heard } else { wishes.subtitle_languages }
     place = language_place(reads, shown.language)
     if shown.kind == :forced {
-      if shown.language[..2] != sound.language[..2] { return none }
+      if not is_same_language(shown.language, sound.language) { return none }
       subtitle_key[0] = 1
     } else {
       if wishes.subtitles == :off or (place == 9 and not reads.is_empty()) { return none }
@@ -225,7 +176,7 @@ fn sort_key(title: Title, wishes: Preferences, tracks: Combination) -> List<Int>
 
   var key: List<Int> = [
     language_place(heard, sound.language),
-    Int(sound.language[..2] != title.sounds[0].language[..2]),
+    Int(not is_same_language(sound.language, title.sounds[0].language)),
   ]
   key.push(
     Int(if wishes.description == :off { sound.is_described } else { not sound.is_described })
@@ -233,7 +184,9 @@ fn sort_key(title: Title, wishes: Preferences, tracks: Combination) -> List<Int>
   key.extend(subtitle_key)
   key.push(dialect_place(heard, sound.language))
   if wishes.priority == :sound { key.push(-Int(sound.channels)) }
-  for measure in [picture.width, picture.frame_rate, sound.channels, picture.kbps, sound.kbps] {
+  key.push(-Int(picture.width) * picture.height)
+  key.push(richest_first.find(picture.range.name) else panic("every range is listed"))
+  for measure in [picture.frame_rate, sound.channels, picture.kbps, sound.kbps] {
     key.push(-Int(measure))
   }
 
@@ -256,55 +209,111 @@ fn acceptable_in_order(title: Title, wishes: Preferences) -> List<Combination> {
   keyed.map(pair => pair.1)
 }
 
+fn missing(title: Title, wishes: Preferences) -> List<Text> {
+  heard = wishes.sound_languages
+  reads = if wishes.subtitle_languages.is_empty() { heard } else { wishes.subtitle_languages }
+  described = title.sounds.filter(sound => sound.is_described).map(sound => sound.language)
+  full = title.subtitles.filter(shown => shown.kind != :forced).map(shown => shown.language)
+
+  var found = List<Text>()
+  if title.pictures.is_empty() { found.push("picture") }
+  if title.sounds.is_empty() { found.push("sound") }
+  if wishes.description == :required and not has_one_for(heard, described) {
+    found.push("required_description")
+  }
+
+  if wishes.subtitles == :required and not has_one_for(reads, full) {
+    found.push("required_subtitles")
+  }
+
+  found
+}
+
+fn has_one_for(wishes: [Text], tags: [Text]) -> Bool {
+  tags.any(tag => wishes.is_empty() or language_place(wishes, tag) < 9)
+}
+
 fn label(reason: Reason) -> Text {
   match reason {
     :unsupported_picture => "unsupported_picture"
     :unsupported_sound => "unsupported_sound"
     :unsupported_subtitle => "unsupported_subtitle"
-    :over_budget(over) => over.budget
+    :over_budget(over) => "{over.budget}: {over.cost} of {over.limit}"
     :fault(name) => name
   }
 }
 
-test "the library agrees with a plain model" (seed: u64) {
+// Asks about each family and model of one catalog, and counts the kinds of answer in `tally`.
+fn compare(seed: u64, edit tally: Map<Text, Int>) {
   var rng = random.new(seed)
-  nodes = draw_nodes(edit rng)
-  catalog = playable.compile(catalog_json(nodes))
+  palette = drawing.draw_palette(edit rng)
+  pools = palette.draw_pools(edit rng)
+  nodes = palette.draw_nodes(edit rng, pools)
+  catalog = playable.compile(drawing.catalog_json(pools, nodes))
   for at, node in nodes {
-    title = draw_title(edit rng)
-    wishes = draw_wishes(edit rng)
-    version: Int? = if rng.below(6) == 0 { none } else { 8 + rng.below(5) }
-    count = 1 + rng.below(4)
+    title = palette.draw_title(edit rng)
+    wishes = palette.draw_wishes(edit rng)
+    (version, software) = drawing.draw_software(edit rng)
+    count = drawing.pick(edit rng, [1, 2, 3, 4, 999])
 
     // No model has a family's name, so that stands for an unknown one, which may be anything below.
-    var suspects: List<Size> = [at]
+    is_listed = node.family != at
+    var lines = List<List<Node>>()
     for other in 0..nodes.size {
-      if node.family == at and lineage(nodes, other).has(at) { suspects.push(other) }
+      line = lineage(nodes, other)
+      if other == at or (not is_listed and line.has(at)) {
+        lines.push(line.map(each => nodes[each]))
+      }
     }
 
     var choices = List<Combination>()
     var passed_over = List<(Combination, Int, Set<Text>)>()
     var better = 0
     for tracks in acceptable_in_order(title, wishes) {
-      found =
-        Set.of(suspects.flat_map(suspect => complaints(nodes, suspect, version, title, tracks)))
-      if not found.is_empty() {
-        passed_over.push((tracks, choices.size, found))
-      } else if choices.size < count {
+      if choices.size == count { break }
+      found = complaints(pools, lines, version, title, tracks)
+      if found.is_empty() {
         choices.push(tracks)
         better = passed_over.size
+      } else {
+        passed_over.push((tracks, choices.size, found))
       }
     }
 
     if not choices.is_empty() { passed_over.truncate(better) }
 
-    software = version.map(known => "1.{known}") else "unknown"
-    device = Device { family: "n{node.family}", model: "n{at}", software }
-    answer = playable.choose(catalog, device, title, wishes, count).answer
+    device = Device { family: nodes[node.family].name, model: node.name, software }
+    selection = playable.choose(catalog, device, title, wishes, count)
+    answer = selection.answer
     expect answer.choices == choices
     expect answer.ruled_out.map(
       each => (each.combination, Int(each.choices_ahead), Set.of(each.reasons.map(label)))
     ) == passed_over
+    expect answer.lacks.map(lack => copy lack.name) == missing(title, wishes)
     expect answer.lacks.is_empty() == (choices.size + passed_over.size > 0)
+    expect selection.is_model_listed == is_listed
+    expect selection.is_software_known == (version is not none)
+
+    if choices.size > 1 {
+      tally.increment(if is_listed { "listed" } else { "unknown" })
+    }
+
+    for lack in answer.lacks { tally.increment(lack.name) }
+    for kind in Set.of(passed_over.flat_map(each => each.2.map(text => text.cut(' ').0))) {
+      tally.increment(kind)
+    }
   }
+}
+
+test "the library agrees with a plain model" (seed: u64) {
+  var tally = Map<Text, Int>()
+  compare(seed, edit tally)
+}
+
+// Random televisions that played nothing, or everything, would agree with almost any model.
+test "the comparison meets every kind of answer often" {
+  var tally = Map<Text, Int>()
+  for seed in 0..400 { compare(u64(seed), edit tally) }
+  expect tally.size == 11
+  expect tally.all((_, times) => times >= 40)
 }
