@@ -21,10 +21,19 @@ pub fn is_same(a: Str, b: Str) -> Bool {
   a_script.equals_no_case_ascii(b_script)
 }
 
-// A script is a subtag of four letters, straight after the language.
+// A script is a subtag of four letters. Only extended language subtags, which have three, can come
+// between it and the language, as in "zh-cmn-Hans".
 fn script(rest: Str) -> Str? {
-  (subtag, _) = split_first(rest)
-  if subtag.size == 4 and subtag.bytes.all(c => c.is_letter()) { subtag } else { none }
+  var left = rest
+  loop {
+    (subtag, after) = split_first(left)
+    if not subtag.bytes.all(c => c.is_letter()) { return none }
+    if subtag.size != 3 {
+      return if subtag.size == 4 { subtag } else { none }
+    }
+
+    left = after
+  }
 }
 
 // Whether a tag has all that the wish asks for, as "en-GB" has for "en" but not for "en-US".

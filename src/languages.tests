@@ -10,6 +10,15 @@ test "scripts differ only if both are named" {
   expect is_same("de-1901", "de-1996")
 }
 
+test "a script may follow an extended language subtag" {
+  expect not is_same("zh-cmn-Hans", each("zh-Hant", "zh-yue-Hant-HK", "zh_cmn_hant"))
+  expect is_same("zh-cmn-Hans", each("zh", "zh-Hans", "zh-cmn", "zh-cmn-TW"))
+}
+
+test "a private subtag of four letters isn't a script" {
+  expect is_same("en-Latn", each("en-x-hard", "en-GB-x-hard", "en-419-oxen"))
+}
+
 test "a dialect has each subtag of the wish" {
   expect is_dialect_of("zh-Hant-TW", each("zh", "zh_tw", "zh-Hant"))
   expect not is_dialect_of(each("pt", "pt-PT", "br-PT"), "pt-BR")

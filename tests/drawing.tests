@@ -90,6 +90,7 @@ const tag_groups: List<List<Text>> = [
   ["en", "en-GB", "en-US", "cy"],
   ["EN_gb", "en-GB", "en", "enm", "en-Latn-GB", ""],
   ["zh", "zh-Hans", "zh_hant", "zh-Hant-TW", "zh-TW", "en"],
+  ["zh-cmn", "zh-cmn-Hans", "zh-yue-Hant", "zh-Hans", "zh-Hant"],
 ]
 
 pub fn pick<T: Copy>(edit rng: Rng, choices: [T]) -> T { choices[rng.below(choices.size)] }
