@@ -25,12 +25,41 @@ pub data Abilities {
 
 pub Abilities is Json
 
+// The claims use these four, and never the code below, so that a slip there can't change a claim.
+
+spec fn PictureAbility.falls_short_of(self, picture: Picture) -> Bool {
+  @codec != picture.codec
+    or @max_width < picture.width
+    or @max_height < picture.height
+    or @max_frame_rate < picture.frame_rate
+    or @max_bit_depth < picture.bit_depth
+    or every range in @ranges { range != picture.range }
+}
+
+pub spec fn Abilities.lacks_picture(self, picture: Picture) -> Bool {
+  every ability in @pictures { ability.falls_short_of(picture) }
+}
+
+pub spec fn Abilities.lacks_sound(self, sound: Sound) -> Bool {
+  every ability in @sounds {
+    ability.codec != sound.codec or ability.max_channels < sound.channels
+  }
+}
+
+pub spec fn Abilities.lacks_subtitle(self, subtitle: Subtitle) -> Bool {
+  every format in @subtitles { format != subtitle.format }
+}
+
 // One ability has to cover the whole picture: 4K at 30 and HD at 60 don't make 4K at 60.
 pub fn Abilities.decodes_picture(self, picture: Picture) -> Bool {
+  claim result != @lacks_picture(picture)
+
   @pictures.any(ability => ability.covers(picture))
 }
 
 fn PictureAbility.covers(self, picture: Picture) -> Bool {
+  claim result != @falls_short_of(picture)
+
   picture.codec == @codec
     and picture.width <= @max_width
     and picture.height <= @max_height
@@ -40,10 +69,14 @@ fn PictureAbility.covers(self, picture: Picture) -> Bool {
 }
 
 pub fn Abilities.decodes_sound(self, sound: Sound) -> Bool {
+  claim result != @lacks_sound(sound)
+
   @sounds.any(ability => sound.codec == ability.codec and sound.channels <= ability.max_channels)
 }
 
 pub fn Abilities.decodes_subtitle(self, subtitle: Subtitle) -> Bool {
+  claim result != @lacks_subtitle(subtitle)
+
   @subtitles.has(subtitle.format)
 }
 

@@ -24,13 +24,12 @@ pub Budget is Json
 // What `cost` has to return, for claims.
 pub spec fn Budget.total(self, mix: Mix) -> Int {
   bitrate = if @counts_kbps { Int(mix.picture.kbps) + mix.sound.kbps } else { 0 }
-  picture = @pictures.filter(cost => cost.when.matches(mix.picture)).sum(cost => cost.points)
-  sound = @sounds.filter(cost => cost.when.matches(mix.sound)).sum(cost => cost.points)
+  picture =
+    @pictures.sum(cost => if cost.when.excludes(mix.picture) { 0 } else { Int(cost.points) })
+  sound = @sounds.sum(cost => if cost.when.excludes(mix.sound) { 0 } else { Int(cost.points) })
   shown = mix.subtitle else return bitrate + picture + sound
-  bitrate
-    + picture
-    + sound
-    + @subtitles.filter(cost => cost.when.matches(shown)).sum(cost => cost.points)
+  subtitle = @subtitles.sum(cost => if cost.when.excludes(shown) { 0 } else { Int(cost.points) })
+  bitrate + picture + sound + subtitle
 }
 
 // Returns what the tracks cost together.

@@ -22,12 +22,28 @@ pub data Fault {
 
 pub Fault is Json
 
+// The claims use these three, and never the code below, so that a slip there can't change a claim.
+
+// The only ways for software to escape a fault are to be known to be too old for it, or to have the
+// fix.
+spec fn Fault.spares_software(self, software: Version?) -> Bool {
+  software is some(known)
+    and ((@since is some(start) and known < start) or (@fixed_in is some(end) and known >= end))
+}
+
+spec fn Fault.spares_tracks(self, mix: Mix) -> Bool {
+  @picture.excludes(mix.picture)
+    or @sound.excludes(mix.sound)
+    or (@subtitle is some(filter) and (mix.subtitle is not some(shown) or filter.excludes(shown)))
+}
+
+pub spec fn Fault.strikes(self, software: Version?, mix: Mix) -> Bool {
+  not @spares_software(software) and not @spares_tracks(mix)
+}
+
 // Software whose version isn't known may have any fault.
 pub fn Fault.affects(self, software: Version?) -> Bool {
-  // The only ways to escape a fault are to be known to be too old for it, or to have the fix.
-  claim result
-    != (software is some(known)
-      and ((@since is some(start) and known < start) or (@fixed_in is some(end) and known >= end)))
+  claim result != @spares_software(software)
 
   version = software else return true
   if @since is some(first) and version < first { return false }
@@ -35,6 +51,8 @@ pub fn Fault.affects(self, software: Version?) -> Bool {
 }
 
 pub fn Fault.is_triggered_by(self, mix: Mix) -> Bool {
+  claim result != @spares_tracks(mix)
+
   @picture.matches(mix.picture)
     and @sound.matches(mix.sound)
     and (@subtitle is not some(filter) or (mix.subtitle is some(shown) and filter.matches(shown)))

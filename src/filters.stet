@@ -32,7 +32,37 @@ pub PictureFilter is Json
 pub SoundFilter is Json
 pub SubtitleFilter is Json
 
+// The claims use `excludes`, and never `matches`, so that a slip in the code can't change a claim.
+
+spec fn Bounds.excludes(self, value: Int) -> Bool { value < @min or value > @max }
+
+spec fn leaves_out<T: Exact>(listed: [T], value: T) -> Bool {
+  listed.size > 0 and every each in listed { each != value }
+}
+
+pub spec fn PictureFilter.excludes(self, picture: Picture) -> Bool {
+  leaves_out(@codecs, picture.codec)
+    or leaves_out(@ranges, picture.range)
+    or @width.excludes(picture.width)
+    or @height.excludes(picture.height)
+    or @frame_rate.excludes(picture.frame_rate)
+    or @bit_depth.excludes(picture.bit_depth)
+    or @kbps.excludes(picture.kbps)
+}
+
+pub spec fn SoundFilter.excludes(self, sound: Sound) -> Bool {
+  leaves_out(@codecs, sound.codec)
+    or @channels.excludes(sound.channels)
+    or @kbps.excludes(sound.kbps)
+}
+
+pub spec fn SubtitleFilter.excludes(self, subtitle: Subtitle) -> Bool {
+  leaves_out(@formats, subtitle.format)
+}
+
 pub fn PictureFilter.matches(self, picture: Picture) -> Bool {
+  claim result != @excludes(picture)
+
   (@codecs.is_empty() or @codecs.has(picture.codec))
     and (@ranges.is_empty() or @ranges.has(picture.range))
     and @width.has(picture.width)
@@ -43,11 +73,15 @@ pub fn PictureFilter.matches(self, picture: Picture) -> Bool {
 }
 
 pub fn SoundFilter.matches(self, sound: Sound) -> Bool {
+  claim result != @excludes(sound)
+
   (@codecs.is_empty() or @codecs.has(sound.codec))
     and @channels.has(sound.channels)
     and @kbps.has(sound.kbps)
 }
 
 pub fn SubtitleFilter.matches(self, subtitle: Subtitle) -> Bool {
+  claim result != @excludes(subtitle)
+
   @formats.is_empty() or @formats.has(subtitle.format)
 }

@@ -36,9 +36,9 @@ pub Reason is Shown {
 }
 
 pub spec fn Profile.decodes(self, mix: Mix) -> Bool {
-  @abilities.decodes_picture(mix.picture)
-    and @abilities.decodes_sound(mix.sound)
-    and (mix.subtitle is not some(shown) or @abilities.decodes_subtitle(shown))
+  not @abilities.lacks_picture(mix.picture)
+    and not @abilities.lacks_sound(mix.sound)
+    and not (mix.subtitle is some(shown) and @abilities.lacks_subtitle(shown))
 }
 
 pub spec fn Profile.affords(self, mix: Mix) -> Bool {
@@ -46,7 +46,7 @@ pub spec fn Profile.affords(self, mix: Mix) -> Bool {
 }
 
 pub spec fn Profile.avoids_faults(self, software: Version?, mix: Mix) -> Bool {
-  every fault in @faults { not (fault.affects(software) and fault.is_triggered_by(mix)) }
+  every fault in @faults { not fault.strikes(software, mix) }
 }
 
 pub spec fn Profile.plays(self, software: Version?, mix: Mix) -> Bool {
@@ -56,15 +56,13 @@ pub spec fn Profile.plays(self, software: Version?, mix: Mix) -> Bool {
 // Whether a reason is true of the tracks on this television.
 pub spec fn Profile.bears_out(self, software: Version?, mix: Mix, reason: Reason) -> Bool {
   match reason {
-    :unsupported_picture => not @abilities.decodes_picture(mix.picture)
-    :unsupported_sound => not @abilities.decodes_sound(mix.sound)
-    :unsupported_subtitle => mix.subtitle is some(shown) and not @abilities.decodes_subtitle(shown)
+    :unsupported_picture => @abilities.lacks_picture(mix.picture)
+    :unsupported_sound => @abilities.lacks_sound(mix.sound)
+    :unsupported_subtitle => mix.subtitle is some(shown) and @abilities.lacks_subtitle(shown)
     :over_budget(over) => over.cost > over.limit and any budget, limit in @limits {
       budget.name == over.budget and budget.total(mix) == over.cost and limit == over.limit
     }
-    :fault(name) => any fault in @faults {
-      fault.name == name and fault.affects(software) and fault.is_triggered_by(mix)
-    }
+    :fault(name) => any fault in @faults { fault.name == name and fault.strikes(software, mix) }
   }
 }
 
