@@ -53,6 +53,10 @@ export fn choose(
     )
   }
 
+  claim if succeeds {
+    result.is_software_known == versions.is_readable(device.software)
+  }
+
   // Nobody who requires subtitles or description goes without them, or can't understand them.
   claim if succeeds and wishes.subtitles == :required {
     every tracks in result.answer.choices {

@@ -81,6 +81,13 @@ test "an unknown model isn't given what only some models have" {
   expect not selection.is_model_listed and selection.is_software_known
 }
 
+test "software is known only if its version can be read" {
+  is_known = each(true, false)
+  software = if is_known { each("3.1", "0") } else { each("3.1-beta", "3.", "v3", "") }
+  selection = choose(compile(example), aurora("A50", software), film, Preferences {}, 1)
+  expect selection.is_software_known == is_known and selection.is_model_listed
+}
+
 test "an unknown family is refused" {
   expect ask(
     Device { family: "other", model: "A50", software: "4" },

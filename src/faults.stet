@@ -28,7 +28,8 @@ pub Fault is Json
 // fix.
 spec fn Fault.spares_software(self, software: Version?) -> Bool {
   software is some(known)
-    and ((@since is some(start) and known < start) or (@fixed_in is some(end) and known >= end))
+    and ((@since is some(start) and known.is_before(start))
+      or (@fixed_in is some(end) and not known.is_before(end)))
 }
 
 spec fn Fault.spares_tracks(self, mix: Mix) -> Bool {

@@ -3,6 +3,7 @@
 // Trailing zeros aren't kept, so comparing the lists compares the versions: 3 is 3.0, and 3.9 comes
 // before 3.10.
 pub type Version { numbers: List<u64> }
+  claim @numbers.last() != 0
 
 pub Version is Ordered
 
@@ -18,8 +19,40 @@ pub Version is FromText {
   fn read(text: Str) -> Version? { parse(text) }
 }
 
+// A missing number is zero.
+pub spec fn Version.number(self, at: Int) -> Int { @numbers.get(at) else 0 }
+
+// Whether the version is the earlier one at the first number where the two differ.
+pub spec fn Version.is_before(self, other: Version) -> Bool {
+  any at in 0..other.numbers.size {
+    @number(at) < other.number(at)
+      and every earlier in 0..at { @number(earlier) == other.number(earlier) }
+  }
+}
+
+pub proof fn compare_number_by_number(a: Version, b: Version) {
+  about a.is_before(b)
+  claim (a < b) == a.is_before(b)
+}
+
+spec fn is_number(part: [u8]) -> Bool {
+  part.size > 0 and (every c in part { '0' <= c <= '9' }) and value_of_digits(part, 10) < 1 << 64
+}
+
+pub spec fn is_readable(text: Str) -> Bool {
+  every part in text.bytes.parts('.') { is_number(part) }
+}
+
 // Returns none for anything else, such as "3.1-beta", whose place in the order would be a guess.
 pub fn parse(text: Str) -> Version? {
+  spec parts = text.bytes.parts('.')
+
+  claim (result is not none) == is_readable(text)
+  claim if result is some(version) {
+    version.numbers.size <= parts.size
+      and every at, part in parts { version.number(at) == value_of_digits(part, 10) }
+  }
+
   var numbers = List<u64>()
   for part in text.split('.') { numbers.push(try part.to_u64()) }
 
