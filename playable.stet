@@ -63,7 +63,7 @@ export fn choose(
       tracks.subtitle is some(at)
         and title.subtitles.get(at) is some(shown)
         and shown.kind != :forced
-        and languages.accepts(wishes.reading_languages(), shown.language)
+        and not languages.is_foreign(wishes.languages_read(), shown.language)
     }
   }
 
@@ -71,7 +71,7 @@ export fn choose(
     every tracks in result.answer.choices {
       title.sounds.get(tracks.sound) is some(sound)
         and sound.is_described
-        and languages.accepts(wishes.sound_languages, sound.language)
+        and not languages.is_foreign(wishes.sound_languages, sound.language)
     }
   }
 

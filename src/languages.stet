@@ -3,8 +3,45 @@
 
 const separators = ascii_set("-_")
 
+// The claims use these spec functions, and never the code below them.
+
+spec fn first_subtag(tag: [u8]) -> [u8] {
+  tag[..tag.find_where(c => c == '-' or c == '_') else tag.size]
+}
+
+spec fn after_first_subtag(tag: [u8]) -> [u8] { tag[min(first_subtag(tag).size + 1, tag.size)..] }
+
+spec fn has_letters(subtag: [u8], count: Int) -> Bool {
+  subtag.size == count and every c in subtag { 'a' <= c <= 'z' or 'A' <= c <= 'Z' }
+}
+
+// The script that the subtags after a language name, which is empty if they name none.
+spec fn script_in(rest: [u8]) -> [u8] {
+  decreases rest.size
+
+  if has_letters(first_subtag(rest), 3) { return script_in(after_first_subtag(rest)) }
+  if has_letters(first_subtag(rest), 4) { first_subtag(rest) } else { [] }
+}
+
+// Whether two tags begin with different languages, or name different scripts.
+pub spec fn differ(a: [u8], b: [u8]) -> Bool {
+  opaque
+
+  a_script = script_in(after_first_subtag(a))
+  b_script = script_in(after_first_subtag(b))
+  not first_subtag(a).equals_no_case_ascii(first_subtag(b))
+    or (a_script.size > 0 and b_script.size > 0 and not a_script.equals_no_case_ascii(b_script))
+}
+
+// Whether the viewer listed some languages, and the tag is none of them.
+pub spec fn is_foreign(wishes: [Text], tag: Str) -> Bool {
+  wishes.size > 0 and every wish in wishes { differ(wish, tag) }
+}
+
 // Returns the first subtag, and the rest of the tag.
 fn split_first(tag: Str) -> (Str, Str) {
+  claim result.0.bytes == first_subtag(tag) and result.1.bytes == after_first_subtag(tag)
+
   at = tag.find_in(separators) else return (tag, "")
   (tag[..at], tag[at + 1..])
 }
@@ -12,6 +49,8 @@ fn split_first(tag: Str) -> (Str, Str) {
 // Whether someone who knows one could follow the other. The region doesn't matter, but the script
 // does if both name one.
 pub fn is_same(a: Str, b: Str) -> Bool {
+  claim result != differ(a, b)
+
   (a_language, a_rest) = split_first(a)
   (b_language, b_rest) = split_first(b)
   if not a_language.equals_no_case_ascii(b_language) { return false }
@@ -24,8 +63,13 @@ pub fn is_same(a: Str, b: Str) -> Bool {
 // A script is a subtag of four letters. Only extended language subtags, which have three, can come
 // between it and the language, as in "zh-cmn-Hans".
 fn script(rest: Str) -> Str? {
+  claim (result else "").bytes == script_in(rest) and result != ""
+
   var left = rest
   loop {
+    invariant script_in(left) == script_in(rest)
+    decreases left.size
+
     (subtag, after) = split_first(left)
     if not subtag.bytes.all(c => c.is_letter()) { return none }
     if subtag.size != 3 {
@@ -45,6 +89,8 @@ pub fn is_dialect_of(tag: Str, wish: Str) -> Bool {
 
 // An empty list of wishes accepts any language.
 pub fn accepts(wishes: [Text], tag: Str) -> Bool {
+  claim result != is_foreign(wishes, tag)
+
   wishes.is_empty() or wishes.any(wish => is_same(wish, tag))
 }
 
