@@ -1,8 +1,9 @@
 // Goes down a viewer's ranking, and sorts what plays from what doesn't.
 
+import ./order { standing }
 import ./preferences { Preferences }
 import ./profiles { Profile, Reason }
-import ./ranking { is_acceptable, rank_of }
+import ./ranking { is_acceptable }
 import ./tracks { Combination, Title }
 import ./versions { Version }
 
@@ -48,7 +49,7 @@ spec fn RuledOut.is_justified(self, profile: Profile, software: Version?, title:
 spec fn are_in_order(choices: [Combination], title: Title, wishes: Preferences) -> Bool {
   (every tracks in choices { title.has(tracks) }) and every i in 0..choices.size {
     every j in i..choices.size {
-      rank_of(title, wishes, choices[i]) <= rank_of(title, wishes, choices[j])
+      standing(title, wishes, choices[i]) <= standing(title, wishes, choices[j])
     }
   }
 }
@@ -69,7 +70,7 @@ pub fn choose(
   claim every tracks: Combination {
     if can_offer(profile, software, title, wishes, tracks) and not result.choices.has(tracks) {
       result.choices.size == count and every chosen in result.choices {
-        rank_of(title, wishes, chosen) <= rank_of(title, wishes, tracks)
+        standing(title, wishes, chosen) <= standing(title, wishes, tracks)
       }
     }
   }
@@ -79,7 +80,7 @@ pub fn choose(
     if is_acceptable(title, wishes, tracks)
         and not result.choices.has(tracks)
         and (result.choices.is_empty() or any chosen in result.choices {
-          rank_of(title, wishes, tracks) < rank_of(title, wishes, chosen)
+          standing(title, wishes, tracks) < standing(title, wishes, chosen)
         }) {
       any each in result.ruled_out { each.combination == tracks }
     }
@@ -91,7 +92,7 @@ pub fn choose(
     invariant choices.size <= count and are_in_order(choices, title, wishes)
     invariant every chosen in choices {
       every later in at..candidates.size {
-        rank_of(title, wishes, chosen) <= candidates[later].rank
+        standing(title, wishes, chosen) <= standing(title, wishes, candidates[later].combination)
       }
     }
 
@@ -109,7 +110,7 @@ pub fn choose(
     // What's been ruled out since the last choice is no better than any choice.
     invariant every each in ruled_out {
       each.choices_ahead < choices.size or every chosen in choices {
-        rank_of(title, wishes, chosen) <= rank_of(title, wishes, each.combination)
+        standing(title, wishes, chosen) <= standing(title, wishes, each.combination)
       }
     }
 

@@ -38,6 +38,23 @@ pub spec fn is_foreign(wishes: [Text], tag: Str) -> Bool {
   wishes.size > 0 and every wish in wishes { differ(wish, tag) }
 }
 
+spec fn meets_in_full(tag: Str, wish: Str) -> Bool {
+  opaque
+
+  not differ(tag, wish) and every wanted in wish.split_in(separators) {
+    any subtag in tag.split_in(separators) { subtag.equals_no_case_ascii(wanted) }
+  }
+}
+
+// How many wishes come before the first that the tag's language meets.
+pub spec fn language_place(wishes: [Text], tag: Str) -> Int {
+  wishes.find_where(wish => not differ(wish, tag)) else wishes.size
+}
+
+pub spec fn dialect_place(wishes: [Text], tag: Str) -> Int {
+  wishes.find_where(wish => meets_in_full(tag, wish)) else wishes.size
+}
+
 // Returns the first subtag, and the rest of the tag.
 fn split_first(tag: Str) -> (Str, Str) {
   claim result.0.bytes == first_subtag(tag) and result.1.bytes == after_first_subtag(tag)
@@ -82,6 +99,8 @@ fn script(rest: Str) -> Str? {
 
 // Whether a tag has all that the wish asks for, as "en-GB" has for "en" but not for "en-US".
 pub fn is_dialect_of(tag: Str, wish: Str) -> Bool {
+  claim result == meets_in_full(tag, wish)
+
   is_same(tag, wish) and wish.split_in(separators).all(wanted => {
     tag.split_in(separators).any(subtag => subtag.equals_no_case_ascii(wanted))
   })
@@ -96,10 +115,14 @@ pub fn accepts(wishes: [Text], tag: Str) -> Bool {
 
 // Returns the position of the first wish for the tag's language, or the list's size if it has none.
 pub fn language_rank(wishes: [Text], tag: Str) -> Size {
+  claim result == language_place(wishes, tag)
+
   wishes.find_where(wish => is_same(wish, tag)) else wishes.size
 }
 
 // The same, for the first wish that the tag meets in full.
 pub fn dialect_rank(wishes: [Text], tag: Str) -> Size {
+  claim result == dialect_place(wishes, tag)
+
   wishes.find_where(wish => is_dialect_of(tag, wish)) else wishes.size
 }

@@ -1,6 +1,7 @@
 // Puts a title's combinations in the order that a viewer would like them, whatever would play.
 
 import ./languages
+import ./order { Standing, standing }
 import ./preferences { Preferences, Priority }
 import ./tracks { Combination, Picture, Sound, Subtitle, Title }
 
@@ -83,14 +84,24 @@ pub spec fn is_acceptable(title: Title, wishes: Preferences, tracks: Combination
   title.has(tracks) and wishes.accepts(title.mix(tracks))
 }
 
-pub spec fn rank_of(title: Title, wishes: Preferences, tracks: Combination) -> Rank {
-  require title.has(tracks)
-
-  mix = title.mix(tracks)
-  Rank {
-    fit: fit(title, wishes, mix.sound, mix.subtitle),
-    quality: quality(wishes.priority, mix.picture, mix.sound),
+spec fn Rank.standing(self) -> Standing {
+  (fit, subtitles, quality) = (@fit, @fit.subtitles, @quality)
+  Standing {
+    language: (fit.sound_language, fit.is_dub),
+    has_wrong_description: fit.has_wrong_description,
+    subtitles: (subtitles.tier, subtitles.language, subtitles.has_wrong_kind, subtitles.dialect),
+    dialect: fit.sound_dialect,
+    first_channels: quality.priority_channels,
+    picture: (quality.pixels, quality.range, quality.frame_rate),
+    channels: quality.channels,
+    bitrates: (quality.picture_kbps, quality.sound_kbps),
   }
+}
+
+// The fields of a rank are in the README's order.
+proof fn ranks_compare_as_standings(a: Rank, b: Rank) {
+  about a.standing(), b.standing()
+  claim (a < b) == (a.standing() < b.standing()) and (a == b) == (a.standing() == b.standing())
 }
 
 pub data Candidate { combination: Combination, rank: Rank }
@@ -98,7 +109,7 @@ pub data Candidate { combination: Combination, rank: Rank }
 spec fn are_valid(candidates: [Candidate], title: Title, wishes: Preferences) -> Bool {
   every each in candidates {
     is_acceptable(title, wishes, each.combination)
-      and each.rank == rank_of(title, wishes, each.combination)
+      and each.rank.standing() == standing(title, wishes, each.combination)
   }
 }
 
@@ -115,7 +126,10 @@ pub fn ranked(title: Title, wishes: Preferences) -> List<Candidate> {
   }
 
   claim every i in 0..result.size {
-    every j in i..result.size { result[i].rank <= result[j].rank }
+    every j in i..result.size {
+      standing(title, wishes, result[i].combination)
+        <= standing(title, wishes, result[j].combination)
+    }
   }
 
   var candidates = List<Candidate>()
@@ -176,7 +190,7 @@ fn with_each_picture(
     each.combination.sound == sound
       and each.combination.subtitle == subtitle
       and title.has(each.combination)
-      and each.rank == rank_of(title, wishes, each.combination)
+      and each.rank.standing() == standing(title, wishes, each.combination)
   }
 
   claim every tracks: Combination {

@@ -34,6 +34,17 @@ test "pictures rank by size, range, frame rate and then bitrate" {
     == "40- 30- 20- 10- 00-"
 }
 
+test "a picture's size is its width times its height" {
+  pictures: List<Picture> = [
+    Picture { ..hd, width: 1920, height: 800 },
+    Picture { ..hd, width: 1440, height: 1080 },
+    Picture { ..hd, width: 1080, height: 1920 },
+    Picture { ..hd, width: u32.max_value(), height: u32.max_value() },
+  ]
+  expect order(Title { pictures, sounds: [stereo], subtitles: [] }, Preferences {})
+    == "30- 20- 10- 00-"
+}
+
 test "surround sound beats a higher bitrate" {
   title = Title {
     pictures: [hd, Picture { ..hd, kbps: 9000 }],

@@ -1,0 +1,71 @@
+// The ranking as the README gives it, for claims. It shares nothing with the code in ranking.stet.
+
+import ./languages
+import ./preferences { Preferences }
+import ./tracks { Combination, DynamicRange, Mix, Title }
+
+// Where a combination stands. Less is better, and an earlier part outweighs all the later ones.
+pub spec data Standing {
+  language: (Int, Bool),
+  has_wrong_description: Bool,
+  subtitles: (Int, Int, Bool, Int),
+  dialect: Int,
+  first_channels: Int,
+  picture: (Int, Int, Int),
+  channels: Int,
+  bitrates: (Int, Int),
+}
+
+pub Standing is Ordered
+
+spec fn richness(range: DynamicRange) -> Int {
+  match range {
+    :sdr => 0
+    :hlg => 1
+    :hdr10 => 2
+    :hdr10_plus => 3
+    :dolby_vision => 4
+  }
+}
+
+spec fn subtitle_standing(wishes: Preferences, mix: Mix) -> (Int, Int, Bool, Int) {
+  shown = mix.subtitle else return (2, 0, false, 0)
+  if shown.kind == :forced { return (1, 0, false, 0) }
+
+  (
+    0,
+    languages.language_place(wishes.languages_read(), shown.language),
+    shown.kind == if wishes.prefers_captions { :dialogue } else { :captions },
+    languages.dialect_place(wishes.languages_read(), shown.language),
+  )
+}
+
+pub spec fn standing(title: Title, wishes: Preferences, tracks: Combination) -> Standing {
+  opaque
+
+  require title.has(tracks)
+
+  mix = title.mix(tracks)
+  (picture, sound) = (mix.picture, mix.sound)
+  Standing {
+    language: (
+      languages.language_place(wishes.sound_languages, sound.language),
+      languages.differ(title.sounds[0].language, sound.language),
+    ),
+    has_wrong_description: if wishes.description == :off {
+      sound.is_described
+    } else {
+      not sound.is_described
+    },
+    subtitles: subtitle_standing(wishes, mix),
+    dialect: languages.dialect_place(wishes.sound_languages, sound.language),
+    first_channels: if wishes.priority == :picture { 0 } else { -Int(sound.channels) },
+    picture: (
+      -Int(picture.width) * picture.height,
+      -richness(picture.range),
+      -Int(picture.frame_rate),
+    ),
+    channels: -Int(sound.channels),
+    bitrates: (-Int(picture.kbps), -Int(sound.kbps)),
+  }
+}
