@@ -1,6 +1,6 @@
 // Goes down a viewer's ranking, and sorts what plays from what doesn't.
 
-import ./order { standing }
+import ./order { outranks }
 import ./preferences { Preferences }
 import ./profiles { Profile, Reason }
 import ./ranking { is_acceptable }
@@ -47,10 +47,32 @@ spec fn RuledOut.is_justified(self, profile: Profile, software: Version?, title:
 }
 
 spec fn are_in_order(choices: [Combination], title: Title, wishes: Preferences) -> Bool {
-  (every tracks in choices { title.has(tracks) }) and every i in 0..choices.size {
-    every j in i..choices.size {
-      standing(title, wishes, choices[i]) <= standing(title, wishes, choices[j])
-    }
+  every j in 0..choices.size {
+    every i in 0..j { outranks(title, wishes, choices[i], choices[j]) }
+  }
+}
+
+// Whether these are combinations that the viewer would accept, in order, and each says how many of
+// the choices outrank it.
+spec fn are_placed(
+  ruled_out: [RuledOut],
+  choices: [Combination],
+  title: Title,
+  wishes: Preferences,
+) -> Bool {
+  every j, each in ruled_out {
+    is_acceptable(title, wishes, each.combination)
+      and (every i in 0..j {
+        outranks(title, wishes, ruled_out[i].combination, each.combination)
+      })
+      and each.choices_ahead <= choices.size
+      and every at, chosen in choices {
+        if at < each.choices_ahead {
+          outranks(title, wishes, chosen, each.combination)
+        } else {
+          outranks(title, wishes, each.combination, chosen)
+        }
+      }
   }
 }
 
@@ -64,14 +86,19 @@ pub fn choose(
 ) -> Answer {
   claim every tracks in result.choices { can_offer(profile, software, title, wishes, tracks) }
   claim result.choices.size <= count and are_in_order(result.choices, title, wishes)
+  claim result.choices.all_distinct(tracks => tracks)
   claim every each in result.ruled_out { each.is_justified(profile, software, title) }
+  claim are_placed(result.ruled_out, result.choices, title, wishes)
 
-  // What plays is left out only to make room for choices that are at least as good.
+  // Nothing is reported that's worse than every choice.
+  claim result.choices.is_empty()
+    or every each in result.ruled_out { each.choices_ahead < result.choices.size }
+
+  // What plays is left out only to make room for choices that outrank it.
   claim every tracks: Combination {
     if can_offer(profile, software, title, wishes, tracks) and not result.choices.has(tracks) {
-      result.choices.size == count and every chosen in result.choices {
-        standing(title, wishes, chosen) <= standing(title, wishes, tracks)
-      }
+      result.choices.size == count
+        and every chosen in result.choices { outranks(title, wishes, chosen, tracks) }
     }
   }
 
@@ -79,9 +106,8 @@ pub fn choose(
   claim every tracks: Combination {
     if is_acceptable(title, wishes, tracks)
         and not result.choices.has(tracks)
-        and (result.choices.is_empty() or any chosen in result.choices {
-          standing(title, wishes, tracks) < standing(title, wishes, chosen)
-        }) {
+        and (result.choices.is_empty()
+          or any chosen in result.choices { outranks(title, wishes, tracks, chosen) }) {
       any each in result.ruled_out { each.combination == tracks }
     }
   }
@@ -90,10 +116,11 @@ pub fn choose(
   candidates = ranking.ranked(title, wishes)
   for at, candidate in candidates {
     invariant choices.size <= count and are_in_order(choices, title, wishes)
-    invariant every chosen in choices {
-      every later in at..candidates.size {
-        standing(title, wishes, chosen) <= standing(title, wishes, candidates[later].combination)
-      }
+    invariant are_placed(ruled_out, choices, title, wishes)
+    invariant every later in at..candidates.size {
+      tracks = candidates[later].combination
+      (every chosen in choices { outranks(title, wishes, chosen, tracks) })
+        and every each in ruled_out { outranks(title, wishes, each.combination, tracks) }
     }
 
     invariant every earlier in 0..at {
@@ -102,15 +129,6 @@ pub fn choose(
         choices.has(tracks)
       } else {
         any each in ruled_out { each.combination == tracks }
-      }
-    }
-
-    invariant every each in ruled_out { each.choices_ahead <= choices.size }
-
-    // What's been ruled out since the last choice is no better than any choice.
-    invariant every each in ruled_out {
-      each.choices_ahead < choices.size or every chosen in choices {
-        standing(title, wishes, chosen) <= standing(title, wishes, each.combination)
       }
     }
 

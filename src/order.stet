@@ -69,3 +69,31 @@ pub spec fn standing(title: Title, wishes: Preferences, tracks: Combination) -> 
     bitrates: (-Int(picture.kbps), -Int(sound.kbps)),
   }
 }
+
+// The order in the title: by sound, then by subtitles, with none last, and then by picture.
+pub spec fn is_earlier(a: Combination, b: Combination) -> Bool {
+  (a.sound, a.subtitle is none, a.subtitle else 0, a.picture)
+    < (b.sound, b.subtitle is none, b.subtitle else 0, b.picture)
+}
+
+// Whether the viewer is offered `a` before `b`.
+pub spec fn outranks(title: Title, wishes: Preferences, a: Combination, b: Combination) -> Bool {
+  opaque
+
+  title.has(a)
+    and title.has(b)
+    and (standing(title, wishes, a) < standing(title, wishes, b)
+      or (standing(title, wishes, a) == standing(title, wishes, b) and is_earlier(a, b)))
+}
+
+// Nothing outranks itself, so a list that's in order has no repeats. And there are no ties.
+pub proof fn one_outranks_the_other(
+  title: Title,
+  wishes: Preferences,
+  a: Combination,
+  b: Combination,
+) {
+  about outranks(title, wishes, a, b)
+  claim outranks(title, wishes, a, b)
+    == (title.has(a) and title.has(b) and a != b and not outranks(title, wishes, b, a))
+}

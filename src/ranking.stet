@@ -1,7 +1,7 @@
 // Puts a title's combinations in the order that a viewer would like them, whatever would play.
 
 import ./languages
-import ./order { Standing, standing }
+import ./order { Standing, is_earlier, outranks, standing }
 import ./preferences { Preferences, Priority }
 import ./tracks { Combination, Picture, Sound, Subtitle, Title }
 
@@ -117,6 +117,14 @@ spec fn lists(candidates: [Candidate], tracks: Combination) -> Bool {
   any each in candidates { each.combination == tracks }
 }
 
+spec fn follow_the_title(candidates: [Candidate]) -> Bool {
+  every j in 0..candidates.size {
+    every i in 0..j {
+      is_earlier(candidates[i].combination, candidates[j].combination)
+    }
+  }
+}
+
 // Returns every combination that the viewer would accept, best first. A tie goes to the earlier
 // sound, then the earlier subtitles, and then the earlier picture.
 pub fn ranked(title: Title, wishes: Preferences) -> List<Candidate> {
@@ -125,15 +133,16 @@ pub fn ranked(title: Title, wishes: Preferences) -> List<Candidate> {
     if is_acceptable(title, wishes, tracks) { lists(result, tracks) }
   }
 
-  claim every i in 0..result.size {
-    every j in i..result.size {
-      standing(title, wishes, result[i].combination)
-        <= standing(title, wishes, result[j].combination)
+  claim every j in 0..result.size {
+    every i in 0..j {
+      outranks(title, wishes, result[i].combination, result[j].combination)
     }
   }
 
   var candidates = List<Candidate>()
   for sound_at, sound in title.sounds {
+    invariant follow_the_title(candidates)
+    invariant every each in candidates { each.combination.sound < sound_at }
     invariant every tracks: Combination {
       if is_acceptable(title, wishes, tracks) and tracks.sound < sound_at {
         lists(candidates, tracks)
@@ -150,13 +159,19 @@ pub fn ranked(title: Title, wishes: Preferences) -> List<Candidate> {
 fn with_sound(title: Title, wishes: Preferences, sound: Size) -> List<Candidate> {
   require sound < title.sounds.size
   proved require wishes.accepts_sound(title.sounds[sound])
-  claim are_valid(result, title, wishes)
+  claim are_valid(result, title, wishes) and follow_the_title(result)
+  claim every each in result { each.combination.sound == sound }
   claim every tracks: Combination {
     if is_acceptable(title, wishes, tracks) and tracks.sound == sound { lists(result, tracks) }
   }
 
   var candidates = List<Candidate>()
   for at, subtitle in title.subtitles {
+    invariant follow_the_title(candidates)
+    invariant every each in candidates {
+      each.combination.sound == sound and each.combination.subtitle is some(shown) and shown < at
+    }
+
     invariant every tracks: Combination {
       if is_acceptable(title, wishes, tracks)
           and tracks.sound == sound
@@ -186,6 +201,7 @@ fn with_each_picture(
   subtitle: Size?,
 ) -> List<Candidate> {
   require sound < title.sounds.size, subtitle is not some(shown) or shown < title.subtitles.size
+  claim follow_the_title(result)
   claim every each in result {
     each.combination.sound == sound
       and each.combination.subtitle == subtitle
