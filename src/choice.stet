@@ -40,10 +40,22 @@ pub spec fn can_offer(
   is_acceptable(title, wishes, tracks) and profile.plays(software, title.mix(tracks))
 }
 
+// Whether it has all the reasons that are true, and no others.
 spec fn RuledOut.is_justified(self, profile: Profile, software: Version?, title: Title) -> Bool {
-  title.has(@combination)
-    and not @reasons.is_empty()
-    and every reason in @reasons { profile.bears_out(software, title.mix(@combination), reason) }
+  title.has(@combination) and not @reasons.is_empty() and every reason: Reason {
+    @reasons.has(reason) == profile.bears_out(software, title.mix(@combination), reason)
+  }
+}
+
+spec fn is_lacking(title: Title, wishes: Preferences, lack: Lack) -> Bool {
+  match lack {
+    :picture => title.pictures.size == 0
+    :sound => title.sounds.size == 0
+    :required_description => wishes.description == :required
+      and every sound in title.sounds { not wishes.is_described_by(sound) }
+    :required_subtitles => wishes.subtitles == :required
+      and every shown in title.subtitles { not wishes.is_subtitled_by(shown) }
+  }
 }
 
 spec fn are_in_order(choices: [Combination], title: Title, wishes: Preferences) -> Bool {
@@ -112,6 +124,11 @@ pub fn choose(
     }
   }
 
+  claim every lack: Lack { result.lacks.has(lack) == is_lacking(title, wishes, lack) }
+
+  // An empty answer always says why.
+  claim result.lacks.is_empty() == (result.choices.size + result.ruled_out.size > 0)
+
   var choices = List<Combination>(), ruled_out = List<RuledOut>()
   candidates = ranking.ranked(title, wishes)
   for at, candidate in candidates {
@@ -149,6 +166,22 @@ pub fn choose(
 }
 
 fn lacks(title: Title, wishes: Preferences) -> List<Lack> {
+  claim every lack: Lack { result.has(lack) == is_lacking(title, wishes, lack) }
+  claim result.is_empty() == any tracks: Combination { is_acceptable(title, wishes, tracks) }
+
+  spec witness = Combination {
+    picture: 0,
+    sound: title.sounds.find_where(sound => wishes.is_described_by(sound)) else 0,
+    subtitle: if wishes.subtitles == :required {
+      title.subtitles.find_where(shown => wishes.is_subtitled_by(shown))
+    } else {
+      none
+    },
+  }
+
+  prove is_acceptable(title, wishes, witness)
+    or Lack.all.any(lack => is_lacking(title, wishes, lack))
+
   Lack.all.filter(lack => match lack {
     :picture => title.pictures.is_empty()
     :sound => title.sounds.is_empty()

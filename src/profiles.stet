@@ -69,7 +69,7 @@ pub spec fn Profile.bears_out(self, software: Version?, mix: Mix, reason: Reason
 // Returns every reason why the tracks wouldn't play, so an empty list means that they would.
 pub fn Profile.objections(self, software: Version?, mix: Mix) -> List<Reason> {
   claim result.is_empty() == @plays(software, mix)
-  claim every reason in result { @bears_out(software, mix, reason) }
+  claim every reason: Reason { result.has(reason) == @bears_out(software, mix, reason) }
 
   var reasons = List<Reason>()
   if not @abilities.decodes_picture(mix.picture) { reasons.push(:unsupported_picture) }
