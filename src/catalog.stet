@@ -1,72 +1,125 @@
 // Compiles a catalog's JSON into a profile for each model, with all that the model inherits.
 
-import format { Flat }
-import json { Json }
-import ./abilities { Abilities }
+part proofs/catalog
+
+import json
 import ./budgets { Budget }
 import ./families { Family }
 import ./faults { Fault }
 import ./profiles { Profile }
-
-// What a catalog says of one family or model.
-data Entry {
-  name: Text,
-  // An earlier family, or for a model, an earlier model of its family.
-  inherits: Text? = none,
-  abilities: Abilities = Abilities {},
-  // By the budget's name.
-  limits: Map<Text, u32> = Map(),
-  faults: List<Fault> = [],
-}
-
-data FamilyEntry { entry: Flat<Entry>, models: List<Entry> = [] }
-data Source { budgets: List<Budget> = [], families: List<FamilyEntry> }
-
-Source is Json
+import ./source { Entry, Source, limit_in, lineage, position }
 
 // What's wrong with a catalog, and where, for the person who maintains it.
 pub data CatalogError { message: Text }
 
-pub type Catalog { families: Map<Text, Family> }
+// `written` is only for claims, and takes no memory.
+pub type Catalog { families: Map<Text, Family>, pub readonly written: ProofOnly<Source> }
+  claim are_compiled(@families, @written, @written.families.size)
 
 pub fn compile(text: Str) -> Catalog fails CatalogError {
+  claim if json.decode_strict<Source>(text) returns written {
+    succeeds == written.is_valid() and (fails or identical(result.written, written))
+  }
+
+  claim if json.decode_strict<Source>(text) fails _ { fails }
+
   // A misspelled field has to be refused. If it were skipped, a fault or a limit would be lost.
-  source = json.decode_strict<Source>(text) catch e { fail CatalogError { message: "{e}" } }
+  link(json.decode_strict<Source>(text) catch e { fail CatalogError { message: "{e}" } })
+}
+
+fn link(written: Source) -> Catalog fails CatalogError {
+  claim succeeds == written.is_valid()
+  claim if succeeds { identical(result.written, written) }
+
+  budgets = by_name(written.budgets)
+  var families = Map<Text, Family>()
+  for at, listed in written.families {
+    invariant are_compiled(families, written, at)
+    invariant every earlier in 0..at { written.allows_family(earlier) }
+
+    family = compile_family(written, at, families, budgets)
+    families[listed.entry.value.name] = family
+  }
+
+  allow_for_heirs(edit families, written)
+  Catalog { families, written: proof_only(written) }
+}
+
+fn by_name(listed: [Budget]) -> Map<Text, Budget> fails CatalogError {
+  claim succeeds == listed.all_distinct(budget => budget.name)
+  claim if succeeds { indexes(result, listed) }
 
   var budgets = Map<Text, Budget>()
-  for budget in source.budgets {
+  for at, budget in listed {
+    invariant indexes(budgets, listed[..at]) and listed[..at].all_distinct(each => each.name)
+
     if budgets.has(budget.name) { fail mistake("budget \"{budget.name}\"", "is listed twice") }
     budgets[budget.name] = budget
   }
 
-  var catalog = Catalog { families: Map() }
-  for family in source.families {
-    catalog.add_family(family.entry.value, family.models, budgets)
-  }
-
-  catalog.allow_for_heirs(source.families)
-  catalog
+  budgets
 }
 
-fn Catalog.add_family(edit self, entry: Entry, models: [Entry], budgets: Map<Text, Budget>) {
-  place = "family \"{entry.name}\""
-  if @families.has(entry.name) { fail mistake(place, "is listed twice") }
+fn compile_family(
+  written: Source,
+  at: Size,
+  earlier: Map<Text, Family>,
+  budgets: Map<Text, Budget>,
+) -> Family fails CatalogError {
+  require at < written.families.size
+  proved require are_compiled(earlier, written, at), indexes(budgets, written.budgets)
+  claim succeeds == written.allows_family(at)
+  claim if succeeds { is_family(result, written, at) }
 
-  var shared = entry.own_profile(budgets, place)
+  entry = written.families[at].entry.value
+  place = "family \"{entry.name}\""
+  if earlier.has(entry.name) { fail mistake(place, "is listed twice") }
+
+  var shared = own_profile(entry, budgets, place)
   if entry.inherits is some(name) {
-    parent = @families.get(name) else fail missing_parent(place, name)
+    parent = earlier.get(name) else fail missing_parent(place, name)
     shared = parent.shared.extended(shared)
   }
 
+  prove says(shared, written.family_line(at), written.budgets)
+
+  spec models = written.families[at].models
   var family = Family(shared)
-  for model in models {
-    add_model(edit family, model, budgets, "model \"{model.name}\" of {place}")
+  for done, model in written.families[at].models {
+    invariant identical(family.shared, shared)
+    invariant has_models(family.models, written, at, done)
+    invariant every each in 0..done { written.allows(models, each) }
+
+    profile = compile_model(written, at, done, family, budgets, place)
+    family.add_model(model.name, profile)
   }
 
-  @families[entry.name] = family
+  family
 }
 
-fn add_model(edit family: Family, entry: Entry, budgets: Map<Text, Budget>, place: Str) {
+fn compile_model(
+  written: Source,
+  family_at: Size,
+  at: Size,
+  family: Family,
+  budgets: Map<Text, Budget>,
+  family_place: Str,
+) -> Profile fails CatalogError {
+  require family_at < written.families.size, at < written.families[family_at].models.size
+  proved require says(family.shared, written.family_line(family_at), written.budgets)
+  proved require has_models(family.models, written, family_at, at),
+    indexes(budgets, written.budgets)
+  claim succeeds == written.allows(written.families[family_at].models, at)
+  claim if succeeds {
+    says(
+      result,
+      lineage(written.family_line(family_at), written.families[family_at].models, at),
+      written.budgets,
+    )
+  }
+
+  entry = written.families[family_at].models[at]
+  place = "model \"{entry.name}\" of {family_place}"
   if family.models.has(entry.name) { fail mistake(place, "is listed twice") }
 
   parent = if entry.inherits is some(name) {
@@ -75,29 +128,48 @@ fn add_model(edit family: Family, entry: Entry, budgets: Map<Text, Budget>, plac
     family.shared
   }
 
-  family.add_model(entry.name, parent.extended(entry.own_profile(budgets, place)))
+  parent.extended(own_profile(entry, budgets, place))
 }
 
 // A set that's only known by an older or a wider family may be any model below that. Heirs come
 // after their parents, so going backward carries each guarantee all the way up.
-fn Catalog.allow_for_heirs(edit self, entries: [FamilyEntry]) {
-  for listed in reverse entries {
+fn allow_for_heirs(edit families: Map<Text, Family>, written: Source) {
+  proved require are_compiled(families, written, written.families.size)
+  claim are_compiled(families, written, written.families.size)
+
+  for listed in reverse written.families {
+    invariant are_compiled(families, written, written.families.size)
+
     entry = listed.entry.value
     parent_name = entry.inherits else continue
-    heir = copy (@families.get(entry.name) else panic("every family was added")).guaranteed
-    edit parent = @families.get(parent_name) else panic("every parent was found")
+    heir = copy (families.get(entry.name) else panic("every family was added")).guaranteed
+    edit parent = families.get(parent_name) else panic("every parent was found")
     parent.allow_for(heir)
   }
 }
 
-fn Entry.own_profile(self, budgets: Map<Text, Budget>, place: Str) -> Profile {
+fn own_profile(entry: Entry, budgets: Map<Text, Budget>, place: Str) -> Profile {
+  proved require every name, budget in budgets { budget.name == name }
+  claim succeeds == every name, _ in entry.limits { budgets.has(name) }
+  claim if succeeds { is_own(result, entry, budgets) }
+
   var limits = Map<Budget, u32>()
-  for name, limit in @limits {
+  for name, limit in entry.limits {
+    invariant every each, _ in entry.limits { _rest.has(each) or budgets.has(each) }
+    invariant every each: Budget {
+      limits.get(each)
+        == if budgets.get(each.name) == each and not _rest.has(each.name) {
+          entry.limits.get(each.name)
+        } else {
+          none
+        }
+    }
+
     budget = budgets.get(name) else fail mistake(place, "limits \"{name}\", which isn't a budget")
     limits[budget] = limit
   }
 
-  Profile { abilities: @abilities, limits, faults: Set.of(@faults) }
+  Profile { abilities: entry.abilities, limits, faults: Set.of(entry.faults) }
 }
 
 fn mistake(place: Str, problem: Str) -> CatalogError {

@@ -25,8 +25,8 @@ const sample = `
   `
 
 // Lists a profile's subtitle formats, limits and faults.
-fn summary(family: Str, model: Str) -> Text {
-  catalog = compile(sample)
+fn summary(family: Str, model: Str, text: Str = sample) -> Text {
+  catalog = compile(text)
   profile = (catalog.family(family) else return "none").profile(model)
   formats = profile.abilities.subtitles.map(format => format.name).join(" ")
   limits = profile.limits.map((budget, limit) => "{budget.name}={limit}").join(" ")
@@ -47,6 +47,19 @@ test "an unknown model has its family's abilities, and the worst limits and faul
 
 test "an unknown model may also belong to a family that inherits from its own" {
   expect summary("old", "B") == "ttml; decoder=100 network=40; of old, of old A, of new A"
+}
+
+test "every fault of an entry is kept, even if two have one name" {
+  text = sample
+    .replace(`{"name": "of old"}`, `{"name": "x"}, {"name": "y"}`)
+    .replace(`{"name": "of old A"}`, `{"name": "z"}, {"name": "z", "since": "2"}`)
+  expect summary("old", "A", text) == "ttml dvb; decoder=100; x, y, z, z"
+}
+
+test "a limit of 0 is a limit" {
+  text = sample.replace(`"decoder": 150`, `"decoder": 0`)
+  expect summary("new", "B", text).contains("decoder=0 ")
+  expect summary(each("old", "new"), "Z", text).contains("decoder=0 ")
 }
 
 expect summary("other", "A") == "none"

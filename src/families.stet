@@ -13,15 +13,28 @@ pub type Family {
   claim every _, model in @models { @guaranteed.is_within(model) }
 
 pub fn Family.new(shared: Profile) -> Family {
+  claim identical(result.shared, shared)
+    and identical(result.guaranteed, shared)
+    and result.models.is_empty()
+
   Family { shared, models: Map(), guaranteed: shared }
 }
 
 pub fn Family.add_model(edit self, name: Str, take profile: Profile) {
+  claim identical(@shared, old @shared) and identical(@models.get(name), old profile)
+  claim every other: Text {
+    other == name or identical(@models.get(other), (old @models).get(other))
+  }
+
   @guaranteed.narrow_to(profile)
   @models[name] = profile
 }
 
 // Allows for an unknown model's being one of another family's, which inherits from this one.
-pub fn Family.allow_for(edit self, heir: Profile) { @guaranteed.narrow_to(heir) }
+pub fn Family.allow_for(edit self, heir: Profile) {
+  claim identical(@shared, old @shared) and identical(@models, old @models)
+
+  @guaranteed.narrow_to(heir)
+}
 
 pub fn Family.profile(self, model: Str) -> read Profile { @models.get(model) else @guaranteed }

@@ -1,0 +1,76 @@
+// A catalog as it's written. The spec functions say what it means, as the README does, and share
+// nothing with the code that compiles it.
+
+import format { Flat }
+import json { Json }
+import ./abilities { Abilities }
+import ./budgets { Budget }
+import ./faults { Fault }
+
+// What a catalog says of one family or model.
+pub data Entry {
+  name: Text,
+  // An earlier family, or for a model, an earlier model of its family.
+  inherits: Text? = none,
+  abilities: Abilities = Abilities {},
+  // By the budget's name.
+  limits: Map<Text, u32> = Map(),
+  faults: List<Fault> = [],
+}
+
+pub data FamilyEntry { entry: Flat<Entry>, models: List<Entry> = [] }
+pub data Source { budgets: List<Budget> = [], families: List<FamilyEntry> }
+
+pub Source is Json
+
+pub spec fn Source.family_entries(self) -> [Entry] { @families.map(family => family.entry.value) }
+
+pub spec fn position(entries: [Entry], name: Str) -> Int? {
+  entries.find_where(entry => entry.name == name)
+}
+
+pub spec fn parent(entries: [Entry], at: Int) -> Int? {
+  claim if result is some(found) { 0 <= found < at < entries.size }
+
+  entry = try entries.get(at)
+  position(entries[..at], try entry.inherits)
+}
+
+// A line is an entry and all that it inherits, with the furthest first. It begins with `base`.
+pub spec fn lineage(base: [Entry], entries: [Entry], at: Int) -> [Entry] {
+  decreases at
+
+  entry = entries.get(at) else return base
+  inherited = if parent(entries, at) is some(found) { lineage(base, entries, found) } else { base }
+  inherited + [entry]
+}
+
+pub spec fn Source.family_line(self, family: Int) -> [Entry] {
+  lineage([], @family_entries(), family)
+}
+
+// The nearest limit replaces those that it inherits.
+pub spec fn limit_in(line: [Entry], budget: Str) -> u32? {
+  last = try line.last()
+  last.limits.get(budget) else limit_in(line[..line.size - 1], budget)
+}
+
+// Whether an entry has a name of its own, and each name that it uses is listed.
+pub spec fn Source.allows(self, entries: [Entry], at: Int) -> Bool {
+  entries.get(at) is some(entry)
+    and position(entries[..at], entry.name) is none
+    and (entry.inherits is none or parent(entries, at) is not none)
+    and every name, _ in entry.limits {
+      any budget in @budgets { budget.name == name }
+    }
+}
+
+pub spec fn Source.allows_family(self, at: Int) -> Bool {
+  @allows(@family_entries(), at)
+    and every model in 0..@families[at].models.size { @allows(@families[at].models, model) }
+}
+
+pub spec fn Source.is_valid(self) -> Bool {
+  @budgets.all_distinct(budget => budget.name)
+    and every at in 0..@families.size { @allows_family(at) }
+}
