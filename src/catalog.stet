@@ -7,7 +7,7 @@ import ./budgets { Budget }
 import ./families { Family }
 import ./faults { Fault }
 import ./profiles { Profile }
-import ./source { Entry, Source, limit_in, lineage, position }
+import ./source { Entry, Listing, Source, limit_in, lineage, parent_of }
 
 // What's wrong with a catalog, and where, for the person who maintains it.
 pub data CatalogError { message: Text }
@@ -15,6 +15,7 @@ pub data CatalogError { message: Text }
 // `written` is only for claims, and takes no memory.
 pub type Catalog { families: Map<Text, Family>, pub readonly written: ProofOnly<Source> }
   claim are_compiled(@families, @written, @written.families.size)
+  claim allow_for_heirs_from(@families, @written, 0)
 
 pub fn compile(text: Str) -> Catalog fails CatalogError {
   claim if json.decode_strict<Source>(text) returns written {
@@ -84,14 +85,18 @@ fn compile_family(
   prove says(shared, written.family_line(at), written.budgets)
 
   spec models = written.families[at].models
+  proof fair_at_first(shared, written, at)
   var family = Family(shared)
   for done, model in written.families[at].models {
-    invariant identical(family.shared, shared)
+    invariant identical(family.shared, shared) and is_fair(family.guaranteed, shared, written, at)
     invariant has_models(family.models, written, at, done)
     invariant every each in 0..done { written.allows(models, each) }
 
     profile = compile_model(written, at, done, family, budgets, place)
+    spec before = family.guaranteed
+    spec added = profile
     family.add_model(model.name, profile)
+    proof fair_with_model(family.guaranteed, before, added, shared, written, at, done)
   }
 
   family
@@ -134,17 +139,32 @@ fn compile_model(
 // A set that's only known by an older or a wider family may be any model below that. Heirs come
 // after their parents, so going backward carries each guarantee all the way up.
 fn allow_for_heirs(edit families: Map<Text, Family>, written: Source) {
-  proved require are_compiled(families, written, written.families.size)
+  proved require written.is_valid(), are_compiled(families, written, written.families.size)
   claim are_compiled(families, written, written.families.size)
+  claim allow_for_heirs_from(families, written, 0)
 
-  for listed in reverse written.families {
+  for at, listed in reverse written.families {
     invariant are_compiled(families, written, written.families.size)
+    invariant allow_for_heirs_from(families, written, at)
 
     entry = listed.entry.value
     parent_name = entry.inherits else continue
+    spec above = parent_of(written.family_entries(), at) else 0
+    prove written.allows_family(at)
+    prove parent_of(written.family_entries(), at) == above
+      and written.families[above].entry.value.name == parent_name
+    spec before = families
     heir = copy (families.get(entry.name) else panic("every family was added")).guaranteed
-    edit parent = families.get(parent_name) else panic("every parent was found")
-    parent.allow_for(heir)
+    edit family = families.get(parent_name) else panic("every parent was found")
+    family.allow_for(heir)
+    proof fair_with_heir(
+      family.guaranteed,
+      before[parent_name],
+      before[entry.name],
+      written,
+      above,
+      at,
+    )
   }
 }
 

@@ -26,6 +26,8 @@ pub fn Family.add_model(edit self, name: Str, take profile: Profile) {
     other == name or identical(@models.get(other), (old @models).get(other))
   }
 
+  claim @guaranteed.is_common_to(old @guaranteed, old profile)
+
   @guaranteed.narrow_to(profile)
   @models[name] = profile
 }
@@ -33,6 +35,7 @@ pub fn Family.add_model(edit self, name: Str, take profile: Profile) {
 // Allows for an unknown model's being one of another family's, which inherits from this one.
 pub fn Family.allow_for(edit self, heir: Profile) {
   claim identical(@shared, old @shared) and identical(@models, old @models)
+  claim @guaranteed.is_common_to(old @guaranteed, heir)
 
   @guaranteed.narrow_to(heir)
 }

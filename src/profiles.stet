@@ -125,12 +125,27 @@ pub proof fn narrower_is_safe(narrow: Profile, wide: Profile, software: Version?
   claim if narrow.is_within(wide) and narrow.plays(software, mix) { wide.plays(software, mix) }
 }
 
+// Whether this profile is within both, and gives up nothing that they both allow.
+pub spec fn Profile.is_common_to(self, a: Profile, b: Profile) -> Bool {
+  @is_within(a)
+    and @is_within(b)
+    and (not a.abilities.is_within(b.abilities) or a.abilities.is_within(@abilities))
+    and (every budget, limit in @limits {
+      a.limits.get(budget) == limit or b.limits.get(budget) == limit
+    })
+    and (every fault in @faults { a.faults.has(fault) or b.faults.has(fault) })
+}
+
 // Cuts this profile down until it plays nothing that the other doesn't.
 pub fn Profile.narrow_to(edit self, other: Profile) {
-  claim @is_within(other) and @is_within(old self)
+  claim @is_common_to(old self, other)
 
   @abilities.retain_all(other.abilities)
   for budget, limit in other.limits {
+    invariant every each, own in @limits {
+      (old @limits).get(each) == own or other.limits.get(each) == own
+    }
+
     edit lowest = @limits.get_or_insert(budget, limit)
     lowest = min(lowest, limit)
   }

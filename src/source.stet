@@ -29,7 +29,7 @@ pub spec fn position(entries: [Entry], name: Str) -> Int? {
   entries.find_where(entry => entry.name == name)
 }
 
-pub spec fn parent(entries: [Entry], at: Int) -> Int? {
+pub spec fn parent_of(entries: [Entry], at: Int) -> Int? {
   claim if result is some(found) { 0 <= found < at < entries.size }
 
   entry = try entries.get(at)
@@ -41,12 +41,42 @@ pub spec fn lineage(base: [Entry], entries: [Entry], at: Int) -> [Entry] {
   decreases at
 
   entry = entries.get(at) else return base
-  inherited = if parent(entries, at) is some(found) { lineage(base, entries, found) } else { base }
+  inherited = if parent_of(entries, at) is some(found) {
+    lineage(base, entries, found)
+  } else {
+    base
+  }
+
   inherited + [entry]
 }
 
 pub spec fn Source.family_line(self, family: Int) -> [Entry] {
   lineage([], @family_entries(), family)
+}
+
+// Whether a family is the ancestor, or inherits from it at any remove.
+pub spec fn Source.descends(self, family: Int, ancestor: Int) -> Bool {
+  decreases family
+
+  family == ancestor
+    or (parent_of(@family_entries(), family) is some(found) and @descends(found, ancestor))
+}
+
+// A family, or one of its models, by their positions.
+pub spec data Listing { family: Int, model: Int? }
+
+pub spec fn Source.line(self, listing: Listing) -> [Entry] {
+  inherited = @family_line(listing.family)
+  family = @families.get(listing.family) else return []
+  model = listing.model else return inherited
+  lineage(inherited, family.models, model)
+}
+
+// Whether the catalog has the listing, in the family or in one that inherits from it.
+pub spec fn Source.has_under(self, ancestor: Int, listing: Listing) -> Bool {
+  @families.get(listing.family) is some(family)
+    and (listing.model is not some(at) or 0 <= at < family.models.size)
+    and @descends(listing.family, ancestor)
 }
 
 // The nearest limit replaces those that it inherits.
@@ -59,7 +89,7 @@ pub spec fn limit_in(line: [Entry], budget: Str) -> u32? {
 pub spec fn Source.allows(self, entries: [Entry], at: Int) -> Bool {
   entries.get(at) is some(entry)
     and position(entries[..at], entry.name) is none
-    and (entry.inherits is none or parent(entries, at) is not none)
+    and (entry.inherits is none or parent_of(entries, at) is not none)
     and every name, _ in entry.limits {
       any budget in @budgets { budget.name == name }
     }

@@ -46,10 +46,30 @@ spec fn has_models(models: Map<Text, Profile>, written: Source, family: Int, cou
     }
 }
 
+// Whether an unknown model of a family loses nothing without cause: it has the family's abilities,
+// and each of its limits and faults is listed for some set that it may be.
+spec fn is_fair(guaranteed: Profile, shared: Profile, written: Source, family: Int) -> Bool {
+  opaque
+
+  shared.abilities.is_within(guaranteed.abilities)
+    and (every budget, limit in guaranteed.limits {
+      written.budgets.has(budget) and any listing: Listing {
+        written.has_under(family, listing) and limit_in(written.line(listing), budget.name) == limit
+      }
+    })
+    and every fault in guaranteed.faults {
+      any listing: Listing {
+        written.has_under(family, listing)
+          and any entry in written.line(listing) { entry.faults.has(fault) }
+      }
+    }
+}
+
 spec fn is_family(family: Family, written: Source, at: Int) -> Bool {
   written.families.get(at) is some(listed)
     and says(family.shared, written.family_line(at), written.budgets)
     and has_models(family.models, written, at, listed.models.size)
+    and is_fair(family.guaranteed, family.shared, written, at)
 }
 
 // Whether these are the first `count` families, and no others.
@@ -62,4 +82,105 @@ spec fn are_compiled(families: Map<Text, Family>, written: Source, count: Int) -
       families.get(written.families[at].entry.value.name) is some(family)
         and is_family(family, written, at)
     }
+}
+
+// Whether each family from `first` on has passed its guarantee up to its parent.
+spec fn allow_for_heirs_from(families: Map<Text, Family>, written: Source, first: Int) -> Bool {
+  every at in first..written.families.size {
+    if parent_of(written.family_entries(), at) is some(above) {
+      families.get(written.families[at].entry.value.name) is some(heir)
+        and families.get(written.families[above].entry.value.name) is some(family)
+        and family.guaranteed.is_within(heir.guaranteed)
+    }
+  }
+}
+
+proof fn under_the_parent(written: Source, family: Int, heir: Int, above: Int) {
+  require parent_of(written.family_entries(), heir) == above, written.descends(family, heir)
+  claim written.descends(family, above)
+}
+
+proof fn fair_at_first(shared: Profile, written: Source, family: Int) {
+  require 0 <= family < written.families.size,
+    says(shared, written.family_line(family), written.budgets)
+  claim is_fair(shared, shared, written, family)
+
+  listing = Listing { family, model: none }
+  prove written.has_under(family, listing) and written.line(listing) == written.family_line(family)
+}
+
+proof fn fair_with_model(
+  after: Profile,
+  before: Profile,
+  model: Profile,
+  shared: Profile,
+  written: Source,
+  family: Int,
+  at: Int,
+) {
+  require 0 <= family < written.families.size, 0 <= at < written.families[family].models.size
+  require says(
+    model,
+    lineage(written.family_line(family), written.families[family].models, at),
+    written.budgets,
+  )
+  require says(shared, written.family_line(family), written.budgets)
+  require is_fair(before, shared, written, family),
+    before.is_within(shared),
+    after.is_common_to(before, model)
+  claim is_fair(after, shared, written, family)
+
+  listing = Listing { family, model: at }
+  prove written.has_under(family, listing)
+  prove says(model, written.line(listing), written.budgets)
+  begins_with_base(written.family_line(family), written.families[family].models, at)
+  abilities_are_inherited(
+    shared,
+    written.family_line(family),
+    model,
+    written.line(listing),
+    written.budgets,
+  )
+}
+
+proof fn fair_with_heir(
+  after: Profile,
+  family: Family,
+  heir: Family,
+  written: Source,
+  at: Int,
+  heir_at: Int,
+) {
+  require parent_of(written.family_entries(), heir_at) == at
+  require is_family(family, written, at), is_family(heir, written, heir_at)
+  require after.is_common_to(family.guaranteed, heir.guaranteed)
+  claim is_fair(after, family.shared, written, at)
+
+  abilities_are_inherited(
+    family.shared,
+    written.family_line(at),
+    heir.shared,
+    written.family_line(heir_at),
+    written.budgets,
+  )
+  prove every listing: Listing {
+    if written.has_under(heir_at, listing) { written.has_under(at, listing) }
+  } by {
+    under_the_parent(written, listing.family, heir_at, at)
+  }
+}
+
+proof fn begins_with_base(base: [Entry], entries: [Entry], at: Int) {
+  claim base.is_prefix_of(lineage(base, entries, at))
+}
+
+proof fn abilities_are_inherited(
+  above: Profile,
+  start: [Entry],
+  below: Profile,
+  line: [Entry],
+  budgets: [Budget],
+) {
+  require says(above, start, budgets), says(below, line, budgets), start.is_prefix_of(line)
+  claim above.abilities.is_within(below.abilities)
 }
