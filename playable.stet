@@ -3,12 +3,16 @@
 // A stop would cost a viewer their answer, so each index and sum has to be proved.
 must only panic explicitly
 
+import json { decode_strict }
 import ./src/catalog as catalogs { Catalog, CatalogError }
 import ./src/choice { Answer, Count }
 import ./src/languages
+import ./src/order { outranks }
 import ./src/preferences { Preferences }
 import ./src/profiles { Reason }
-import ./src/tracks { Title }
+import ./src/ranking { is_acceptable }
+import ./src/source { Source, position }
+import ./src/tracks { Combination, Title }
 import ./src/versions
 
 pub data Device {
@@ -30,7 +34,14 @@ pub data Selection {
 }
 
 // Compiles a catalog from its JSON. Nothing changes it afterward, so threads can share it.
-export fn compile(json: Str) -> Catalog fails CatalogError { catalogs.compile(json) }
+export fn compile(json: Str) -> Catalog fails CatalogError {
+  // The catalog is the one that the JSON reads as, so `choose`'s claims are about that.
+  claim if decode_strict<Source>(json) returns written {
+    succeeds == written.is_valid() and (fails or identical(result.written, written))
+  }
+
+  catalogs.compile(json)
+}
 
 // Returns up to `count` combinations that play on the device, and why better ones don't.
 export fn choose(
@@ -40,7 +51,47 @@ export fn choose(
   wishes: Preferences,
   count: Count,
 ) -> Selection fails UnknownFamily {
+  spec written = catalog.written
+  spec release = versions.parse(device.software)
+
   claim fails == (catalog.family(device.family) is none)
+  claim fails == (position(written.family_entries(), device.family) is none)
+
+  // By the catalog as it's written, each choice can be decoded, is within every budget and triggers
+  // no fault, on every set that the device may be.
+  claim if succeeds {
+    every tracks in result.answer.choices {
+      title.has(tracks) and written.plays(device.family, device.model, release, title.mix(tracks))
+    }
+  }
+
+  // What the viewer would accept and the catalog allows is left out only for better choices.
+  claim if succeeds {
+    every tracks: Combination {
+      if is_acceptable(title, wishes, tracks)
+          and written.plays(device.family, device.model, release, title.mix(tracks))
+          and not result.answer.choices.has(tracks) {
+        result.answer.choices.size == count
+          and every chosen in result.answer.choices { outranks(title, wishes, chosen, tracks) }
+      }
+    }
+  }
+
+  // The catalog bears out each reason, and a listed model is given all that it bears out.
+  claim if succeeds {
+    every each in result.answer.ruled_out {
+      title.has(each.combination) and every reason: Reason {
+        is_true = written.bears_out(
+          device.family,
+          device.model,
+          release,
+          title.mix(each.combination),
+          reason,
+        )
+        if each.reasons.has(reason) { is_true } else { not (is_true and result.is_model_listed) }
+      }
+    }
+  }
 
   // The answer is the one for this model and software, so all of `choice.choose`'s claims hold.
   claim if succeeds and catalog.family(device.family) is some(listed) {
@@ -51,6 +102,10 @@ export fn choose(
       wishes,
       count,
     )
+  }
+
+  claim if succeeds and position(written.family_entries(), device.family) is some(at) {
+    result.is_model_listed == (position(written.families[at].models, device.model) is not none)
   }
 
   claim if succeeds {
@@ -89,6 +144,38 @@ export fn choose(
 
   family = catalog.family(device.family) else fail UnknownFamily { name: device.family }
   software = versions.parse(device.software)
+  prove every tracks: Combination {
+    if title.has(tracks) {
+      family.profile(device.model).plays(software, title.mix(tracks))
+        == written.plays(device.family, device.model, software, title.mix(tracks))
+    }
+  } by {
+    catalogs.plays_as_written(catalog, device.family, device.model, software, title.mix(tracks))
+  }
+
+  prove every tracks: Combination {
+    every reason: Reason {
+      if title.has(tracks) {
+        is_true =
+          written.bears_out(device.family, device.model, software, title.mix(tracks), reason)
+        if family.profile(device.model).bears_out(software, title.mix(tracks), reason) {
+          is_true
+        } else {
+          not (is_true and family.models.has(device.model))
+        }
+      }
+    }
+  } by {
+    catalogs.reasons_as_written(
+      catalog,
+      device.family,
+      device.model,
+      software,
+      title.mix(tracks),
+      reason,
+    )
+  }
+
   Selection {
     answer: choice.choose(family.profile(device.model), software, title, wishes, count),
     is_model_listed: family.models.has(device.model),

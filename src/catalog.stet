@@ -6,15 +6,17 @@ import json
 import ./budgets { Budget }
 import ./families { Family }
 import ./faults { Fault }
-import ./profiles { Profile }
-import ./source { Entry, Listing, Source, limit_in, lineage, parent_of }
+import ./profiles { Profile, Reason }
+import ./source { Entry, Listing, Source, limit_in, lineage, parent_of, position }
+import ./tracks { Mix }
+import ./versions { Version }
 
 // What's wrong with a catalog, and where, for the person who maintains it.
 pub data CatalogError { message: Text }
 
 // `written` is only for claims, and takes no memory.
 pub type Catalog { families: Map<Text, Family>, pub readonly written: ProofOnly<Source> }
-  claim are_compiled(@families, @written, @written.families.size)
+  claim @written.is_valid() and are_compiled(@families, @written, @written.families.size)
   claim allow_for_heirs_from(@families, @written, 0)
 
 pub fn compile(text: Str) -> Catalog fails CatalogError {
@@ -201,4 +203,85 @@ fn missing_parent(place: Str, parent: Str) -> CatalogError {
   mistake(place, "inherits \"{parent}\", which isn't listed before it")
 }
 
-pub fn Catalog.family(self, name: Str) -> read Family? { @families.get(name) }
+pub fn Catalog.family(self, name: Str) -> read Family? {
+  claim (result is none) == (position(@written.family_entries(), name) is none)
+
+  @families.get(name)
+}
+
+// A device's profile plays just what the written catalog says that the device does.
+pub proof fn plays_as_written(
+  catalog: Catalog,
+  family: Str,
+  model: Str,
+  software: Version?,
+  mix: Mix,
+) {
+  claim if catalog.family(family) is some(found) {
+    found.profile(model).plays(software, mix) == catalog.written.plays(family, model, software, mix)
+  }
+
+  written = catalog.written
+  if catalog.family(family) is some(found)
+      and position(written.family_entries(), family) is some(at) {
+    prove is_family(found, written, at)
+    if position(written.families[at].models, model) is some(model_at) {
+      listing = Listing { family: at, model: model_at }
+      prove written.may_be(family, model, listing)
+      plays_as_its_line(found.profile(model), written, written.line(listing), software, mix)
+    } else {
+      prove identical(found.profile(model), found.guaranteed)
+      prove every listing: Listing {
+        if written.has_under(at, listing) and found.guaranteed.plays(software, mix) {
+          written.line_plays(written.line(listing), software, mix)
+        }
+      } by {
+        guarantee_is_safe(catalog, found, at, listing, software, mix)
+      }
+
+      guarantee_is_fair(found, written, at, software, mix)
+    }
+  }
+}
+
+// Each reason against a device's profile is true of the written catalog. A listed model's profile
+// has every such reason.
+pub proof fn reasons_as_written(
+  catalog: Catalog,
+  family: Str,
+  model: Str,
+  software: Version?,
+  mix: Mix,
+  reason: Reason,
+) {
+  spec is_true = catalog.written.bears_out(family, model, software, mix, reason)
+
+  claim if catalog.family(family) is some(found) {
+    if found.profile(model).bears_out(software, mix, reason) {
+      is_true
+    } else {
+      not (is_true and found.models.has(model))
+    }
+  }
+
+  written = catalog.written
+  if catalog.family(family) is some(found)
+      and position(written.family_entries(), family) is some(at) {
+    prove is_family(found, written, at)
+    if position(written.families[at].models, model) is some(model_at) {
+      listing = Listing { family: at, model: model_at }
+      prove written.may_be(family, model, listing)
+      reasons_of_its_line(
+        found.profile(model),
+        written,
+        written.line(listing),
+        software,
+        mix,
+        reason,
+      )
+    } else {
+      prove identical(found.profile(model), found.guaranteed) and not found.models.has(model)
+      guarantee_has_cause(found, written, at, software, mix, reason)
+    }
+  }
+}

@@ -6,6 +6,9 @@ import json { Json }
 import ./abilities { Abilities }
 import ./budgets { Budget }
 import ./faults { Fault }
+import ./profiles { Reason }
+import ./tracks { Mix }
+import ./versions { Version }
 
 // What a catalog says of one family or model.
 pub data Entry {
@@ -83,6 +86,76 @@ pub spec fn Source.has_under(self, ancestor: Int, listing: Listing) -> Bool {
 pub spec fn limit_in(line: [Entry], budget: Str) -> u32? {
   last = try line.last()
   last.limits.get(budget) else limit_in(line[..line.size - 1], budget)
+}
+
+// Whether a device may be the listing. A listed model is only itself. An unknown one may be its
+// family, a family that inherits from that, or any model of those.
+pub spec fn Source.may_be(self, family: Str, model: Str, listing: Listing) -> Bool {
+  family_at = position(@family_entries(), family) else return false
+  model_at = position(@families[family_at].models, model) else return @has_under(family_at, listing)
+  listing.family == family_at and listing.model == model_at
+}
+
+// Whether the tracks are within a line's abilities and budgets, and trigger none of its faults.
+pub spec fn Source.line_plays(self, line: [Entry], software: Version?, mix: Mix) -> Bool {
+  (any entry in line { not entry.abilities.lacks_picture(mix.picture) })
+    and (any entry in line { not entry.abilities.lacks_sound(mix.sound) })
+    and (mix.subtitle is not some(shown)
+      or any entry in line { not entry.abilities.lacks_subtitle(shown) })
+    and (every budget in @budgets {
+      limit_in(line, budget.name) is not some(limit) or budget.total(mix) <= limit
+    })
+    and (every entry in line {
+      every fault in entry.faults { not fault.strikes(software, mix) }
+    })
+}
+
+pub spec fn Source.line_bears_out(
+  self,
+  line: [Entry],
+  software: Version?,
+  mix: Mix,
+  reason: Reason,
+) -> Bool {
+  match reason {
+    :unsupported_picture => every entry in line { entry.abilities.lacks_picture(mix.picture) }
+    :unsupported_sound => every entry in line { entry.abilities.lacks_sound(mix.sound) }
+    :unsupported_subtitle => mix.subtitle is some(shown)
+      and every entry in line { entry.abilities.lacks_subtitle(shown) }
+    :over_budget(over) => over.cost > over.limit
+      and limit_in(line, over.budget) == over.limit
+      and any budget in @budgets {
+        budget.name == over.budget and budget.total(mix) == over.cost
+      }
+    :fault(name) => any entry in line {
+      any fault in entry.faults { fault.name == name and fault.strikes(software, mix) }
+    }
+  }
+}
+
+// Whether the tracks play on every set that the device may be.
+pub spec fn Source.plays(self, family: Str, model: Str, software: Version?, mix: Mix) -> Bool {
+  opaque
+
+  every listing: Listing {
+    if @may_be(family, model, listing) { @line_plays(@line(listing), software, mix) }
+  }
+}
+
+// Whether a reason is true of some set that the device may be.
+pub spec fn Source.bears_out(
+  self,
+  family: Str,
+  model: Str,
+  software: Version?,
+  mix: Mix,
+  reason: Reason,
+) -> Bool {
+  opaque
+
+  any listing: Listing {
+    @may_be(family, model, listing) and @line_bears_out(@line(listing), software, mix, reason)
+  }
 }
 
 // Whether an entry has a name of its own, and each name that it uses is listed.

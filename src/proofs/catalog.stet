@@ -184,3 +184,105 @@ proof fn abilities_are_inherited(
   require says(above, start, budgets), says(below, line, budgets), start.is_prefix_of(line)
   claim above.abilities.is_within(below.abilities)
 }
+
+proof fn plays_as_its_line(
+  profile: Profile,
+  written: Source,
+  line: [Entry],
+  software: Version?,
+  mix: Mix,
+) {
+  require says(profile, line, written.budgets)
+  claim profile.plays(software, mix) == written.line_plays(line, software, mix)
+}
+
+proof fn reasons_of_its_line(
+  profile: Profile,
+  written: Source,
+  line: [Entry],
+  software: Version?,
+  mix: Mix,
+  reason: Reason,
+) {
+  require says(profile, line, written.budgets)
+  claim profile.bears_out(software, mix, reason)
+    == written.line_bears_out(line, software, mix, reason)
+}
+
+proof fn within_descendants(catalog: Catalog, family: Family, at: Int, heir: Family, heir_at: Int) {
+  require 0 <= at < catalog.written.families.size, 0 <= heir_at < catalog.written.families.size
+  require catalog.written.descends(heir_at, at)
+  require identical(catalog.families.get(catalog.written.families[at].entry.value.name), family)
+  require identical(catalog.families.get(catalog.written.families[heir_at].entry.value.name), heir)
+  decreases heir_at
+  claim family.guaranteed.is_within(heir.guaranteed)
+
+  if heir_at != at and parent_of(catalog.written.family_entries(), heir_at) is some(above) {
+    within_descendants(
+      catalog,
+      family,
+      at,
+      catalog.families[catalog.written.families[above].entry.value.name],
+      above,
+    )
+  }
+}
+
+proof fn guarantee_is_safe(
+  catalog: Catalog,
+  family: Family,
+  at: Int,
+  listing: Listing,
+  software: Version?,
+  mix: Mix,
+) {
+  require 0 <= at < catalog.written.families.size, catalog.written.has_under(at, listing)
+  require identical(catalog.families.get(catalog.written.families[at].entry.value.name), family)
+  require family.guaranteed.plays(software, mix)
+  claim catalog.written.line_plays(catalog.written.line(listing), software, mix)
+
+  listed = catalog.written.families[listing.family]
+  heir = catalog.families[listed.entry.value.name]
+  within_descendants(catalog, family, at, heir, listing.family)
+  prove heir.guaranteed.plays(software, mix)
+  profile = if listing.model is some(model) {
+    heir.models[listed.models[model].name]
+  } else {
+    heir.shared
+  }
+
+  prove heir.guaranteed.is_within(profile)
+  plays_as_its_line(profile, catalog.written, catalog.written.line(listing), software, mix)
+}
+
+proof fn guarantee_is_fair(family: Family, written: Source, at: Int, software: Version?, mix: Mix) {
+  require is_family(family, written, at)
+  claim family.guaranteed.plays(software, mix) or any listing: Listing {
+    written.has_under(at, listing) and not written.line_plays(written.line(listing), software, mix)
+  }
+
+  own = Listing { family: at, model: none }
+  prove written.has_under(at, own)
+  plays_as_its_line(family.shared, written, written.line(own), software, mix)
+}
+
+proof fn guarantee_has_cause(
+  family: Family,
+  written: Source,
+  at: Int,
+  software: Version?,
+  mix: Mix,
+  reason: Reason,
+) {
+  require is_family(family, written, at)
+  claim if family.guaranteed.bears_out(software, mix, reason) {
+    any listing: Listing {
+      written.has_under(at, listing)
+        and written.line_bears_out(written.line(listing), software, mix, reason)
+    }
+  }
+
+  own = Listing { family: at, model: none }
+  prove written.has_under(at, own)
+  reasons_of_its_line(family.shared, written, written.line(own), software, mix, reason)
+}
