@@ -40,6 +40,8 @@ export fn compile(json: Str) -> Catalog fails CatalogError {
     succeeds == written.is_valid() and (fails or identical(result.written, written))
   }
 
+  claim if decode_strict<Source>(json) fails _ { fails }
+
   catalogs.compile(json)
 }
 
@@ -77,7 +79,8 @@ export fn choose(
     }
   }
 
-  // The catalog bears out each reason, and a listed model is given all that it bears out.
+  // The catalog bears out each reason, and all that it bears out are given. An unknown model is
+  // only told of the lowest limit for each budget.
   claim if succeeds {
     every each in result.answer.ruled_out {
       title.has(each.combination) and every reason: Reason {
@@ -88,7 +91,11 @@ export fn choose(
           title.mix(each.combination),
           reason,
         )
-        if each.reasons.has(reason) { is_true } else { not (is_true and result.is_model_listed) }
+        if each.reasons.has(reason) {
+          is_true
+        } else {
+          not is_true or (reason is :over_budget(_) and not result.is_model_listed)
+        }
       }
     }
   }
@@ -161,7 +168,7 @@ export fn choose(
         if family.profile(device.model).bears_out(software, title.mix(tracks), reason) {
           is_true
         } else {
-          not (is_true and family.models.has(device.model))
+          not is_true or (reason is :over_budget(_) and not family.models.has(device.model))
         }
       }
     }

@@ -236,7 +236,14 @@ pub proof fn plays_as_written(
           written.line_plays(written.line(listing), software, mix)
         }
       } by {
-        guarantee_is_safe(catalog, found, at, listing, software, mix)
+        guarantee_is_within(catalog, found, at, listing)
+        plays_as_its_line(
+          catalog.profile_of(listing),
+          written,
+          written.line(listing),
+          software,
+          mix,
+        )
       }
 
       guarantee_is_fair(found, written, at, software, mix)
@@ -244,8 +251,8 @@ pub proof fn plays_as_written(
   }
 }
 
-// Each reason against a device's profile is true of the written catalog. A listed model's profile
-// has every such reason.
+// Each reason against a device's profile is true of the written catalog, and the profile has
+// every such reason. But an unknown model's has only the lowest limit for each budget.
 pub proof fn reasons_as_written(
   catalog: Catalog,
   family: Str,
@@ -260,7 +267,7 @@ pub proof fn reasons_as_written(
     if found.profile(model).bears_out(software, mix, reason) {
       is_true
     } else {
-      not (is_true and found.models.has(model))
+      not is_true or (reason is :over_budget(_) and not found.models.has(model))
     }
   }
 
@@ -282,6 +289,23 @@ pub proof fn reasons_as_written(
     } else {
       prove identical(found.profile(model), found.guaranteed) and not found.models.has(model)
       guarantee_has_cause(found, written, at, software, mix, reason)
+      prove every listing: Listing {
+        if written.has_under(at, listing)
+            and reason is not :over_budget(_)
+            and written.line_bears_out(written.line(listing), software, mix, reason) {
+          found.guaranteed.bears_out(software, mix, reason)
+        }
+      } by {
+        guarantee_is_within(catalog, found, at, listing)
+        reasons_of_its_line(
+          catalog.profile_of(listing),
+          written,
+          written.line(listing),
+          software,
+          mix,
+          reason,
+        )
+      }
     }
   }
 }

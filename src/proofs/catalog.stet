@@ -228,31 +228,27 @@ proof fn within_descendants(catalog: Catalog, family: Family, at: Int, heir: Fam
   }
 }
 
-proof fn guarantee_is_safe(
-  catalog: Catalog,
-  family: Family,
-  at: Int,
-  listing: Listing,
-  software: Version?,
-  mix: Mix,
-) {
+spec fn Catalog.profile_of(self, listing: Listing) -> Profile {
+  require @written.has_under(listing.family, listing)
+
+  listed = @written.families[listing.family]
+  family = @families[listed.entry.value.name]
+  if listing.model is some(model) {
+    family.models[listed.models[model].name]
+  } else {
+    family.shared
+  }
+}
+
+proof fn guarantee_is_within(catalog: Catalog, family: Family, at: Int, listing: Listing) {
   require 0 <= at < catalog.written.families.size, catalog.written.has_under(at, listing)
   require identical(catalog.families.get(catalog.written.families[at].entry.value.name), family)
-  require family.guaranteed.plays(software, mix)
-  claim catalog.written.line_plays(catalog.written.line(listing), software, mix)
+  claim says(catalog.profile_of(listing), catalog.written.line(listing), catalog.written.budgets)
+  claim family.guaranteed.is_within(catalog.profile_of(listing))
 
-  listed = catalog.written.families[listing.family]
-  heir = catalog.families[listed.entry.value.name]
+  heir = catalog.families[catalog.written.families[listing.family].entry.value.name]
   within_descendants(catalog, family, at, heir, listing.family)
-  prove heir.guaranteed.plays(software, mix)
-  profile = if listing.model is some(model) {
-    heir.models[listed.models[model].name]
-  } else {
-    heir.shared
-  }
-
-  prove heir.guaranteed.is_within(profile)
-  plays_as_its_line(profile, catalog.written, catalog.written.line(listing), software, mix)
+  prove heir.guaranteed.is_within(catalog.profile_of(listing))
 }
 
 proof fn guarantee_is_fair(family: Family, written: Source, at: Int, software: Version?, mix: Mix) {
