@@ -37,8 +37,8 @@ fn link(written: Source) -> Catalog fails CatalogError {
   budgets = by_name(written.budgets)
   var families = Map<Text, Family>()
   for at, listed in written.families {
+    // The families so far are compiled, so a parent is ready for its heirs.
     invariant are_compiled(families, written, at)
-    invariant every earlier in 0..at { written.allows_family(earlier) }
 
     family = compile_family(written, at, families, budgets)
     families[listed.entry.value.name] = family
@@ -177,7 +177,6 @@ fn own_profile(entry: Entry, budgets: Map<Text, Budget>, place: Str) -> Profile 
 
   var limits = Map<Budget, u32>()
   for name, limit in entry.limits {
-    invariant every each, _ in entry.limits { _rest.has(each) or budgets.has(each) }
     invariant every each: Budget {
       limits.get(each)
         == if budgets.get(each.name) == each and not _rest.has(each.name) {
@@ -227,23 +226,14 @@ pub proof fn plays_as_written(
     prove is_family(found, written, at)
     if position(written.families[at].models, model) is some(model_at) {
       listing = Listing { family: at, model: model_at }
-      prove written.may_be(family, model, listing)
       plays_as_its_line(found.profile(model), written, written.line(listing), software, mix)
     } else {
-      prove identical(found.profile(model), found.guaranteed)
       prove every listing: Listing {
         if written.has_under(at, listing) and found.guaranteed.plays(software, mix) {
           written.line_plays(written.line(listing), software, mix)
         }
       } by {
         guarantee_is_within(catalog, found, at, listing)
-        plays_as_its_line(
-          catalog.profile_of(listing),
-          written,
-          written.line(listing),
-          software,
-          mix,
-        )
       }
 
       guarantee_is_fair(found, written, at, software, mix)

@@ -132,7 +132,6 @@ pub fn choose(
   var choices = List<Combination>(), ruled_out = List<RuledOut>()
   candidates = ranking.ranked(title, wishes)
   for at, candidate in candidates {
-    invariant choices.size <= count and are_in_order(choices, title, wishes)
     invariant are_placed(ruled_out, choices, title, wishes)
     invariant every later in at..candidates.size {
       tracks = candidates[later].combination

@@ -143,11 +143,6 @@ pub fn ranked(title: Title, wishes: Preferences) -> List<Candidate> {
   for sound_at, sound in title.sounds {
     invariant follow_the_title(candidates)
     invariant every each in candidates { each.combination.sound < sound_at }
-    invariant every tracks: Combination {
-      if is_acceptable(title, wishes, tracks) and tracks.sound < sound_at {
-        lists(candidates, tracks)
-      }
-    }
 
     if wishes.accepts_sound(sound) { candidates.append(with_sound(title, wishes, sound_at)) }
   }
@@ -167,7 +162,6 @@ fn with_sound(title: Title, wishes: Preferences, sound: Size) -> List<Candidate>
 
   var candidates = List<Candidate>()
   for at, subtitle in title.subtitles {
-    invariant follow_the_title(candidates)
     invariant every each in candidates {
       each.combination.sound == sound and each.combination.subtitle is some(shown) and shown < at
     }
@@ -217,8 +211,17 @@ fn with_each_picture(
 
   track = title.sounds[sound]
   shared = fit(title, wishes, track, if subtitle is some(at) { title.subtitles[at] } else { none })
-  List.filled_by(title.pictures.size, picture => Candidate {
+  candidates = List.filled_by(title.pictures.size, picture => Candidate {
     combination: Combination { picture, sound, subtitle },
     rank: Rank { fit: shared, quality: quality(wishes.priority, title.pictures[picture], track) },
   })
+
+  // Naming the place of each picture keeps the proof quick.
+  prove every tracks: Combination {
+    if title.has(tracks) and tracks.sound == sound and tracks.subtitle == subtitle {
+      candidates[tracks.picture].combination == tracks
+    }
+  }
+
+  candidates
 }
