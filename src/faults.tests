@@ -26,6 +26,7 @@ test "a fault that no version could have is refused" {
       `"since": "3.10", "fixed_in": "3.9"`,
       `"since": "3", "fixed_in": "3.0"`,
       `"since": "new"`,
+      `"fixed_in": "3.1-beta"`,
       `"since": 3.10`,
     )
   ) fails json.Error { .. }

@@ -1,4 +1,5 @@
 import ./samples { english, hd, stereo, surround, uhd }
+import ./tracks { DynamicRange }
 
 // Writes each combination as its picture's, sound's and subtitles' positions, with - for none.
 fn order(title: Title, wishes: Preferences) -> Text {
@@ -43,6 +44,13 @@ test "a picture's size is its width times its height" {
   ]
   expect order(Title { pictures, sounds: [stereo], subtitles: [] }, Preferences {})
     == "30- 20- 10- 00-"
+}
+
+test "each dynamic range has its place" {
+  ranges: List<DynamicRange> = [:sdr, :hlg, :hdr10, :hdr10_plus, :dolby_vision]
+  pictures = ranges.map(range => Picture { ..hd, range })
+  expect order(Title { pictures, sounds: [stereo], subtitles: [] }, Preferences {})
+    == "40- 30- 20- 10- 00-"
 }
 
 test "surround sound beats a higher bitrate" {

@@ -16,7 +16,12 @@ pub Version is Shown {
 pub Version is FromText {
   misfit = "must be numbers with dots between them, such as \"3.10.2\""
 
-  fn read(text: Str) -> Version? { parse(text) }
+  fn read(text: Str) -> Version? {
+    // A catalog's versions are read just as a device's are.
+    claim result == parse(text)
+
+    parse(text)
+  }
 }
 
 // A missing number is zero.

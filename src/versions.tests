@@ -2,6 +2,7 @@ fn version(text: Str) -> Version { parse(text) else panic("not a version") }
 
 expect version("3.9") < version("3.10")
 expect version("3") < version("3.0.1")
+expect version("3.1.2.9") < version("3.1.2.10")
 expect version("0") < version("0.0.1")
 expect version("03.01.0") == version("3.1")
 expect "{version("0.0")} {version("3.0.10.0")}" == "0 3.0.10"
