@@ -63,20 +63,37 @@ Subtitles and description are each `off`, `preferred` or `required`. Combination
 2. Description if it's wanted, and none if it's off.
 3. Subtitles that were asked for (by language, then captions or dialogue as preferred, then dialect), then forced subtitles in the sound's language, then none.
 4. The sound's dialect, such as en-GB.
-5. The picture's pixels, dynamic range and frame rate, and then the sound's channels. With `priority` set to sound, channels come first.
-6. The picture's bitrate, the sound's bitrate, and the order in the title.
+5. The picture's pixels (width × height), dynamic range (Dolby Vision, HDR10+, HDR10, HLG, SDR) and frame rate, and then the sound's channels. With `priority` set to sound, channels come first.
+6. The picture's bitrate, the sound's bitrate, and the order in the title: by sound, then subtitles, then picture.
 
 ## What's proved
-For any compiled catalog, device, title and preferences, when a call returns:
-- Each choice is within the abilities and every budget of the model's profile, and triggers none of its faults for that software.
+The proofs begin at the catalog as it's written, once its JSON has been read into entries, and end at what the exported calls return. They hold for any catalog, device, title and preferences, when a call returns.
+
+**What plays**
+- Each choice is within the abilities and every budget that the catalog gives the model, with all that it inherits, and triggers none of those faults for that software. Software whose version is unreadable has them all.
+- An unknown model is offered only what would play on its family, on each family that inherits from that, and on every model of those. It's refused nothing that would play on them all.
 - If subtitles or description are required, each choice has them in an accepted language, and never just forced subtitles.
-- An unknown model is offered only what would play on its family and on each model listed in that family.
-- The choices are in rank order. An acceptable combination that plays is left out only if the list is full of ones that rank at least as well.
-- Each acceptable combination that ranks above a choice is either a choice or is reported as ruled out, with at least one reason. Every reason given is true.
-- One step of inheritance keeps every ability and fault, and every limit that isn't replaced.
+
+**The answer**
+- The choices are the best acceptable combinations that play, in the order of "The ranking", with no repeats. There are as many as you asked for, or else all that there are.
+- `ruled_out()` has just the acceptable combinations that don't play and rank above the last choice, or all of them if there's no choice. They're in order, and each says how many choices are ahead of it.
+- Each has every reason that's true of it, and no other. For an unknown model, that means true of some set that it may be, and a budget is reported only with its lowest limit. Two faults with one name give the same reason twice.
+- `lacks()` says exactly what the title lacks, and it's empty just when there's a choice or something ruled out.
+- `is_model_listed()` and `is_software_known()` are right, and a family is refused just when the catalog doesn't list it.
+
+**Reading**
+- A catalog whose JSON can be read is refused just when it repeats a name, inherits from something that isn't listed earlier, or limits a budget that it doesn't have.
+- A version is readable just when it's numbers below 2^64 with dots between them, and versions compare number by number.
 - No index or sum of the library's own goes out of range, unless a budget has billions of costs.
 
-## What's only tested
-Those proofs take these parts as they are: reading the JSON and linking each entry to its parents, whether one ability or filter matches one track, reading versions, comparing languages, which optional tracks a viewer accepts, and how a rank is worked out. Also only tested are that an unknown model allows for inheriting families and gets no less than it should, that a list of reasons is complete, and `lacks()`. The tests are examples, and a comparison with a plain model on random catalogs. The C++ layer is tested by [tests.cpp](hosts/cpp/tests.cpp), threads included. Arguments from C++ are checked on every call.
+The claims say what these words mean in spec functions that are written apart from the code, and the code is proved against them. So a slip in matching an ability or a filter, comparing languages or working out a rank fails a proof. A mistake that's made in both places wouldn't. [src/source.stet](src/source.stet) says what a catalog means, and [src/order.stet](src/order.stet) gives the ranking.
 
-Nothing can check that the catalog is true to the televisions.
+## What's only tested
+- Reading the JSON into entries: its field names, the defaults for what's left out, and refusing what's misspelled, repeated or out of range.
+- The wording of reasons and of a catalog's mistakes, and the order within a list of reasons or of lacks.
+- That a call returns at all, and how long it takes. A catalog of 900 models and a title of 57,600 combinations are run from C++.
+- The C++ layer, by [tests.cpp](hosts/cpp/tests.cpp), threads included.
+
+Besides the examples, [tests/model.tests](tests/model.tests) compares whole answers with a plain model's, on small random catalogs that use every field of the JSON, and on random titles and viewers.
+
+Arguments from C++ are checked on every call. Nothing can check that the catalog is true to the televisions.
