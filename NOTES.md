@@ -17,6 +17,7 @@
 ## Other rules
 - Versions compare number by number, and missing numbers are zero, so 3.9 is before 3.10, and 3 is 3.0. One with anything else in it, such as 3.1-beta, is unreadable.
 - A model can't shed an ability or a fault that it inherits. To take an ability away, list a fault with no versions.
+- If a combination triggers two different faults that have one name, that name is given twice in its reasons.
 - Two language tags are the same language if their first parts match and they don't name different scripts, as zh-Hant and zh-cmn-Hans do. Case doesn't matter, and `_` does for `-`. Codes aren't translated, so "eng" and "und" aren't "en".
 - A viewer with no subtitle languages reads their sound languages, and one with no languages at all accepts any.
 - Unless description is required, a viewer may be offered a sound in a language that they didn't list, or a described one that they didn't want, below all those that fit.

@@ -77,7 +77,7 @@ The proofs begin at the catalog as it's written, once its JSON has been read int
 **The answer**
 - The choices are the best acceptable combinations that play, in the order of "The ranking", with no repeats. There are as many as you asked for, or else all that there are.
 - `ruled_out()` has just the acceptable combinations that don't play and rank above the last choice, or all of them if there's no choice. They're in order, and each says how many choices are ahead of it.
-- Each has every reason that's true of it, and no other. For an unknown model, that means true of some set that it may be, and a budget is reported only with its lowest limit. Two faults with one name give the same reason twice.
+- Each has every reason that's true of it, and no other. For an unknown model, that means true of some set that it may be, and a budget is reported only with its lowest limit.
 - `lacks()` says exactly what the title lacks, and it's empty just when there's a choice or something ruled out.
 - `is_model_listed()` and `is_software_known()` are right, and a family is refused just when the catalog doesn't list it.
 
