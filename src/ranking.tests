@@ -90,6 +90,16 @@ test "a dialect beats quality, but not description" {
     == "02- 01- 00-"
 }
 
+test "a region that's spelled like its language is still a dialect" {
+  (wanted, other) = each(("pt-PT", "pt-BR"), ("fr-FR", "fr-CA"), ("es-ES", "es-419"))
+  wishes = Preferences { sound_languages: [wanted] }
+  dubbed = with_sounds([Sound { ..stereo, language: other }, Sound { ..stereo, language: wanted }])
+  expect order(dubbed, wishes) == "01- 00-"
+
+  subtitled = with_subtitles([other, wanted].map(language => Subtitle { ..english, language }))
+  expect order(subtitled, Preferences { ..wishes, subtitles: :required }) == "001 000"
+}
+
 test "forced subtitles go with their sound, and never meet a requirement" {
   forced = Subtitle { ..english, kind: :forced }
   title = with_subtitles([forced, Subtitle { ..forced, language: "de" }, english])
