@@ -38,11 +38,21 @@ pub spec fn is_foreign(wishes: [Text], tag: Str) -> Bool {
   wishes.size > 0 and every wish in wishes { differ(wish, tag) }
 }
 
+// Whether a subtag is a single letter, or comes after one, as in "fr-FR-u-ca-gregory".
+spec fn is_in_extension(subtags: [Str], at: Int) -> Bool {
+  any earlier, subtag in subtags { earlier <= at and subtag.size == 1 }
+}
+
+// The same letters can be a language, a region or part of an extension, and one isn't the other.
 spec fn meets_in_full(tag: Str, wish: Str) -> Bool {
   opaque
 
-  not differ(tag, wish) and every wanted in wish.split_in(separators) {
-    any subtag in tag.split_in(separators) { subtag.equals_no_case_ascii(wanted) }
+  (has, wants) = (tag.split_in(separators), wish.split_in(separators))
+  not differ(tag, wish) and every wanted in 1..wants.size {
+    any at in 1..has.size {
+      has[at].equals_no_case_ascii(wants[wanted])
+        and is_in_extension(has, at) == is_in_extension(wants, wanted)
+    }
   }
 }
 

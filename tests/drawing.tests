@@ -88,6 +88,7 @@ const bitrates: List<Int> = [1, 2, 3]
 
 const tag_groups: List<List<Text>> = [
   ["en", "en-GB", "en-US", "cy"],
+  ["pt", "pt-PT", "pt-BR", "br"],
   ["EN_gb", "en-GB", "en", "enm", "en-Latn-GB", ""],
   ["zh", "zh-Hans", "zh_hant", "zh-Hant-TW", "zh-TW", "en"],
   ["zh-cmn", "zh-cmn-Hans", "zh-yue-Hant", "zh-Hans", "zh-Hant"],

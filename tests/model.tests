@@ -146,7 +146,9 @@ fn language_place(wishes: [Text], tag: Str) -> Int {
 
 fn dialect_place(wishes: [Text], tag: Str) -> Int {
   has = subtags(tag)
-  wishes.find_where(wish => subtags(wish).all(subtag => has.has(subtag))) else 9
+  wishes.find_where(wish => {
+    is_same_language(wish, tag) and subtags(wish)[1..].all(subtag => has[1..].has(subtag))
+  }) else 9
 }
 
 // Returns what the combination sorts by, or none if the viewer wouldn't accept it.
