@@ -111,9 +111,25 @@ fn script(rest: Str) -> Str? {
 pub fn is_dialect_of(tag: Str, wish: Str) -> Bool {
   claim result == meets_in_full(tag, wish)
 
-  is_same(tag, wish) and wish.split_in(separators).all(wanted => {
-    tag.split_in(separators).any(subtag => subtag.equals_no_case_ascii(wanted))
-  })
+  if not is_same(tag, wish) { return false }
+
+  // The language is left out, or the "pt" of "pt-BR" would do for the region of "pt-PT".
+  (has, wants) = (tag.split_in(separators), wish.split_in(separators))
+  (has_end, wants_end) = (extensions_start(has), extensions_start(wants))
+  has_all(has[1..has_end], wants[1..wants_end]) and has_all(has[has_end..], wants[wants_end..])
+}
+
+// Extensions begin at a subtag of one letter, and take up the rest of the tag.
+fn extensions_start(subtags: [Str]) -> Size {
+  require subtags.size > 0
+  claim 1 <= result <= subtags.size
+  claim every at in 1..subtags.size { is_in_extension(subtags, at) == (at >= result) }
+
+  max(1, subtags.find_where(subtag => subtag.size == 1) else subtags.size)
+}
+
+fn has_all(subtags: [Str], wanted: [Str]) -> Bool {
+  wanted.all(each => subtags.any(subtag => subtag.equals_no_case_ascii(each)))
 }
 
 // An empty list of wishes accepts any language.
