@@ -80,6 +80,15 @@ test "description comes first, last or alone" {
   expect order(title, Preferences { description: :required, sound_languages: ["cy"] }) == ""
 }
 
+test "required description in Cantonese is never in Mandarin" {
+  title = with_sounds([
+    Sound { ..surround, language: each("zh-cmn", "cmn"), is_described: true },
+    Sound { ..stereo, language: each("zh-yue", "yue"), is_described: true },
+  ])
+  wishes = Preferences { sound_languages: [each("zh-yue", "yue")], description: :required }
+  expect order(title, wishes) == "01-"
+}
+
 test "a dialect beats quality, but not description" {
   title = with_sounds([
     Sound { ..surround, language: "en-US" },
