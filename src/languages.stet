@@ -3,6 +3,10 @@
 
 const separators = ascii_set("-_")
 
+// BCP 47 lets only these come before an extended language subtag. It names one language of the
+// group, and means the same without them, so "zh-yue" and "yue" are both Cantonese.
+const groups: List<Text> = ["ar", "kok", "lv", "ms", "sgn", "sw", "uz", "zh"]
+
 // The claims use these spec functions, and never the code below them.
 
 spec fn first_subtag(tag: [u8]) -> [u8] {
@@ -23,13 +27,31 @@ spec fn script_in(rest: [u8]) -> [u8] {
   if has_letters(first_subtag(rest), 4) { first_subtag(rest) } else { [] }
 }
 
-// Whether two tags begin with different languages, or name different scripts.
-pub spec fn differ(a: [u8], b: [u8]) -> Bool {
+spec fn second_subtag(tag: [u8]) -> [u8] { first_subtag(after_first_subtag(tag)) }
+
+// The tag from the narrowest name that it gives its language.
+spec fn from_language(tag: Str) -> Str {
+  first = first_subtag(tag)
+  is_group = any group in groups { first.equals_no_case_ascii(group) }
+  if is_group and has_letters(second_subtag(tag), 3) { tag[first.size + 1..] } else { tag }
+}
+
+// Whether the first tag's language is the second's, or is the group that the second begins with.
+spec fn takes_in(wide: Str, tag: Str) -> Bool {
+  language = first_subtag(from_language(wide))
+  language.equals_no_case_ascii(first_subtag(from_language(tag)))
+    or language.equals_no_case_ascii(first_subtag(tag))
+}
+
+// Whether two tags name different languages or scripts. A first subtag of one letter, as in
+// "x-elvish", only says that the name comes next.
+pub spec fn differ(a: Str, b: Str) -> Bool {
   opaque
 
   a_script = script_in(after_first_subtag(a))
   b_script = script_in(after_first_subtag(b))
-  not first_subtag(a).equals_no_case_ascii(first_subtag(b))
+  not (takes_in(a, b) or takes_in(b, a))
+    or (first_subtag(a).size == 1 and not second_subtag(a).equals_no_case_ascii(second_subtag(b)))
     or (a_script.size > 0 and b_script.size > 0 and not a_script.equals_no_case_ascii(b_script))
 }
 
@@ -47,8 +69,9 @@ spec fn is_in_extension(subtags: [Str], at: Int) -> Bool {
 spec fn meets_in_full(tag: Str, wish: Str) -> Bool {
   opaque
 
-  (has, wants) = (tag.split_in(separators), wish.split_in(separators))
-  not differ(tag, wish) and every wanted in 1..wants.size {
+  has = from_language(tag).split_in(separators)
+  wants = from_language(wish).split_in(separators)
+  not differ(tag, wish) and takes_in(wish, tag) and every wanted in 1..wants.size {
     any at in 1..has.size {
       has[at].equals_no_case_ascii(wants[wanted])
         and is_in_extension(has, at) == is_in_extension(wants, wanted)

@@ -129,6 +129,7 @@ fn nearest_limit(line: [Node], pool: Pool) -> Int? {
 }
 
 const scripts: List<Text> = ["hans", "hant", "latn"]
+const chinese: List<Text> = ["cmn", "yue"]
 const richest_first: List<Text> = ["dolby_vision", "hdr10_plus", "hdr10", "hlg", "sdr"]
 
 fn subtags(tag: Str) -> List<Text> {
@@ -137,7 +138,9 @@ fn subtags(tag: Str) -> List<Text> {
 
 fn is_same_language(a: Str, b: Str) -> Bool {
   both = subtags(a) + subtags(b)
-  subtags(a)[0] == subtags(b)[0] and scripts.count(script => both.has(script)) <= 1
+  subtags(a)[0] == subtags(b)[0]
+    and chinese.count(language => both.has(language)) <= 1
+    and scripts.count(script => both.has(script)) <= 1
 }
 
 fn language_place(wishes: [Text], tag: Str) -> Int {
