@@ -5,7 +5,6 @@
 - **What if a set's software version is missing or unreadable?** We assume that it has all of its model's faults, whichever versions they're listed for.
 - **What if nothing that plays has what the viewer requires?** Nothing is offered, and the answer says why. The portal can ask the viewer, and call again with a weaker wish.
 - **Do subtitles or description in another language meet a requirement?** We say no. Nor do forced subtitles, which cover only signs and foreign speech.
-- **Are zh-cmn and zh-yue (Mandarin and Cantonese) the same language?** Today they are, as two dialects, since only a tag's first part and its script are compared. So one can meet a requirement for the other. Tagged as cmn and yue, they're different.
 
 ## Rules that must always hold
 1. My television is never offered a track that it can't decode, or a combination that's over one of its budgets.
@@ -18,7 +17,7 @@
 - Versions compare number by number, and missing numbers are zero, so 3.9 is before 3.10, and 3 is 3.0. One with anything else in it, such as 3.1-beta, is unreadable.
 - A model can't shed an ability or a fault that it inherits. To take an ability away, list a fault with no versions.
 - If a combination triggers two different faults that have one name, that name is given twice in its reasons.
-- Two language tags are the same language if their first parts match and they don't name different scripts, as zh-Hant and zh-cmn-Hans do. Case doesn't matter, and `_` does for `-`. Codes aren't translated, so "eng" and "und" aren't "en".
+- Two tags are the same language unless they name different languages, as zh-cmn and zh-yue do, or different scripts, as zh-Hant and zh-cmn-Hans do. As in BCP 47, zh-yue is yue. A group such as zh takes in any tag that begins with it, but not a bare yue. Case doesn't matter, and `_` does for `-`. Codes aren't translated, so "eng" and "und" aren't "en".
 - A viewer with no subtitle languages reads their sound languages, and one with no languages at all accepts any.
 - Unless description is required, a viewer may be offered a sound in a language that they didn't list, or a described one that they didn't want, below all those that fit.
 - With subtitles off, only forced ones are offered, and they come before a sharper picture without them.

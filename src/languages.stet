@@ -96,14 +96,39 @@ fn split_first(tag: Str) -> (Str, Str) {
   (tag[..at], tag[at + 1..])
 }
 
+// Turns "zh-yue-HK" into "yue-HK", and leaves a tag with no extended language subtag as it is.
+fn without_group(tag: Str) -> Str {
+  claim result == from_language(tag)
+
+  (first, rest) = split_first(tag)
+  second = split_first(rest).0
+  is_extended = second.size == 3
+    and second.bytes.all(c => c.is_letter())
+    and groups.any(group => first.equals_no_case_ascii(group))
+  if is_extended { rest } else { tag }
+}
+
+// Whether the tag's language is the wide one, or one of its group, as "zh-yue" is of "zh".
+fn covers(wide: Str, tag: Str) -> Bool {
+  claim result == takes_in(wide, tag)
+
+  language = split_first(without_group(wide)).0
+  language.equals_no_case_ascii(split_first(tag).0)
+    or language.equals_no_case_ascii(split_first(without_group(tag)).0)
+}
+
 // Whether someone who knows one could follow the other. The region doesn't matter, but the script
 // does if both name one.
 pub fn is_same(a: Str, b: Str) -> Bool {
   claim result != differ(a, b)
 
-  (a_language, a_rest) = split_first(a)
-  (b_language, b_rest) = split_first(b)
-  if not a_language.equals_no_case_ascii(b_language) { return false }
+  if not covers(a, b) and not covers(b, a) { return false }
+
+  (a_first, a_rest) = split_first(a)
+  b_rest = split_first(b).1
+  if a_first.size == 1 and not split_first(a_rest).0.equals_no_case_ascii(split_first(b_rest).0) {
+    return false
+  }
 
   a_script = script(a_rest) else return true
   b_script = script(b_rest) else return true
@@ -134,10 +159,11 @@ fn script(rest: Str) -> Str? {
 pub fn is_dialect_of(tag: Str, wish: Str) -> Bool {
   claim result == meets_in_full(tag, wish)
 
-  if not is_same(tag, wish) { return false }
+  if not is_same(tag, wish) or not covers(wish, tag) { return false }
 
   // The language is left out, or the "pt" of "pt-BR" would do for the region of "pt-PT".
-  (has, wants) = (tag.split_in(separators), wish.split_in(separators))
+  has = without_group(tag).split_in(separators)
+  wants = without_group(wish).split_in(separators)
   (has_end, wants_end) = (extensions_start(has), extensions_start(wants))
   has_all(has[1..has_end], wants[1..wants_end]) and has_all(has[has_end..], wants[wants_end..])
 }
