@@ -81,6 +81,17 @@ test "an unknown model isn't given what only some models have" {
   expect not selection.is_model_listed and selection.is_software_known
 }
 
+test "a fault that several models list is one reason to an unknown model" {
+  models = `
+    {"name": "B1", "faults": [{"name": "no picture", "fixed_in": "5"}]},
+    {"name": "B2", "faults": [{"name": "no picture", "fixed_in": "6"}]},
+    `
+  text = example.replace(`"models": [`, `"models": [` + models)
+  title = Title { pictures: [hd], sounds: [stereo], subtitles: [] }
+  answer = choose(compile(text), aurora("A99", "4"), title, Preferences {}, 1).answer
+  expect answer.ruled_out[0].reasons == [:fault("no picture")]
+}
+
 test "software is known only if its version can be read" {
   is_known = each(true, false)
   software = if is_known { each("3.1", "0") } else { each("3.1-beta", "3.", "v3", "") }
