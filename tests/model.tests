@@ -272,7 +272,7 @@ fn compare(seed: u64, edit tally: Map<Text, Int>) {
     }
 
     var choices = List<Combination>()
-    var passed_over = List<(Combination, Int, Set<Text>)>()
+    var passed_over = List<(Combination, Int, List<Text>)>()
     var better = 0
     for tracks in acceptable_in_order(title, wishes) {
       if choices.size == count { break }
@@ -281,7 +281,7 @@ fn compare(seed: u64, edit tally: Map<Text, Int>) {
         choices.push(tracks)
         better = passed_over.size
       } else {
-        passed_over.push((tracks, choices.size, found))
+        passed_over.push((tracks, choices.size, found.keys().sorted()))
       }
     }
 
@@ -292,7 +292,7 @@ fn compare(seed: u64, edit tally: Map<Text, Int>) {
     answer = selection.answer
     expect answer.choices == choices
     expect answer.ruled_out.map(
-      each => (each.combination, Int(each.choices_ahead), Set.of(each.reasons.map(label)))
+      each => (each.combination, Int(each.choices_ahead), each.reasons.map(label).sorted())
     ) == passed_over
     expect answer.lacks.map(lack => copy lack.name) == missing(title, wishes)
     expect answer.lacks.is_empty() == (choices.size + passed_over.size > 0)
