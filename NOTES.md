@@ -16,7 +16,7 @@
 ## Other rules
 - Versions compare number by number, and missing numbers are zero, so 3.9 is before 3.10, and 3 is 3.0. One with anything else in it, such as 3.1-beta, is unreadable.
 - A model can't shed an ability or a fault that it inherits. To take an ability away, list a fault with no versions.
-- If a combination triggers two different faults that have one name, that name is given twice in its reasons.
+- If a combination triggers two different faults that have one name, that name is given once in its reasons.
 - Two tags are the same language unless they name different languages, as zh-cmn and zh-yue do, or different scripts, as zh-Hant and zh-cmn-Hans do. As in BCP 47, zh-yue is yue. A group such as zh takes in any tag that begins with it, but not a bare yue. Case doesn't matter, and `_` does for `-`. Codes aren't translated, so "eng" and "und" aren't "en".
 - A viewer with no subtitle languages reads their sound languages, and one with no languages at all accepts any.
 - Unless description is required, a viewer may be offered a sound in a language that they didn't list, or a described one that they didn't want, below all those that fit.

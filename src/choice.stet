@@ -13,7 +13,7 @@ pub data RuledOut {
   combination: Combination,
   // How many choices rank above it, so 0 means that it would have been the best.
   choices_ahead: Size,
-  // All of them. There's at least one.
+  // All of them, once each. There's at least one.
   reasons: List<Reason>,
 }
 

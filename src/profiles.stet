@@ -85,8 +85,14 @@ pub fn Profile.objections(self, software: Version?, mix: Mix) -> List<Reason> {
     }
   }
 
+  // Many models may list one fault, each with its own versions, and an unknown model has them all.
+  var named = Set<Str>()
   for fault in @faults {
-    if fault.is_triggered_by(mix) and fault.affects(software) { reasons.push(:fault(fault.name)) }
+    invariant every name: Text { named.has(name) == reasons.has(:fault(name)) }
+
+    if fault.is_triggered_by(mix) and fault.affects(software) and named.add(fault.name) {
+      reasons.push(:fault(fault.name))
+    }
   }
 
   reasons
