@@ -84,6 +84,11 @@ template <class Owner>
 constexpr bool lends_choices = requires { std::declval<Owner>().choices(); };
 static_assert(lends_choices<playable::Selection &> && !lends_choices<playable::Selection>);
 
+// `borrow({item, item})` would point into a vector that's freed at the end of the statement.
+template <class Item>
+constexpr bool borrows_braces = requires(Item item) { borrow({item, item}); };
+static_assert(!borrows_braces<playable_Text>);
+
 void empty_structs_are_valid() {
   const auto selection = example().choose({borrow("basic"), {}, {}}, {}, {}, 1);
   EXPECT(!selection.is_model_listed() && !selection.is_software_known());
