@@ -3,6 +3,7 @@
 #include <cstdlib>
 #include <fstream>
 #include <iostream>
+#include <memory_resource>
 #include <sstream>
 #include <thread>
 
@@ -87,7 +88,23 @@ static_assert(lends_choices<playable::Selection &> && !lends_choices<playable::S
 // `borrow({item, item})` would point into a vector that's freed at the end of the statement.
 template <class Item>
 constexpr bool borrows_braces = requires(Item item) { borrow({item, item}); };
-static_assert(!borrows_braces<playable_Text>);
+static_assert(!borrows_braces<playable_Text> && !borrows_braces<playable_Picture> &&
+              !borrows_braces<playable_Sound> && !borrows_braces<playable_Subtitle>);
+
+template <class Owner>
+constexpr bool borrows = requires { borrow(std::declval<Owner>()); };
+static_assert(borrows<const char *> && borrows<char *> && borrows<std::string_view>);
+
+// A temporary can be const, as `is_set ? const_string : "en"` is.
+template <class Owner>
+constexpr bool borrows_only_if_named =
+    borrows<Owner &> && borrows<const Owner &> && !borrows<Owner> && !borrows<const Owner>;
+static_assert(borrows_only_if_named<std::string>);
+static_assert(borrows_only_if_named<std::pmr::string>);
+static_assert(borrows_only_if_named<std::vector<playable_Text>>);
+static_assert(borrows_only_if_named<std::vector<playable_Picture>>);
+static_assert(borrows_only_if_named<std::vector<playable_Sound>>);
+static_assert(borrows_only_if_named<std::vector<playable_Subtitle>>);
 
 void empty_structs_are_valid() {
   const auto selection = example().choose({borrow("basic"), {}, {}}, {}, {}, 1);
