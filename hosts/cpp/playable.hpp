@@ -4,6 +4,7 @@
 
 #include <memory>
 #include <new>
+#include <ranges>
 #include <span>
 #include <stdexcept>
 #include <string>
@@ -49,9 +50,16 @@ inline playable_SoundList borrow(const std::vector<playable_Sound> &items) {
 inline playable_SubtitleList borrow(const std::vector<playable_Subtitle> &items) {
   return {const_cast<playable_Subtitle *>(items.data()), items.size(), 0};
 }
-void borrow(std::string &&) = delete;
-template <class Item>
-void borrow(std::vector<Item> &&) = delete;
+
+// A temporary would be freed before the library read it. A list in braces has no type for the
+// template to deduce, so each list is refused by name too.
+template <std::ranges::range Owner>
+  requires(!std::ranges::borrowed_range<Owner>)
+void borrow(Owner &&) = delete;
+void borrow(const std::vector<playable_Text> &&) = delete;
+void borrow(const std::vector<playable_Picture> &&) = delete;
+void borrow(const std::vector<playable_Sound> &&) = delete;
+void borrow(const std::vector<playable_Subtitle> &&) = delete;
 
 // These read a text or a list that the library returned.
 inline std::string_view view(const playable_Text &text) { return {text.data, text.size}; }
