@@ -150,6 +150,12 @@ void a_catalog_can_be_replaced() {
   EXPECT(selection.choices().size() == 1);
 }
 
+void a_moved_catalog_throws() {
+  auto catalog = example();
+  const auto owner = std::move(catalog);
+  EXPECT(thrown<std::logic_error>([&] { catalog.choose(aurora("A90", "4"), {}, {}, 1); }) != "");
+}
+
 // Some of the calls stop, and that mustn't disturb the others.
 void threads_share_a_catalog() {
   const auto catalog = example();
@@ -179,5 +185,6 @@ int main() {
   a_bad_catalog_throws();
   a_bad_argument_throws_and_spares_the_catalog();
   a_catalog_can_be_replaced();
+  a_moved_catalog_throws();
   threads_share_a_catalog();
 }
