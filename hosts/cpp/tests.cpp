@@ -150,10 +150,26 @@ void a_catalog_can_be_replaced() {
   EXPECT(selection.choices().size() == 1);
 }
 
-void a_moved_catalog_throws() {
-  auto catalog = example();
-  const auto owner = std::move(catalog);
-  EXPECT(thrown<std::logic_error>([&] { catalog.choose(aurora("A90", "4"), {}, {}, 1); }) != "");
+// Whether the method refuses an object whose memory has gone to another, by either kind of move.
+template <class Owner, class Method>
+bool refuses_after_a_move(Owner first, Method method) {
+  const auto refuses = [&](const Owner &owner) {
+    return thrown<std::logic_error>([&] { method(owner); }) != "";
+  };
+  Owner second = std::move(first);
+  if (!refuses(first) || refuses(second)) return false;
+  first = std::move(second);
+  return refuses(second) && !refuses(first);
+}
+
+void nothing_answers_after_a_move() {
+  const auto ask = [](const auto &catalog) { return catalog.choose(aurora("A90", "4"), {}, {}, 1); };
+  EXPECT(refuses_after_a_move(example(), ask));
+  EXPECT(refuses_after_a_move(ask(example()), [](auto &answer) { answer.choices(); }));
+  EXPECT(refuses_after_a_move(ask(example()), [](auto &answer) { answer.ruled_out(); }));
+  EXPECT(refuses_after_a_move(ask(example()), [](auto &answer) { answer.lacks(); }));
+  EXPECT(refuses_after_a_move(ask(example()), [](auto &answer) { answer.is_model_listed(); }));
+  EXPECT(refuses_after_a_move(ask(example()), [](auto &answer) { answer.is_software_known(); }));
 }
 
 // Some of the calls stop, and that mustn't disturb the others.
@@ -185,6 +201,6 @@ int main() {
   a_bad_catalog_throws();
   a_bad_argument_throws_and_spares_the_catalog();
   a_catalog_can_be_replaced();
-  a_moved_catalog_throws();
+  nothing_answers_after_a_move();
   threads_share_a_catalog();
 }
