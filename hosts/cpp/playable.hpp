@@ -80,6 +80,24 @@ struct FreeHeap {
 };
 using Heap = std::unique_ptr<playable_Heap, FreeHeap>;
 
+// A result and the heap that it points into. The only way to the result checks for the heap, which a
+// move takes away.
+template <class Value>
+class Owned {
+ public:
+  Owned(Heap heap, const Value &value) : heap_(std::move(heap)), value_(value) {}
+
+  const Value *operator->() const { return get(); }
+  const Value *get() const {
+    if (!heap_) throw std::logic_error("a Catalog or a Selection was used after a move");
+    return &value_;
+  }
+
+ private:
+  Heap heap_;
+  Value value_;
+};
+
 inline void check(playable_TryStatus status) {
   if (status == playable_OUT_OF_MEMORY) throw std::bad_alloc();
   if (status != playable_RETURNED) throw Stopped(playable_stopped());
@@ -91,11 +109,11 @@ inline void check(playable_TryStatus status) {
 // as long as it does.
 class Selection {
  public:
-  std::span<const playable_Combination> choices() const & { return items(value_.answer.choices); }
-  std::span<const playable_RuledOut> ruled_out() const & { return items(value_.answer.ruled_out); }
-  std::span<const playable_Lack> lacks() const & { return items(value_.answer.lacks); }
-  bool is_model_listed() const { return value_.is_model_listed; }
-  bool is_software_known() const { return value_.is_software_known; }
+  std::span<const playable_Combination> choices() const & { return items(value_->answer.choices); }
+  std::span<const playable_RuledOut> ruled_out() const & { return items(value_->answer.ruled_out); }
+  std::span<const playable_Lack> lacks() const & { return items(value_->answer.lacks); }
+  bool is_model_listed() const { return value_->is_model_listed; }
+  bool is_software_known() const { return value_->is_software_known; }
 
   // A loop over `catalog.choose(...).choices()` would read freed memory, so it doesn't compile.
   void choices() const && = delete;
@@ -104,24 +122,15 @@ class Selection {
 
  private:
   friend class Catalog;
-  Selection(detail::Heap heap, const playable_Selection &value)
-      : heap_(std::move(heap)), value_(value) {}
+  Selection(detail::Heap heap, const playable_Selection &value) : value_(std::move(heap), value) {}
 
-  detail::Heap heap_;
-  playable_Selection value_;
+  detail::Owned<playable_Selection> value_;
 };
 
 // A compiled catalog. Any number of threads may call `choose` at once.
 class Catalog {
  public:
-  explicit Catalog(std::string_view json) : heap_(new playable_Heap{}) {
-    playable_CatalogOrCatalogError result;
-    detail::check(playable_try_compile(heap_.get(), {json.data(), json.size()}, &result));
-    if (result.kind == playable_CatalogOrCatalogError_failed) {
-      throw CatalogError(std::string(view(result.failed.message)));
-    }
-    value_ = result.ok;
-  }
+  explicit Catalog(std::string_view json) : value_(compile(json)) {}
 
   // Returns up to `count` combinations that play on the device, and why better ones don't.
   Selection choose(const playable_Device &device, const playable_Title &title,
@@ -129,7 +138,7 @@ class Catalog {
     detail::Heap heap(new playable_Heap{});
     playable_SelectionOrUnknownFamily result;
     detail::check(
-        playable_try_choose(heap.get(), &value_, &device, &title, &wishes, count, &result));
+        playable_try_choose(heap.get(), value_.get(), &device, &title, &wishes, count, &result));
     if (result.kind == playable_SelectionOrUnknownFamily_failed) {
       throw UnknownFamily("the catalog has no family named " +
                           std::string(view(result.failed.name)));
@@ -138,8 +147,17 @@ class Catalog {
   }
 
  private:
-  detail::Heap heap_;
-  playable_Catalog value_;
+  static detail::Owned<playable_Catalog> compile(std::string_view json) {
+    detail::Heap heap(new playable_Heap{});
+    playable_CatalogOrCatalogError result;
+    detail::check(playable_try_compile(heap.get(), {json.data(), json.size()}, &result));
+    if (result.kind == playable_CatalogOrCatalogError_failed) {
+      throw CatalogError(std::string(view(result.failed.message)));
+    }
+    return {std::move(heap), result.ok};
+  }
+
+  detail::Owned<playable_Catalog> value_;
 };
 
 // Words a reason for a log or a support page.
