@@ -85,10 +85,23 @@ pub fn Profile.objections(self, software: Version?, mix: Mix) -> List<Reason> {
     }
   }
 
-  // Many models may list one fault, each with its own versions, and an unknown model has them all.
-  var named = Set<Str>()
+  reasons.append(@triggered_faults(software, mix))
+  reasons
+}
+
+// Many models may list one fault, each with its own versions, and an unknown model has them all. So
+// each name is given only once.
+fn Profile.triggered_faults(self, software: Version?, mix: Mix) -> List<Reason> {
+  claim result.is_empty() == @avoids_faults(software, mix)
+  claim every reason: Reason {
+    result.has(reason) == (reason is :fault(_) and @bears_out(software, mix, reason))
+  }
+
+  var reasons = List<Reason>(), named = Set<Str>()
   for fault in @faults {
-    invariant every name: Text { named.has(name) == reasons.has(:fault(name)) }
+    invariant every reason: Reason {
+      reasons.has(reason) == (reason is :fault(name) and named.has(name))
+    }
 
     if fault.is_triggered_by(mix) and fault.affects(software) and named.add(fault.name) {
       reasons.push(:fault(fault.name))
