@@ -78,6 +78,18 @@ pub fn Profile.objections(self, software: Version?, mix: Mix) -> List<Reason> {
     reasons.push(:unsupported_subtitle)
   }
 
+  reasons.append(@overruns(mix))
+  reasons.append(@triggered_faults(software, mix))
+  reasons
+}
+
+fn Profile.overruns(self, mix: Mix) -> List<Reason> {
+  claim result.is_empty() == @affords(mix)
+  claim every reason: Reason {
+    result.has(reason) == (reason is :over_budget(_) and @bears_out(none, mix, reason))
+  }
+
+  var reasons = List<Reason>()
   for budget, limit in @limits {
     cost = budget.cost(mix)
     if cost > limit {
@@ -85,7 +97,6 @@ pub fn Profile.objections(self, software: Version?, mix: Mix) -> List<Reason> {
     }
   }
 
-  reasons.append(@triggered_faults(software, mix))
   reasons
 }
 
