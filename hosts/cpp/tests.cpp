@@ -143,6 +143,22 @@ void a_bad_argument_throws_and_spares_the_catalog() {
   EXPECT(selection.choices().size() == 1);
 }
 
+// A field that the server forgot to fill in would slip under every limit.
+void every_zero_measurement_throws() {
+  const auto catalog = example();
+  Film film;
+  auto &picture = film.pictures[1];
+  auto &sound = film.sounds[0];
+  const auto choose = [&] { catalog.choose(aurora("A50", "4"), film.title(), {}, 1); };
+  for (uint32_t *field : {&picture.width, &picture.height, &picture.frame_rate, &picture.bit_depth,
+                          &picture.kbps, &sound.channels, &sound.kbps}) {
+    *field = 0;
+    EXPECT(thrown<playable::Stopped>(choose) != "");
+    *field = 1;
+    EXPECT(thrown<playable::Stopped>(choose) == "");
+  }
+}
+
 void a_catalog_can_be_replaced() {
   playable::Catalog catalog(R"({"families": []})");
   catalog = example();
@@ -200,6 +216,7 @@ int main() {
   empty_structs_are_valid();
   a_bad_catalog_throws();
   a_bad_argument_throws_and_spares_the_catalog();
+  every_zero_measurement_throws();
   a_catalog_can_be_replaced();
   nothing_answers_after_a_move();
   threads_share_a_catalog();
