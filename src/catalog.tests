@@ -95,3 +95,26 @@ test "nothing that's misspelled or repeated is skipped" {
     .ends_with("appears twice")
   expect complaint(`"decoder": 100`, `"decoder": 100, "decoder": 200`).ends_with("appears twice")
 }
+
+// A default for any of these would grant an ability, or waive a cost, that nobody wrote down.
+test "a field that has no safe default has to be given" {
+  (place, members) = each(
+    (
+      `{"families": [{"name": "f", "abilities": {"pictures": [{?}]}}]}`,
+      `"codec": "h264", "max_width": 1, "max_height": 1, "max_frame_rate": 1`,
+    ),
+    (
+      `{"families": [{"name": "f", "abilities": {"sounds": [{?}]}}]}`,
+      `"codec": "aac", "max_channels": 1`,
+    ),
+    (`{"families": [], "budgets": [{"name": "b", "pictures": [{?}]}]}`, `"points": 1`),
+    (`{"families": [], "budgets": [{"name": "b", "sounds": [{?}]}]}`, `"points": 1`),
+    (`{"families": [], "budgets": [{"name": "b", "subtitles": [{?}]}]}`, `"points": 1`),
+  )
+  expect compile(place.replace("?", members)) succeeds
+
+  for left_out in members.split(',') {
+    others = members.split(',').filter(member => member != left_out).join(",")
+    expect compile(place.replace("?", others)) fails CatalogError { .. }
+  }
+}
