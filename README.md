@@ -84,6 +84,7 @@ The proofs begin at the catalog as it's written, once its JSON has been read int
 **Reading**
 - A catalog whose JSON can be read is refused just when it repeats a name, inherits from something that isn't listed earlier, or limits a budget that it doesn't have.
 - A version is readable just when it's numbers below 2^64 with dots between them, and versions compare number by number.
+- Compiling and choosing never loop forever.
 - No index or sum of the library's own goes out of range, unless a budget has billions of costs.
 
 The claims say what these words mean in spec functions that are written apart from the code, and the code is proved against them. So a slip in matching an ability or a filter, comparing languages or working out a rank fails a proof. A mistake that's made in both places wouldn't. [src/source.stet](src/source.stet) says what a catalog means, and [src/order.stet](src/order.stet) gives the ranking.
@@ -91,7 +92,7 @@ The claims say what these words mean in spec functions that are written apart fr
 ## What's only tested
 - Reading the JSON into entries: its field names, the defaults for what's left out, and refusing what's misspelled, repeated or out of range.
 - The wording of reasons and of a catalog's mistakes, and the order within a list of reasons or of lacks.
-- That a call returns at all, and how long it takes. A catalog of 900 models and a title of 57,600 combinations are run from C++.
+- How long a call takes. A catalog of 900 models and a title of 57,600 combinations are run from C++.
 - The C++ layer, by [tests.cpp](hosts/cpp/tests.cpp), threads included.
 
 Besides the examples, [tests/model.tests](tests/model.tests) compares whole answers with a plain model's, on small random catalogs that use every field of the JSON, and on random titles and viewers.

@@ -41,6 +41,7 @@ export fn compile(json: Str) -> Catalog fails CatalogError {
   }
 
   claim if decode_strict<Source>(json) fails _ { fails }
+  claim terminates
 
   catalogs.compile(json)
 }
@@ -56,6 +57,7 @@ export fn choose(
   spec written = catalog.written
   spec release = versions.parse(device.software)
 
+  claim terminates
   claim fails == (catalog.family(device.family) is none)
   claim fails == (position(written.family_entries(), device.family) is none)
 
