@@ -15,6 +15,12 @@ test "a script may follow an extended language subtag" {
   expect is_same("zh-cmn-Hans", each("zh", "zh-Hans", "zh-cmn", "zh-cmn-TW"))
 }
 
+test "only BCP 47's groups have extended language subtags" {
+  group = each("ar", "kok", "lv", "ms", "sgn", "sw", "uz", "zh")
+  expect not is_same("{group}-aaa", "{group}-bbb")
+  expect is_same("en-USA", "en-GBR") and not is_same("pt-BRA", "bra")
+}
+
 test "a private subtag of four letters isn't a script" {
   expect is_same("en-Latn", each("en-x-hard", "en-GB-x-hard", "en-419-oxen"))
 }
