@@ -37,8 +37,9 @@ for (const auto &choice : selection.choices()) offer(pictures[choice.picture], s
 - `ruled_out()` has each combination that ranks above the last choice but doesn't play, with all of its reasons. If nothing plays, it has each one that the viewer would have accepted.
 - `lacks()` says if the title itself has no picture, no sound, or not the subtitles or description that the viewer requires.
 - A mistake in the catalog throws `CatalogError`, and a family that it doesn't list throws `UnknownFamily`. A zero measurement or count, or text that isn't UTF-8, throws `Stopped`.
+- `borrow` doesn't compile for a temporary string or list, and a `Catalog` or a `Selection` that's been moved from throws `std::logic_error`.
 
-With 900 models and a title of 24 pictures, 60 sounds and 40 subtitles, `dist/scale` compiled the catalog in about 4 ms, and answered a viewer of one language in 0.3 to 3 ms. Time and memory grow with pictures × sounds × acceptable subtitles, and with the model's faults.
+With 900 models and a title of 24 pictures, 60 sounds and 40 subtitles, `dist/scale` compiled the catalog in about 4 ms, and answered a viewer of one language in 0.3 to 3 ms. Time and memory grow with pictures × sounds × acceptable subtitles, and with the model's faults. The worst case is when nothing plays on an unknown model with unknown software, since every combination then lists every fault that it triggers. With 900 differently named faults, that took about 0.1 s and 110 MB for a viewer who required subtitles in one language, and 3 s and 2 GB for one who accepted any.
 
 ## The catalog
 It's JSON with `budgets` and `families`, as in [examples/catalog.json](examples/catalog.json). A field that's misspelled or repeated is refused. A family has `models`, and both have these fields, of which only `name` is needed:
@@ -91,7 +92,8 @@ The claims say what these words mean in spec functions that are written apart fr
 
 ## What's only tested
 - Reading the JSON into entries: its field names, the defaults for what's left out, and refusing what's misspelled, repeated or out of range.
-- The wording of reasons and of a catalog's mistakes, and the order within a list of reasons or of lacks.
+- The wording of reasons and of a catalog's mistakes, and that a list of reasons or of lacks is in order and has no repeats.
+- That the rule for comparing languages agrees with BCP 47, by [tests/tags.tests](tests/tags.tests). The claims and the code share its list of language groups.
 - How long a call takes. A catalog of 900 models and a title of 57,600 combinations are run from C++.
 - The C++ layer, by [tests.cpp](hosts/cpp/tests.cpp), threads included.
 

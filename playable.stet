@@ -121,7 +121,7 @@ export fn choose(
     result.is_software_known == versions.is_readable(device.software)
   }
 
-  // Nobody who requires subtitles or description goes without them, or can't understand them.
+  // Whoever requires subtitles or description gets them, in a language that they accept.
   claim if succeeds and wishes.subtitles == :required {
     every tracks in result.answer.choices {
       tracks.subtitle is some(at)
