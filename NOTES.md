@@ -1,16 +1,10 @@
 # Notes
 
 ## Open questions about the spec
-- **What does a family guarantee to an unknown model?** We take the careful reading: the family's own abilities, the lowest limit that any of its models has for each budget, and the faults of all its models. Families that inherit from it, and their models, count too. An unknown model may be a listed one under another name. The price is that one bad model lowers what all unknown ones get.
-- **What if a set's software version is missing or unreadable?** We assume that it has all of its model's faults, whichever versions they're listed for.
-- **What if nothing that plays has what the viewer requires?** Nothing is offered, and the answer says why. The portal can ask the viewer, and call again with a weaker wish.
-- **Do subtitles or description in another language meet a requirement?** We say no. Nor do forced subtitles, which cover only signs and foreign speech.
 - **Should a region imply a script?** Today it doesn't, so a zh-TW viewer who requires subtitles is offered zh-Hans ones, which they may not read, and ahead of zh-Hant if the title lists them first. A script is only compared if both the wish and the track name one. The alternative is a table of each region's usual script.
-- **Should the nearest dialect win?** Today a track has all of a wish's subtags or gets no credit, so for zh-Hant-TW, zh-Hant is no better than zh-CN. Forced subtitles aren't ranked by dialect at all. And a language ranks at its first mention, so with pt-BR, en, pt-PT, a pt-PT sound comes before English. The alternative is to rank by the closest wish.
 - **Which subtitles does a viewer with no languages get?** Today any will do, so the title's first may be Arabic over English sound. The alternative is to prefer the sound's language.
 - **Should the ruled-out list have a limit?** Today it's complete, however few choices were asked for, so one answer can take gigabytes when nothing plays (README.md has figures). The alternative is a limit that the caller sets.
 - **Should a catalog be refused for a rule that can never match?** Today `"fixed_in": "0"` and a filter's `"max": 0` are taken literally, so someone who writes 0 for "none" loses the fault or the cost without being told.
-- **Can a title be silent?** Today one with no sound track gets no choices. The alternative is a combination with no sound.
 
 ## Rules that must always hold
 1. My television is never offered a track that it can't decode, or a combination that's over one of its budgets.
@@ -20,12 +14,17 @@
 5. I'm offered the best that plays, in order and with no repeats, and each better combination comes with all the true reasons why it was ruled out.
 
 ## Other rules
+- An unknown model may be a listed one under another name. So it has its family's own abilities, the lowest limit that any of the family's models has for each budget, and the faults of them all. Families that inherit from it, and their models, count too.
+- A set whose software version is missing or unreadable has all of its model's faults, whichever versions they're listed for.
+- If nothing that plays has what the viewer requires, nothing is offered, and the answer says why. Neither forced subtitles nor a track in another language meets a requirement.
+- A title with no sound gets no choices.
 - Versions compare number by number, and missing numbers are zero, so 3.9 is before 3.10, and 3 is 3.0. One with anything else in it, such as 3.1-beta, is unreadable.
 - A catalog is refused if a fault's `fixed_in` isn't later than its `since`, or a filter's `min` is above its `max`.
 - A model can't shed an ability or a fault that it inherits. To take an ability away, list a fault with no versions.
 - If a combination triggers two different faults that have one name, that name is given once in its reasons.
 - Two tags are the same language unless they name different languages, as zh-cmn and zh-yue do, or different scripts, as zh-Hant and zh-cmn-Hans do. As in BCP 47, zh-yue is yue. A group such as zh takes in any tag that begins with it, but not a bare yue. Case doesn't matter, and `_` does for `-`. Codes aren't translated, so "eng" and "und" aren't "en".
-- A track is in a wish's dialect if it has each part that the wish names. So pt-PT is in the dialect of pt and of pt-PT, but pt and pt-BR aren't in that of pt-PT.
+- A track is in a wish's dialect if it has each part that the wish names. So pt-PT is in the dialect of pt and of pt-PT, but pt and pt-BR aren't in that of pt-PT. A dialect matches in full or not at all.
+- A language ranks at its first mention, so with pt-BR, en, pt-PT, a pt-PT sound comes before English.
 - A viewer with no subtitle languages reads their sound languages, and one with no languages at all accepts any.
 - Unless description is required, a viewer may be offered a sound in a language that they didn't list, or a described one that they didn't want, below all those that fit.
 - With subtitles off, only forced ones are offered, and they come before a sharper picture without them.
