@@ -92,6 +92,16 @@ test "a fault that several models list is one reason to an unknown model" {
   expect answer.ruled_out[0].reasons == [:fault("no picture")]
 }
 
+test "a since or a min of zero is allowed" {
+  fault = `{"name": "early", "since": "0", "fixed_in": "0.1", "picture": {"kbps": {"min": 0}}}`
+  catalog = compile(example.replace(`"name": "A90",`, `"name": "A90", "faults": [` + fault + "],"))
+  title = Title { pictures: [hd], sounds: [stereo], subtitles: [] }
+  faulty = choose(catalog, aurora("A90", "0.0.9"), title, Preferences {}, 1).answer
+  expect faulty.choices.is_empty() and faulty.ruled_out[0].reasons == [:fault("early")]
+  expect choose(catalog, aurora("A90", "0.1"), title, Preferences {}, 1).answer.choices
+    == [at(0, 0)]
+}
+
 test "software is known only if its version can be read" {
   is_known = each(true, false)
   software = if is_known { each("3.1", "0") } else { each("3.1-beta", "3.", "v3", "") }

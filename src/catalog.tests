@@ -118,3 +118,21 @@ test "a field that has no safe default has to be given" {
     expect compile(place.replace("?", others)) fails CatalogError { .. }
   }
 }
+
+test "a fixed_in of zero is refused, however it's spelled" {
+  members = each("", `"since": "0", `, `"since": "3", `) + `"picture": {"width": {"min": 1921}}`
+  zero = each("0", "0.0", "00")
+  expect complaint(`"of old A"`, `"x", ` + members + `, "fixed_in": "` + zero + `"`)
+    == `"families[0].models[0].faults[0].fixed_in": can't be zero; leave it out if there's no fix yet`
+}
+
+test "a max of zero is refused, in a fault or a cost" {
+  bounds = each(`{"max": 0}`, `{"min": 0, "max": 0}`, `{"min": 3, "max": 0}`)
+  advice = "can't be zero; leave it out if there's no upper bound"
+  expect complaint(`"of old"`, `"x", "picture": {"kbps": ` + bounds + "}")
+    == `"families[0].faults[0].picture.kbps.max": ` + advice
+
+  cost = `{"when": {"channels": ` + bounds + `}, "points": 1}`
+  expect complaint(`{"name": "network"}`, `{"name": "network", "sounds": [` + cost + "]}")
+    == `"budgets[1].sounds[0].when.channels.max": ` + advice
+}
