@@ -58,3 +58,10 @@ pub fn Fault.is_triggered_by(self, mix: Mix) -> Bool {
     and @sound.matches(mix.sound)
     and (@subtitle is not some(filter) or (mix.subtitle is some(shown) and filter.matches(shown)))
 }
+
+// A fault that no version had would be lost, so none can be written.
+pub proof fn some_version_has(fault: Fault) {
+  claim any version: Version { not fault.spares_software(version) }
+
+  prove not fault.spares_software(fault.since else versions.zero)
+}

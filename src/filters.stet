@@ -85,3 +85,40 @@ pub fn SubtitleFilter.matches(self, subtitle: Subtitle) -> Bool {
 
   @formats.is_empty() or @formats.has(subtitle.format)
 }
+
+// A filter that no track could match would lose its fault or its cost, so none can be written.
+
+spec fn Bounds.least(self) -> u32 { max(@min, 1) }
+
+pub proof fn some_picture_matches(filter: PictureFilter) {
+  claim any picture: Picture { not filter.excludes(picture) }
+
+  prove not filter.excludes(Picture {
+    codec: filter.codecs.first() else :h264,
+    width: filter.width.least(),
+    height: filter.height.least(),
+    frame_rate: filter.frame_rate.least(),
+    bit_depth: filter.bit_depth.least(),
+    range: filter.ranges.first() else :sdr,
+    kbps: filter.kbps.least(),
+  })
+}
+
+pub proof fn some_sound_matches(filter: SoundFilter) {
+  claim any sound: Sound { not filter.excludes(sound) }
+
+  prove not filter.excludes(Sound {
+    codec: filter.codecs.first() else :aac,
+    channels: filter.channels.least(),
+    kbps: filter.kbps.least(),
+    language: "en",
+    is_described: false,
+  })
+}
+
+pub proof fn some_subtitle_matches(filter: SubtitleFilter) {
+  claim any subtitle: Subtitle { not filter.excludes(subtitle) }
+
+  format = filter.formats.first() else :ttml
+  prove not filter.excludes(Subtitle { format, kind: :dialogue, language: "en" })
+}

@@ -5,6 +5,9 @@
 pub type Version { numbers: List<u64> }
   claim @numbers.last() != 0
 
+// No version comes before this one.
+pub const zero = Version { numbers: [] }
+
 pub Version is Ordered
 
 pub Version is Shown {
