@@ -4,7 +4,6 @@
 - **Should a region imply a script?** Today it doesn't, so a zh-TW viewer who requires subtitles is offered zh-Hans ones, which they may not read, and ahead of zh-Hant if the title lists them first. A script is only compared if both the wish and the track name one. The alternative is a table of each region's usual script.
 - **Which subtitles does a viewer with no languages get?** Today any will do, so the title's first may be Arabic over English sound. The alternative is to prefer the sound's language.
 - **Should the ruled-out list have a limit?** Today it's complete, however few choices were asked for, so one answer can take gigabytes when nothing plays (README.md has figures). The alternative is a limit that the caller sets.
-- **Should a catalog be refused for a rule that can never match?** Today `"fixed_in": "0"` and a filter's `"max": 0` are taken literally, so someone who writes 0 for "none" loses the fault or the cost without being told.
 
 ## Rules that must always hold
 1. My television is never offered a track that it can't decode, or a combination that's over one of its budgets.

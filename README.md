@@ -56,6 +56,8 @@ A **budget** has a `name`, and lists of costs for `pictures`, `sounds` and `subt
 
 A **filter** on a picture may have `codecs`, `ranges`, `width`, `height`, `frame_rate`, `bit_depth` and `kbps`. One on a sound may have `codecs`, `channels` and `kbps`, and one on subtitles `formats`. Numbers are given as `{"min": 3, "max": 6}`, with both ends included and optional. What's left out, or an empty list, matches everything. [src/tracks.stet](src/tracks.stet) names the codecs, ranges and formats.
 
+A `fixed_in` of zero, however it's spelled, or a `max` of 0 could never match, so the catalog is refused. To say that there's no fix yet, or no upper bound, leave the field out. A `since`, a `min`, a cost or a limit may be zero.
+
 A model that isn't listed gets its family's abilities, with the lowest limits and all the faults of that family's models, and of the families that inherit from it.
 
 ## The ranking
@@ -84,6 +86,7 @@ The proofs begin at the catalog as it's written, once its JSON has been read int
 
 **Reading**
 - A catalog whose JSON can be read is refused just when it repeats a name, inherits from something that isn't listed earlier, or limits a budget that it doesn't have.
+- Each filter matches some possible track, and each fault is in some version.
 - A version is readable just when it's numbers below 2^64 with dots between them, and versions compare number by number.
 - Compiling and choosing never loop forever.
 - No index or sum of the library's own goes out of range, unless a budget has billions of costs.

@@ -136,3 +136,6 @@ test "a max of zero is refused, in a fault or a cost" {
   expect complaint(`{"name": "network"}`, `{"name": "network", "sounds": [` + cost + "]}")
     == `"budgets[1].sounds[0].when.channels.max": ` + advice
 }
+
+expect complaint(`{"name": "network"}`, `{"name": "network", "sounds": [{"points": 0}]}`)
+  == "accepted"

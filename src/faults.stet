@@ -5,13 +5,15 @@ import ./filters { PictureFilter, SoundFilter, SubtitleFilter }
 import ./tracks { Mix }
 import ./versions { Version }
 
+pub type Fix = Version where it > versions.zero, "can't be zero; leave it out if there's no fix yet"
+
 // A fault is triggered by a combination that matches all of its filters.
 pub data Fault {
   name: Text,
   // The first version that has the fault, or none if it was there from the start.
   since: Version? = none,
   // The first version that no longer has it, or none if there isn't one yet.
-  fixed_in: Version? = none,
+  fixed_in: Fix? = none,
   picture: PictureFilter = PictureFilter {},
   sound: SoundFilter = SoundFilter {},
   // With a filter here, even an empty one, the fault needs subtitles to be showing.

@@ -4,8 +4,11 @@
 import json { Json }
 import ./tracks { DynamicRange, Picture, PictureCodec, Sound, SoundCodec, Subtitle, SubtitleFormat }
 
+// No track measures zero.
+pub type UpperBound = u32 where it >= 1, "can't be zero; leave it out if there's no upper bound"
+
 // Both ends are included.
-pub data Bounds { min: u32 = 0, max: u32 = u32.max_value() }
+pub data Bounds { min: u32 = 0, max: UpperBound = u32.max_value() }
   where min <= max, "has a min that's above its max"
 
 fn Bounds.has(self, value: u32) -> Bool { @min <= value <= @max }

@@ -115,13 +115,13 @@ pub fn draw_palette(edit rng: Rng) -> Palette {
   }
 }
 
-// Each end is at one of the values, or next to one, or left out.
+// Each end is at one of the values, or next to one, or left out. A max of zero would be refused.
 fn draw_between(edit rng: Rng, field: Str, values: [Int]) -> Between {
   ends = List.filled_by(2, _ => pick(edit rng, values) + rng.below(3) - 1).sorted()
   Between {
     field,
     min: if rng.below(2) == 0 { ends[0] } else { none },
-    max: if rng.below(2) == 0 { ends[1] } else { none },
+    max: if rng.below(2) == 0 { max(ends[1], 1) } else { none },
   }
 }
 
