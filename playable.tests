@@ -1,7 +1,7 @@
 import ./src/choice { RuledOut }
 import ./src/profiles { Overrun }
 import ./src/samples { english, hd, stereo, surround, uhd }
-import ./src/tracks { Combination, Sound }
+import ./src/tracks { Combination, Sound, Subtitle }
 
 const example: Str = embed "examples/catalog.json"
 
@@ -73,6 +73,14 @@ test "the answer says what a title lacks" {
 
   empty = Title { pictures: [], sounds: [], subtitles: [] }
   expect ask(aurora("A90", "4"), Preferences {}, 1, empty).lacks == [:picture, :sound]
+}
+
+test "subtitles in an unlikely script still meet a requirement" {
+  simplified = Subtitle { ..english, language: "zh-Hans" }
+  title = Title { pictures: [hd], sounds: [stereo], subtitles: [simplified] }
+  wishes = Preferences { sound_languages: ["zh-TW"], subtitles: each(:required, :preferred) }
+  answer = ask(aurora("A90", "4"), wishes, 1, title)
+  expect answer.choices == [at(0, 0, 0)] and answer.lacks.is_empty()
 }
 
 test "an unknown model isn't given what only some models have" {

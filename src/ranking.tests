@@ -17,6 +17,12 @@ fn with_subtitles(subtitles: [Subtitle]) -> Title {
   Title { pictures: [hd], sounds: [stereo], subtitles }
 }
 
+fn dialogue(language: Str) -> Subtitle { Subtitle { ..english, language } }
+
+fn reader_of(language: Str) -> Preferences {
+  Preferences { sound_languages: [language], subtitles: :required }
+}
+
 test "the viewer says whether picture or sound comes first" {
   title = Title { pictures: [hd, uhd], sounds: [stereo, surround], subtitles: [] }
   expect order(title, Preferences {}) == "11- 10- 01- 00-"
@@ -127,6 +133,25 @@ test "subtitles rank by language, and then by kind" {
   expect order(title, wishes) == "001 000"
   expect order(title, Preferences { ..wishes, prefers_captions: true }) == "000 001"
   expect order(title, Preferences { ..wishes, subtitle_languages: ["cy", "en"] }) == "002 001 000"
+}
+
+test "subtitles in the viewer's likely script come first, whatever their kind" {
+  captions = Subtitle { ..dialogue("zh-Hant"), kind: :captions }
+  title = with_subtitles([dialogue("zh-Hans"), dialogue("zh"), captions])
+  expect order(title, reader_of("zh-TW")) == "002 001 000"
+  expect order(title, reader_of("zh")) == "000 001 002"
+}
+
+test "a script that's named outweighs the region's" {
+  title = with_subtitles(["zh-CN", "zh-HK", "zh-Hant"].map(dialogue))
+  expect order(title, reader_of("zh-Hant-TW")) == "001 002 000"
+  expect order(title, reader_of("zh-Hans-HK")) == "000 001"
+}
+
+test "a script comes after the language, and from the wish that ranks that" {
+  title = with_subtitles(["en", "zh-Hans", "zh-Hant"].map(dialogue))
+  wishes = Preferences { subtitles: :required, subtitle_languages: ["zh-TW", "en", "zh-Hans"] }
+  expect order(title, wishes) == "002 001 000"
 }
 
 test "subtitles that were asked for beat a sharper picture" {
