@@ -1,6 +1,6 @@
 // Goes down a viewer's ranking, and sorts what plays from what doesn't.
 
-import ./order { outranks }
+import ./order { is_subtitled, outranks }
 import ./preferences { Preferences }
 import ./profiles { Profile, Reason }
 import ./ranking { is_acceptable }
@@ -111,6 +111,18 @@ pub fn choose(
     if can_offer(profile, software, title, wishes, tracks) and not result.choices.has(tracks) {
       result.choices.size == count
         and every chosen in result.choices { outranks(title, wishes, chosen, tracks) }
+    }
+  }
+
+  // A guess at a script costs nobody their subtitles. If some in the viewer's language would play,
+  // there's a choice, and their sound is never offered without subtitles in their place.
+  claim every tracks: Combination {
+    if can_offer(profile, software, title, wishes, tracks) and is_subtitled(title, wishes, tracks) {
+      not result.choices.is_empty() and every at, chosen in result.choices {
+        if chosen.sound == tracks.sound and not is_subtitled(title, wishes, chosen) {
+          result.choices[..at].has(tracks)
+        }
+      }
     }
   }
 

@@ -88,6 +88,47 @@ pub spec fn dialect_place(wishes: [Text], tag: Str) -> Int {
   wishes.find_where(wish => meets_in_full(tag, wish)) else wishes.size
 }
 
+// Where the subtags after a language have their region, if they name no script.
+spec fn region_in(rest: [u8]) -> [u8] {
+  decreases rest.size
+
+  if has_letters(first_subtag(rest), 3) { return region_in(after_first_subtag(rest)) }
+  first_subtag(rest)
+}
+
+spec fn is_chinese_of(tag: Str, region: Str) -> Bool {
+  first_subtag(tag).equals_no_case_ascii("zh")
+    and region_in(after_first_subtag(tag)).equals_no_case_ascii(region)
+}
+
+// The tag's likely script, which is empty if it has none.
+spec fn script_for(tag: Str) -> [u8] {
+  opaque
+
+  named = script_in(after_first_subtag(tag))
+  if named.size > 0 { return named }
+  if is_chinese_of(tag, "TW") or is_chinese_of(tag, "HK") or is_chinese_of(tag, "MO") {
+    return "Hant".bytes
+  }
+
+  if is_chinese_of(tag, "CN") or is_chinese_of(tag, "SG") or is_chinese_of(tag, "MY") {
+    return "Hans".bytes
+  }
+
+  []
+}
+
+pub spec fn script_place(wish: Str, tag: Str) -> Int {
+  (wanted, has) = (script_for(wish), script_for(tag))
+  if wanted.size == 0 or has.equals_no_case_ascii(wanted) {
+    0
+  } else if has.size == 0 {
+    1
+  } else {
+    2
+  }
+}
+
 // Returns the first subtag, and the rest of the tag.
 fn split_first(tag: Str) -> (Str, Str) {
   claim result.0.bytes == first_subtag(tag) and result.1.bytes == after_first_subtag(tag)

@@ -8,7 +8,7 @@ import ./tracks { Combination, DynamicRange, Mix, Title }
 pub spec data Standing {
   language: (Int, Bool),
   has_wrong_description: Bool,
-  subtitles: (Int, Int, Bool, Int),
+  subtitles: (Int, Int, Int, Bool, Int),
   dialect: Int,
   first_channels: Int,
   picture: (Int, Int, Int),
@@ -28,13 +28,18 @@ spec fn richness(range: DynamicRange) -> Int {
   }
 }
 
-spec fn subtitle_standing(wishes: Preferences, mix: Mix) -> (Int, Int, Bool, Int) {
-  shown = mix.subtitle else return (2, 0, false, 0)
-  if shown.kind == :forced { return (1, 0, false, 0) }
+spec fn subtitle_standing(wishes: Preferences, mix: Mix) -> (Int, Int, Int, Bool, Int) {
+  shown = mix.subtitle else return (2, 0, 0, false, 0)
+  if shown.kind == :forced { return (1, 0, 0, false, 0) }
 
+  place = languages.language_place(wishes.languages_read(), shown.language)
   (
     0,
-    languages.language_place(wishes.languages_read(), shown.language),
+    place,
+    match wishes.languages_read().get(place) {
+      some(wish) => languages.script_place(wish, shown.language)
+      none => 0
+    },
     shown.kind == if wishes.prefers_captions { :dialogue } else { :captions },
     languages.dialect_place(wishes.languages_read(), shown.language),
   )
@@ -96,4 +101,25 @@ pub proof fn one_outranks_the_other(
   about outranks(title, wishes, a, b)
   claim outranks(title, wishes, a, b)
     == (title.has(a) and title.has(b) and a != b and not outranks(title, wishes, b, a))
+}
+
+// Whether it has full subtitles in one of the viewer's languages. No script is guessed for this.
+pub spec fn is_subtitled(title: Title, wishes: Preferences, tracks: Combination) -> Bool {
+  opaque
+
+  title.has(tracks) and title.mix(tracks).subtitle is some(shown) and wishes.is_subtitled_by(shown)
+}
+
+pub proof fn subtitles_come_first(
+  title: Title,
+  wishes: Preferences,
+  a: Combination,
+  b: Combination,
+) {
+  about is_subtitled(title, wishes, a), is_subtitled(title, wishes, b)
+  claim if a.sound == b.sound
+      and is_subtitled(title, wishes, a)
+      and not is_subtitled(title, wishes, b) {
+    not outranks(title, wishes, b, a)
+  }
 }

@@ -89,7 +89,7 @@ spec fn Rank.standing(self) -> Standing {
   Standing {
     language: (fit.sound_language, fit.is_dub),
     has_wrong_description: fit.has_wrong_description,
-    subtitles: (subtitles.tier, subtitles.language, subtitles.has_wrong_kind, subtitles.dialect),
+    subtitles: (subtitles.tier, subtitles.language, 0, subtitles.has_wrong_kind, subtitles.dialect),
     dialect: fit.sound_dialect,
     first_channels: quality.priority_channels,
     picture: (quality.pixels, quality.range, quality.frame_rate),

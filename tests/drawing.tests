@@ -92,6 +92,7 @@ const tag_groups: List<List<Text>> = [
   ["EN_gb", "en-GB", "en", "enm", "en-Latn-GB", ""],
   ["zh", "zh-Hans", "zh_hant", "zh-Hant-TW", "zh-TW", "en"],
   ["zh-cmn", "zh-cmn-Hans", "zh-yue-Hant", "zh-Hans", "zh-Hant"],
+  ["zh", "zh-TW", "zh-yue-HK", "ZH_mo", "zh-CN", "zh-SG", "zh-MY", "zh-US", "zh-Hans-HK"],
 ]
 
 pub fn pick<T: Copy>(edit rng: Rng, choices: [T]) -> T { choices[rng.below(choices.size)] }

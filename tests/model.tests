@@ -154,6 +154,27 @@ fn dialect_place(wishes: [Text], tag: Str) -> Int {
   }) else 9
 }
 
+const usual_scripts: Map<Text, Text> = Map.of_pairs([
+  ("tw", "hant"),
+  ("hk", "hant"),
+  ("mo", "hant"),
+  ("cn", "hans"),
+  ("sg", "hans"),
+  ("my", "hans"),
+])
+
+fn likely_script(tag: Str) -> Text? {
+  has = subtags(tag)
+  if scripts.first_where(script => has.has(script)) is some(named) { return named }
+  if has[0] == "zh" { usual_scripts.get(has[has.size - 1]) } else { none }
+}
+
+fn script_place(wish: Str, tag: Str) -> Int {
+  wanted = likely_script(wish) else return 0
+  has = likely_script(tag) else return 1
+  if has == wanted { 0 } else { 2 }
+}
+
 // Returns what the combination sorts by, or none if the viewer wouldn't accept it.
 fn sort_key(title: Title, wishes: Preferences, tracks: Combination) -> List<Int>? {
   picture = title.pictures[tracks.picture]
@@ -162,7 +183,7 @@ fn sort_key(title: Title, wishes: Preferences, tracks: Combination) -> List<Int>
   is_understood = heard.is_empty() or language_place(heard, sound.language) < 9
   if wishes.description == :required and not (sound.is_described and is_understood) { return none }
 
-  var subtitle_key: List<Int> = [2, 0, 0, 0]
+  var subtitle_key: List<Int> = [2, 0, 0, 0, 0]
   if tracks.subtitle is some(at) {
     shown = title.subtitles[at]
     reads = if wishes.subtitle_languages.is_empty() { heard } else { wishes.subtitle_languages }
@@ -173,7 +194,14 @@ fn sort_key(title: Title, wishes: Preferences, tracks: Combination) -> List<Int>
     } else {
       if wishes.subtitles == :off or (place == 9 and not reads.is_empty()) { return none }
       wanted: SubtitleKind = if wishes.prefers_captions { :captions } else { :dialogue }
-      subtitle_key = [0, place, Int(shown.kind != wanted), dialect_place(reads, shown.language)]
+      script = if place < 9 { script_place(reads[place], shown.language) } else { 0 }
+      subtitle_key = [
+        0,
+        place,
+        script,
+        Int(shown.kind != wanted),
+        dialect_place(reads, shown.language),
+      ]
     }
   }
 
