@@ -1,7 +1,6 @@
 # Notes
 
 ## Open questions about the spec
-- **Should a region imply a script?** Today it doesn't, so a zh-TW viewer who requires subtitles is offered zh-Hans ones, which they may not read, and ahead of zh-Hant if the title lists them first. A script is only compared if both the wish and the track name one. The alternative is a table of each region's usual script.
 - **Which subtitles does a viewer with no languages get?** Today any will do, so the title's first may be Arabic over English sound. The alternative is to prefer the sound's language.
 - **Should the ruled-out list have a limit?** Today it's complete, however few choices were asked for, so one answer can take gigabytes when nothing plays (README.md has figures). The alternative is a limit that the caller sets.
 
@@ -11,6 +10,7 @@
 3. If I require subtitles or audio description, every offer has them, in a language that I asked for, whatever that costs in picture quality.
 4. If my model is unknown, I'm offered only what its family, the families that inherit from it and all their models could play, and I'm refused nothing that they all could.
 5. I'm offered the best that plays, in order and with no repeats, and each better combination comes with all the true reasons why it was ruled out.
+6. A guess about my script changes only the order of my offers, and never costs me subtitles that I'd have had.
 
 ## Other rules
 - An unknown model may be a listed one under another name. So it has its family's own abilities, the lowest limit that any of the family's models has for each budget, and the faults of them all. Families that inherit from it, and their models, count too.

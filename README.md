@@ -64,10 +64,19 @@ A model that isn't listed gets its family's abilities, with the lowest limits an
 Subtitles and description are each `off`, `preferred` or `required`. Combinations without what's required are never considered. The rest are ordered by these, where each outweighs all that follow:
 1. The sound's language, in the viewer's order, and then the language of the title's first sound.
 2. Description if it's wanted, and none if it's off.
-3. Subtitles that were asked for (by language, then captions or dialogue as preferred, then dialect), then forced subtitles in the sound's language, then none.
+3. Subtitles that were asked for (by language, then likely script, then captions or dialogue as preferred, then dialect), then forced subtitles in the sound's language, then none.
 4. The sound's dialect, such as en-GB.
 5. The picture's pixels (width × height), dynamic range (Dolby Vision, HDR10+, HDR10, HLG, SDR) and frame rate, and then the sound's channels. With `priority` set to sound, channels come first.
 6. The picture's bitrate, the sound's bitrate, and the order in the title: by sound, then subtitles, then picture.
+
+A tag's **likely script** is the one that it names. Failing that, one that begins with the subtag `zh` has its region's, from this table. No other script is guessed.
+
+| Region | Likely script |
+|-|-|
+| TW, HK, MO | Hant |
+| CN, SG, MY | Hans |
+
+Subtitles are compared with the wish that gives their language its rank. Those of the same likely script come first, then those with none, then the rest. If the wish has none, they tie. This rules nothing out, and doesn't rank sounds.
 
 ## What's proved
 The proofs begin at the catalog as it's written, once its JSON has been read into entries, and end at what the exported calls return. They hold for any catalog, device, title and preferences, when a call returns.
@@ -79,6 +88,7 @@ The proofs begin at the catalog as it's written, once its JSON has been read int
 
 **The answer**
 - The choices are the best acceptable combinations that play, in the order of "The ranking", with no repeats. There are as many as you asked for, or else all that there are.
+- A guessed script rules nothing out. If subtitles that the viewer asked for would play with a sound that they'd accept, there's a choice, and that sound is offered with them before it's offered without.
 - `ruled_out()` has just the acceptable combinations that don't play and rank above the last choice, or all of them if there's no choice. They're in order, and each says how many choices are ahead of it.
 - Each has every reason that's true of it, and no other. For an unknown model, that means true of some set that it may be, and a budget is reported only with its lowest limit.
 - `lacks()` says exactly what the title lacks, and it's empty just when there's a choice or something ruled out.

@@ -176,24 +176,53 @@ pub fn is_same(a: Str, b: Str) -> Bool {
   a_script.equals_no_case_ascii(b_script)
 }
 
-// A script is a subtag of four letters. Only extended language subtags, which have three, can come
-// between it and the language, as in "zh-cmn-Hans".
-fn script(rest: Str) -> Str? {
-  claim (result else "").bytes == script_in(rest) and result != ""
+// Returns the script, or failing that the region. Only extended language subtags, which have three
+// letters, can come between those and the language, as in "zh-cmn-Hans".
+fn script_or_region(rest: Str) -> Str {
+  claim result.bytes == region_in(rest)
+  claim script_in(rest) == if has_letters(result, 4) { result.bytes } else { [] }
 
   var left = rest
   loop {
-    invariant script_in(left) == script_in(rest)
+    invariant script_in(left) == script_in(rest) and region_in(left) == region_in(rest)
     decreases left.size
 
     (subtag, after) = split_first(left)
-    if not subtag.bytes.all(c => c.is_letter()) { return none }
-    if subtag.size != 3 {
-      return if subtag.size == 4 { subtag } else { none }
-    }
-
+    if subtag.size != 3 or not subtag.bytes.all(c => c.is_letter()) { return subtag }
     left = after
   }
+}
+
+// A script is a subtag of four letters.
+fn script(rest: Str) -> Str? {
+  claim (result else "").bytes == script_in(rest) and result != ""
+
+  subtag = script_or_region(rest)
+  if subtag.size == 4 and subtag.bytes.all(c => c.is_letter()) { subtag } else { none }
+}
+
+// This may be a guess, so it's only for ranking, and `is_same` doesn't use it.
+fn likely_script(tag: Str) -> Str? {
+  claim (result else "").bytes == script_for(tag) and result != ""
+
+  (first, rest) = split_first(tag)
+  if script(rest) is some(named) { return named }
+  if not first.equals_no_case_ascii("zh") { return none }
+
+  region = script_or_region(rest)
+  if ["TW", "HK", "MO"].any(each => region.equals_no_case_ascii(each)) { return "Hant" }
+  if ["CN", "SG", "MY"].any(each => region.equals_no_case_ascii(each)) { return "Hans" }
+  none
+}
+
+// Returns 0 if the tag has the wish's likely script, 1 if it has none, and 2 if it has another. All
+// tags tie for a wish that has none.
+pub fn script_rank(wish: Str, tag: Str) -> u8 {
+  claim result == script_place(wish, tag)
+
+  wanted = likely_script(wish) else return 0
+  has = likely_script(tag) else return 1
+  if has.equals_no_case_ascii(wanted) { 0 } else { 2 }
 }
 
 // Whether a tag has all that the wish asks for, as "en-GB" has for "en" but not for "en-US".

@@ -25,6 +25,29 @@ test "a private subtag of four letters isn't a script" {
   expect is_same("en-Latn", each("en-x-hard", "en-GB-x-hard", "en-419-oxen"))
 }
 
+test "a likely script is the one that's named, or else a Chinese region's" {
+  expect likely_script(each("zh-TW", "ZH_hk", "zh-MO-x-cn", "zh-yue-HK", "zh-Hant-CN")) == "Hant"
+  expect likely_script(each("zh-CN", "zh-cmn-SG", "zh-my", "zh-Hans-TW", "yue-Hans")) == "Hans"
+  expect likely_script("sr-Latn-RS") == "Latn"
+}
+
+test "no other script is guessed" {
+  expect likely_script(
+    each(
+      "",
+      "zh",
+      "zh-US",
+      "zh-156",
+      "zh-x-tw",
+      "zh-US-u-sd-cn",
+      "yue-HK",
+      "zha-CN",
+      "en-SG",
+      "sr-RS",
+    )
+  ) is none
+}
+
 test "a dialect has each subtag of the wish" {
   expect is_dialect_of("zh-Hant-TW", each("zh", "zh_tw", "zh-Hant"))
   expect not is_dialect_of(each("pt", "pt-PT", "br-PT"), "pt-BR")

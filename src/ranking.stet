@@ -21,6 +21,7 @@ data SubtitleFit {
   // 0 for subtitles that were asked for, 1 for forced ones, and 2 for none.
   tier: u8,
   language: Size = 0,
+  script: u8 = 0,
   has_wrong_kind: Bool = false,
   dialect: Size = 0,
 }
@@ -59,11 +60,18 @@ fn subtitle_fit(wishes: Preferences, subtitle: read Subtitle?) -> SubtitleFit {
   shown = subtitle else return SubtitleFit { tier: 2 }
   if shown.kind == :forced { return SubtitleFit { tier: 1 } }
 
+  reads = wishes.reading_languages()
+  language = languages.language_rank(reads, shown.language)
   SubtitleFit {
     tier: 0,
-    language: languages.language_rank(wishes.reading_languages(), shown.language),
+    language,
+    script: if reads.get(language) is some(wish) {
+      languages.script_rank(wish, shown.language)
+    } else {
+      0
+    },
     has_wrong_kind: (shown.kind == :captions) != wishes.prefers_captions,
-    dialect: languages.dialect_rank(wishes.reading_languages(), shown.language),
+    dialect: languages.dialect_rank(reads, shown.language),
   }
 }
 
@@ -89,7 +97,13 @@ spec fn Rank.standing(self) -> Standing {
   Standing {
     language: (fit.sound_language, fit.is_dub),
     has_wrong_description: fit.has_wrong_description,
-    subtitles: (subtitles.tier, subtitles.language, 0, subtitles.has_wrong_kind, subtitles.dialect),
+    subtitles: (
+      subtitles.tier,
+      subtitles.language,
+      subtitles.script,
+      subtitles.has_wrong_kind,
+      subtitles.dialect,
+    ),
     dialect: fit.sound_dialect,
     first_channels: quality.priority_channels,
     picture: (quality.pixels, quality.range, quality.frame_rate),
