@@ -19,6 +19,10 @@ fn with_subtitles(subtitles: [Subtitle]) -> Title {
 
 fn dialogue(language: Str) -> Subtitle { Subtitle { ..english, language } }
 
+fn signs(language: Str) -> Subtitle { Subtitle { ..english, kind: :forced, language } }
+
+fn speech(language: Str) -> Sound { Sound { ..stereo, language } }
+
 fn reader_of(language: Str) -> Preferences {
   Preferences { sound_languages: [language], subtitles: :required }
 }
@@ -121,6 +125,20 @@ test "forced subtitles go with their sound, and never meet a requirement" {
   expect order(title, Preferences {}) == "000 00-"
   expect order(title, Preferences { subtitles: :preferred }) == "002 000 00-"
   expect order(title, Preferences { subtitles: :required }) == "002"
+}
+
+test "each sound gets the forced subtitles in its own dialect first" {
+  tags = ["es-419", "es-ES"]
+  title = Title { pictures: [hd], sounds: tags.map(speech), subtitles: tags.map(signs) }
+  wishes = Preferences { sound_languages: ["es-ES"] }
+  expect order(title, wishes) == "011 010 000 001 01- 00-"
+  expect order(Title { ..title, subtitles: [signs("es-419")] }, wishes) == "010 000 01- 00-"
+}
+
+test "forced subtitles rank by their sound's likely script, then its dialect, then the title" {
+  subtitles = ["zh-Hans-TW", "zh", "zh-HK", "zh-Hant", "zh-TW"].map(signs)
+  title = Title { pictures: [hd], sounds: [speech("zh-TW")], subtitles }
+  expect order(title, Preferences { sound_languages: ["zh-CN"] }) == "004 002 003 001 000 00-"
 }
 
 test "subtitles rank by language, and then by kind" {
