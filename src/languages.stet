@@ -66,7 +66,7 @@ spec fn is_in_extension(subtags: [Str], at: Int) -> Bool {
 }
 
 // The same letters can be a language, a region or part of an extension, and one isn't the other.
-spec fn meets_in_full(tag: Str, wish: Str) -> Bool {
+pub spec fn meets_in_full(tag: Str, wish: Str) -> Bool {
   opaque
 
   has = from_language(tag).split_in(separators)

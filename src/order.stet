@@ -14,6 +14,8 @@ pub spec data Standing {
   picture: (Int, Int, Int),
   channels: Int,
   bitrates: (Int, Int),
+  sound_position: Int,
+  forced: (Int, Bool),
 }
 
 pub Standing is Ordered
@@ -45,6 +47,14 @@ spec fn subtitle_standing(wishes: Preferences, mix: Mix) -> (Int, Int, Int, Bool
   )
 }
 
+spec fn forced_standing(mix: Mix) -> (Int, Bool) {
+  shown = mix.subtitle else return (0, false)
+  if shown.kind != :forced { return (0, false) }
+
+  wish = mix.sound.language
+  (languages.script_place(wish, shown.language), not languages.meets_in_full(shown.language, wish))
+}
+
 pub spec fn standing(title: Title, wishes: Preferences, tracks: Combination) -> Standing {
   opaque
 
@@ -72,6 +82,8 @@ pub spec fn standing(title: Title, wishes: Preferences, tracks: Combination) -> 
     ),
     channels: -Int(sound.channels),
     bitrates: (-Int(picture.kbps), -Int(sound.kbps)),
+    sound_position: tracks.sound,
+    forced: forced_standing(mix),
   }
 }
 

@@ -38,7 +38,7 @@ data Quality {
   sound_kbps: Int,
 }
 
-pub data Rank { fit: Fit, quality: Quality }
+pub data Rank { fit: Fit, quality: Quality, sound_position: Size }
 
 Fit is Ordered
 SubtitleFit is Ordered
@@ -109,6 +109,8 @@ spec fn Rank.standing(self) -> Standing {
     picture: (quality.pixels, quality.range, quality.frame_rate),
     channels: quality.channels,
     bitrates: (quality.picture_kbps, quality.sound_kbps),
+    sound_position: @sound_position,
+    forced: (0, false),
   }
 }
 
@@ -227,7 +229,11 @@ fn with_each_picture(
   shared = fit(title, wishes, track, if subtitle is some(at) { title.subtitles[at] } else { none })
   candidates = List.filled_by(title.pictures.size, picture => Candidate {
     combination: Combination { picture, sound, subtitle },
-    rank: Rank { fit: shared, quality: quality(wishes.priority, title.pictures[picture], track) },
+    rank: Rank {
+      fit: shared,
+      quality: quality(wishes.priority, title.pictures[picture], track),
+      sound_position: sound,
+    },
   })
 
   // Naming the place of each picture keeps the proof quick.

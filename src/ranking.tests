@@ -11,6 +11,10 @@ fn order(title: Title, wishes: Preferences) -> Text {
     .join(" ")
 }
 
+fn sounds_and_pictures(title: Title) -> List<(Size, Size)> {
+  ranked(title, Preferences {}).map(each => (each.combination.sound, each.combination.picture))
+}
+
 fn with_sounds(sounds: [Sound]) -> Title { Title { pictures: [hd], sounds, subtitles: [] } }
 
 fn with_subtitles(subtitles: [Subtitle]) -> Title {
@@ -139,6 +143,18 @@ test "forced subtitles rank by their sound's likely script, then its dialect, th
   subtitles = ["zh-Hans-TW", "zh", "zh-HK", "zh-Hant", "zh-TW"].map(signs)
   title = Title { pictures: [hd], sounds: [speech("zh-TW")], subtitles }
   expect order(title, Preferences { sound_languages: ["zh-CN"] }) == "004 002 003 001 000 00-"
+}
+
+test "the tags of forced subtitles never move a sound or a picture" {
+  tags = ["zh", "zh-TW", "zh-CN"]
+  title = Title {
+    pictures: [hd, each(hd, Picture { ..hd, kbps: 9000 })],
+    sounds: [speech(each(tags)), Sound { ..speech(each(tags)), kbps: each(128, 129) }],
+    subtitles: [signs("zh"), signs("zh")],
+  }
+
+  retagged = Title { ..title, subtitles: [signs(each(tags)), signs(each(tags))] }
+  expect sounds_and_pictures(retagged) == sounds_and_pictures(title)
 }
 
 test "subtitles rank by language, and then by kind" {

@@ -184,6 +184,7 @@ fn sort_key(title: Title, wishes: Preferences, tracks: Combination) -> List<Int>
   if wishes.description == :required and not (sound.is_described and is_understood) { return none }
 
   var subtitle_key: List<Int> = [2, 0, 0, 0, 0]
+  var forced_key = [0, 0]
   if tracks.subtitle is some(at) {
     shown = title.subtitles[at]
     reads = if wishes.subtitle_languages.is_empty() { heard } else { wishes.subtitle_languages }
@@ -191,6 +192,10 @@ fn sort_key(title: Title, wishes: Preferences, tracks: Combination) -> List<Int>
     if shown.kind == :forced {
       if not is_same_language(shown.language, sound.language) { return none }
       subtitle_key[0] = 1
+      forced_key = [
+        script_place(sound.language, shown.language),
+        dialect_place([sound.language], shown.language),
+      ]
     } else {
       if wishes.subtitles == :off or (place == 9 and not reads.is_empty()) { return none }
       wanted: SubtitleKind = if wishes.prefers_captions { :captions } else { :dialogue }
@@ -223,7 +228,7 @@ fn sort_key(title: Title, wishes: Preferences, tracks: Combination) -> List<Int>
     key.push(-Int(measure))
   }
 
-  key.extend([tracks.sound, tracks.subtitle else 0, tracks.picture])
+  key.extend([tracks.sound, forced_key[0], forced_key[1], tracks.subtitle else 0, tracks.picture])
   key
 }
 
