@@ -67,7 +67,9 @@ Subtitles and description are each `off`, `preferred` or `required`. Combination
 3. Subtitles that were asked for (by language, then likely script, then captions or dialogue as preferred, then dialect), then forced subtitles in the sound's language, then none.
 4. The sound's dialect, such as en-GB.
 5. The picture's pixels (width × height), dynamic range (Dolby Vision, HDR10+, HDR10, HLG, SDR) and frame rate, and then the sound's channels. With `priority` set to sound, channels come first.
-6. The picture's bitrate, the sound's bitrate, and the order in the title: by sound, then subtitles, then picture.
+6. The picture's bitrate, the sound's bitrate, and the sound's place in the title.
+7. Between forced subtitles for one sound, with that sound's tag as the wish: likely script, and then those in its dialect.
+8. The subtitles' place in the title, and then the picture's.
 
 A tag's **likely script** is the one that it names. Failing that, one that begins with the subtag `zh` has its region's, from this table. No other script is guessed.
 
@@ -76,7 +78,7 @@ A tag's **likely script** is the one that it names. Failing that, one that begin
 | TW, HK, MO | Hant |
 | CN, SG, MY | Hans |
 
-Subtitles are compared with the wish that gives their language its rank. Those of the same likely script come first, then those with none, then the rest. If the wish has none, they tie. This rules nothing out, and doesn't rank sounds.
+Subtitles that were asked for are compared with the wish that gives their language its rank. Those of the same likely script come first, then those with none, then the rest. If the wish has none, they tie. This rules nothing out, and doesn't rank sounds.
 
 ## What's proved
 The proofs begin at the catalog as it's written, once its JSON has been read into entries, and end at what the exported calls return. They hold for any catalog, device, title and preferences, when a call returns.

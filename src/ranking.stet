@@ -38,11 +38,16 @@ data Quality {
   sound_kbps: Int,
 }
 
-pub data Rank { fit: Fit, quality: Quality, sound_position: Size }
+// How well forced subtitles suit their sound. All other combinations tie.
+data ForcedFit { script: u8 = 0, has_wrong_dialect: Bool = false }
+
+// `forced` comes after the sound's position, so that it never decides between two sounds.
+pub data Rank { fit: Fit, quality: Quality, sound_position: Size, forced: ForcedFit }
 
 Fit is Ordered
 SubtitleFit is Ordered
 Quality is Ordered
+ForcedFit is Ordered
 pub Rank is Ordered
 
 fn fit(title: Title, wishes: Preferences, sound: Sound, subtitle: read Subtitle?) -> Fit {
@@ -72,6 +77,16 @@ fn subtitle_fit(wishes: Preferences, subtitle: read Subtitle?) -> SubtitleFit {
     },
     has_wrong_kind: (shown.kind == :captions) != wishes.prefers_captions,
     dialect: languages.dialect_rank(reads, shown.language),
+  }
+}
+
+fn forced_fit(sound: Sound, subtitle: read Subtitle?) -> ForcedFit {
+  shown = subtitle else return ForcedFit {}
+  if shown.kind != :forced { return ForcedFit {} }
+
+  ForcedFit {
+    script: languages.script_rank(sound.language, shown.language),
+    has_wrong_dialect: not languages.is_dialect_of(shown.language, sound.language),
   }
 }
 
@@ -110,7 +125,7 @@ spec fn Rank.standing(self) -> Standing {
     channels: quality.channels,
     bitrates: (quality.picture_kbps, quality.sound_kbps),
     sound_position: @sound_position,
-    forced: (0, false),
+    forced: (@forced.script, @forced.has_wrong_dialect),
   }
 }
 
@@ -142,7 +157,7 @@ spec fn follow_the_title(candidates: [Candidate]) -> Bool {
 }
 
 // Returns every combination that the viewer would accept, best first. A tie goes to the earlier
-// sound, then the earlier subtitles, and then the earlier picture.
+// subtitles, and then the earlier picture.
 pub fn ranked(title: Title, wishes: Preferences) -> List<Candidate> {
   claim are_valid(result, title, wishes)
   claim every tracks: Combination {
@@ -226,13 +241,16 @@ fn with_each_picture(
   }
 
   track = title.sounds[sound]
-  shared = fit(title, wishes, track, if subtitle is some(at) { title.subtitles[at] } else { none })
+  shown: read Subtitle? = if subtitle is some(at) { title.subtitles[at] } else { none }
+  shared = fit(title, wishes, track, shown)
+  forced = forced_fit(track, shown)
   candidates = List.filled_by(title.pictures.size, picture => Candidate {
     combination: Combination { picture, sound, subtitle },
     rank: Rank {
       fit: shared,
       quality: quality(wishes.priority, title.pictures[picture], track),
       sound_position: sound,
+      forced,
     },
   })
 
