@@ -83,6 +83,25 @@ test "subtitles in an unlikely script still meet a requirement" {
   expect answer.choices == [at(0, 0, 0)] and answer.lacks.is_empty()
 }
 
+test "a viewer with no languages gets subtitles in the sound's language, if they can be shown" {
+  var title = Title {
+    pictures: [hd],
+    sounds: [stereo],
+    subtitles: ["ar", "en", "fr"].map(language => Subtitle { ..english, language }),
+  }
+
+  title.subtitles[1].kind = :captions
+  wishes = Preferences { subtitles: :required }
+  expect ask(aurora("A90", "4"), wishes, 9, title).choices
+    == [at(0, 0, 1), at(0, 0, 0), at(0, 0, 2)]
+
+  title.subtitles[1].format = :dvb
+  answer = ask(aurora("A90", "4"), wishes, 1, title)
+  expect answer.choices == [at(0, 0, 0)]
+  expect answer.ruled_out
+    == [RuledOut { combination: at(0, 0, 1), choices_ahead: 0, reasons: [:unsupported_subtitle] }]
+}
+
 test "an unknown model isn't given what only some models have" {
   selection = choose(compile(example), aurora("A99", "4"), film, Preferences {}, 1)
   expect selection.answer.choices == [at(1, 0)]
