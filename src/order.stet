@@ -37,7 +37,11 @@ spec fn subtitle_standing(wishes: Preferences, mix: Mix) -> (Int, Int, Int, Bool
   place = languages.language_place(wishes.languages_read(), shown.language)
   (
     0,
-    place,
+    if wishes.sound_languages.size == 0 and wishes.subtitle_languages.size == 0 {
+      Int(languages.differ(shown.language, mix.sound.language))
+    } else {
+      place
+    },
     match wishes.languages_read().get(place) {
       some(wish) => languages.script_place(wish, shown.language)
       none => 0

@@ -202,7 +202,7 @@ fn sort_key(title: Title, wishes: Preferences, tracks: Combination) -> List<Int>
       script = if place < 9 { script_place(reads[place], shown.language) } else { 0 }
       subtitle_key = [
         0,
-        place,
+        if reads.is_empty() { language_place([sound.language], shown.language) } else { place },
         script,
         Int(shown.kind != wanted),
         dialect_place(reads, shown.language),
