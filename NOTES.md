@@ -1,7 +1,6 @@
 # Notes
 
 ## Open questions about the spec
-- **Which subtitles does a viewer with no languages get?** Today any will do, so the title's first may be Arabic over English sound. The alternative is to prefer the sound's language.
 - **Should the ruled-out list have a limit?** Today it's complete, however few choices were asked for, so one answer can take gigabytes when nothing plays (README.md has figures). The alternative is a limit that the caller sets.
 
 ## Rules that must always hold

@@ -64,7 +64,7 @@ A model that isn't listed gets its family's abilities, with the lowest limits an
 Subtitles and description are each `off`, `preferred` or `required`. Combinations without what's required are never considered. The rest are ordered by these, where each outweighs all that follow:
 1. The sound's language, in the viewer's order, and then the language of the title's first sound.
 2. Description if it's wanted, and none if it's off.
-3. Subtitles that were asked for (by language, then likely script, then captions or dialogue as preferred, then dialect), then forced subtitles in the sound's language, then none.
+3. Subtitles that were asked for (by language, then likely script, then captions or dialogue as preferred, then dialect), then forced subtitles in the sound's language, then none. If the viewer lists no languages at all, the sound's language ranks first, and all others tie after it.
 4. The sound's dialect, such as en-GB.
 5. The picture's pixels (width × height), dynamic range (Dolby Vision, HDR10+, HDR10, HLG, SDR) and frame rate, and then the sound's channels. With `priority` set to sound, channels come first.
 6. The picture's bitrate, the sound's bitrate, and the sound's place in the title.

@@ -56,17 +56,22 @@ fn fit(title: Title, wishes: Preferences, sound: Sound, subtitle: read Subtitle?
     is_dub: title.sounds.first() is some(original)
       and not languages.is_same(original.language, sound.language),
     has_wrong_description: sound.is_described != (wishes.description != :off),
-    subtitles: subtitle_fit(wishes, subtitle),
+    subtitles: subtitle_fit(wishes, sound, subtitle),
     sound_dialect: languages.dialect_rank(wishes.sound_languages, sound.language),
   }
 }
 
-fn subtitle_fit(wishes: Preferences, subtitle: read Subtitle?) -> SubtitleFit {
+fn subtitle_fit(wishes: Preferences, sound: Sound, subtitle: read Subtitle?) -> SubtitleFit {
   shown = subtitle else return SubtitleFit { tier: 2 }
   if shown.kind == :forced { return SubtitleFit { tier: 1 } }
 
   reads = wishes.reading_languages()
-  language = languages.language_rank(reads, shown.language)
+  language: Size = if reads.is_empty() {
+    Int(not languages.is_same(shown.language, sound.language))
+  } else {
+    languages.language_rank(reads, shown.language)
+  }
+
   SubtitleFit {
     tier: 0,
     language,
