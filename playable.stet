@@ -5,7 +5,7 @@ must only panic explicitly
 
 import json { decode_strict }
 import ./src/catalog as catalogs { Catalog, CatalogError }
-import ./src/choice { Answer, Count }
+import ./src/choice { Answer, Count, Limit }
 import ./src/languages
 import ./src/order { outranks }
 import ./src/preferences { Preferences }
@@ -53,6 +53,7 @@ export fn choose(
   title: Title,
   wishes: Preferences,
   count: Count,
+  max_ruled_out: Limit? = none,
 ) -> Selection fails UnknownFamily {
   spec written = catalog.written
   spec release = versions.parse(device.software)
@@ -110,6 +111,7 @@ export fn choose(
       title,
       wishes,
       count,
+      max_ruled_out,
     )
   }
 
@@ -186,7 +188,14 @@ export fn choose(
   }
 
   Selection {
-    answer: choice.choose(family.profile(device.model), software, title, wishes, count),
+    answer: choice.choose(
+      family.profile(device.model),
+      software,
+      title,
+      wishes,
+      count,
+      max_ruled_out,
+    ),
     is_model_listed: family.models.has(device.model),
     is_software_known: software is not none,
   }

@@ -1,7 +1,7 @@
 import ./src/choice { RuledOut }
 import ./src/profiles { Overrun }
 import ./src/samples { english, hd, stereo, surround, uhd }
-import ./src/tracks { Combination, Sound, Subtitle }
+import ./src/tracks { Combination, Picture, Sound, Subtitle }
 
 const example: Str = embed "examples/catalog.json"
 
@@ -64,6 +64,29 @@ test "only what's better than some choice is reported" {
   basic = ask(Device { family: "basic", model: "", software: "1" }, Preferences {}, 9)
   expect basic.choices == [at(1, 1)]
   expect basic.ruled_out.map(each => each.combination) == [at(0, 0), at(0, 1), at(1, 0)]
+}
+
+test "a limit gives the start of the ruled-out list, and says if there's more" {
+  widths: List<u32> = [3840, 2560, 2048, 1920]
+  pictures = widths.map(width => Picture { ..hd, width, height: width * 9 / 16 })
+  title = Title { pictures, sounds: [stereo], subtitles: [] }
+  device = Device { family: "basic", model: "", software: "1" }
+  cases: List<(Limit?, Size, Bool)> = [
+    (2, 2, true),
+    (0, 0, true),
+    (3, 3, false),
+    (4, 3, false),
+    (none, 3, false),
+  ]
+  (limit, listed, has_more_ruled_out) = each(cases)
+  ruled_out = List.filled_by(listed, picture => RuledOut {
+    combination: at(picture, 0),
+    choices_ahead: 0,
+    reasons: [:unsupported_picture],
+  })
+
+  expect choose(compile(example), device, title, Preferences {}, 1, limit).answer
+    == Answer { choices: [at(3, 0)], ruled_out, lacks: [], has_more_ruled_out }
 }
 
 test "the answer says what a title lacks" {

@@ -8,6 +8,7 @@ import ./tracks { Combination, Title }
 import ./versions { Version }
 
 pub type Count = Int where it >= 1
+pub type Limit = Int where it >= 0
 
 pub data RuledOut {
   combination: Combination,
@@ -28,6 +29,8 @@ pub data Answer {
   ruled_out: List<RuledOut>,
   // If the title lacks anything, the other two lists are empty.
   lacks: List<Lack>,
+  // Whether the call's limit left anything out of `ruled_out`.
+  has_more_ruled_out: Bool = false,
 }
 
 pub spec fn can_offer(
@@ -95,6 +98,7 @@ pub fn choose(
   title: Title,
   wishes: Preferences,
   count: Count,
+  _max_ruled_out: Limit?,
 ) -> Answer {
   claim every tracks in result.choices { can_offer(profile, software, title, wishes, tracks) }
   claim result.choices.size <= count and are_in_order(result.choices, title, wishes)

@@ -4,6 +4,7 @@
 
 #include <memory>
 #include <new>
+#include <optional>
 #include <ranges>
 #include <span>
 #include <stdexcept>
@@ -112,6 +113,7 @@ class Selection {
   std::span<const playable_Combination> choices() const & { return items(value_->answer.choices); }
   std::span<const playable_RuledOut> ruled_out() const & { return items(value_->answer.ruled_out); }
   std::span<const playable_Lack> lacks() const & { return items(value_->answer.lacks); }
+  bool has_more_ruled_out() const { return value_->answer.has_more_ruled_out; }
   bool is_model_listed() const { return value_->is_model_listed; }
   bool is_software_known() const { return value_->is_software_known; }
 
@@ -134,11 +136,14 @@ class Catalog {
 
   // Returns up to `count` combinations that play on the device, and why better ones don't.
   Selection choose(const playable_Device &device, const playable_Title &title,
-                   const playable_Preferences &wishes, int64_t count) const {
+                   const playable_Preferences &wishes, int64_t count,
+                   std::optional<int64_t> max_ruled_out = std::nullopt) const {
+    const playable_IntOrNone limit = {.is_some = max_ruled_out.has_value(),
+                                      .value = max_ruled_out.value_or(0)};
     detail::Heap heap(new playable_Heap{});
     playable_SelectionOrUnknownFamily result;
-    detail::check(
-        playable_try_choose(heap.get(), value_.get(), &device, &title, &wishes, count, &result));
+    detail::check(playable_try_choose(heap.get(), value_.get(), &device, &title, &wishes, count,
+                                      limit, &result));
     if (result.kind == playable_SelectionOrUnknownFamily_failed) {
       throw UnknownFamily("the catalog has no family named " +
                           std::string(view(result.failed.name)));

@@ -12,8 +12,8 @@ namespace {
 
 constexpr int model_count = 900;
 
-// Each model has a fault of its own, in subtitles over a picture that's wider than 1280.
-std::string catalog_json() {
+// Each model has a fault of its own, in subtitles over a picture that's at least this wide.
+std::string catalog_json(int faulty_width) {
   std::string json = R"({
     "budgets": [{"name": "decoder",
                  "pictures": [{"points": 30}, {"when": {"width": {"min": 1921}}, "points": 50}],
@@ -27,7 +27,8 @@ std::string catalog_json() {
     const std::string name = std::to_string(model);
     json += (model ? ", " : "") + (R"({"name": "M)" + name) + R"(", "faults": [{"name": "fault )" +
             name + R"(", "since": ")" + std::to_string(model % 30) + R"(.1", "fixed_in": ")" +
-            std::to_string(model % 30) + R"(.5", "picture": {"width": {"min": 1281}}, "subtitle": {}}]})";
+            std::to_string(model % 30) + R"(.5", "picture": {"width": {"min": )" +
+            std::to_string(faulty_width) + R"(}}, "subtitle": {}}]})";
   }
   return json + "]}]}";
 }
@@ -57,6 +58,12 @@ struct LargeTitle {
   }
 };
 
+void expect(bool is_true, const char *what) {
+  if (is_true) return;
+  std::fprintf(stderr, "scale: expected %s\n", what);
+  std::exit(1);
+}
+
 template <class Call>
 void time_calls(const char *name, int calls, Call call) {
   const auto start = std::chrono::steady_clock::now();
@@ -68,7 +75,7 @@ void time_calls(const char *name, int calls, Call call) {
 }  // namespace
 
 int main() {
-  const std::string json = catalog_json();
+  const std::string json = catalog_json(1281);
   time_calls("compiling the catalog", 5, [&] { playable::Catalog compiled(json); });
 
   const playable::Catalog catalog(json);
@@ -98,4 +105,16 @@ int main() {
   run("subtitles in any language", 5, "M7", "7.2", any_language, 5, 1280);
   run("all 57,600 combinations", 2, "M7", "7.2", any_language, INT64_MAX, 1280);
   run("all of them, for an unknown model", 1, "new", "7.2", any_language, INT64_MAX, 1280);
+
+  // The README's worst case, in which each combination triggers every fault.
+  const playable::Catalog hopeless(catalog_json(1));
+  const playable_Device unknown = {borrow("all"), borrow("new"), borrow("")};
+  time_calls("nothing plays, with a limit of 10", 1, [&] {
+    const auto selection = hopeless.choose(unknown, title, any_language, 5, 10);
+    expect(selection.choices().empty() && selection.lacks().empty(), "no choices and no lacks");
+    expect(selection.ruled_out().size() == 10 && selection.has_more_ruled_out(), "10 of more");
+    for (const auto &each : selection.ruled_out()) {
+      expect(each.reasons.size == model_count, "every fault among the reasons");
+    }
+  });
 }

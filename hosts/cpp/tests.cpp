@@ -113,6 +113,21 @@ void empty_structs_are_valid() {
   EXPECT(selection.lacks()[0] == playable_Lack_picture);
 }
 
+void the_ruled_out_list_can_be_limited() {
+  const auto catalog = example();
+  const auto ask = [&](auto... limit) {
+    const auto selection = catalog.choose({borrow("basic"), {}, {}}, Film().title(), {}, 1, limit...);
+    EXPECT(selection.choices().empty() && selection.lacks().empty());
+    return std::pair<int, bool>(selection.ruled_out().size(), selection.has_more_ruled_out());
+  };
+  EXPECT(ask(0) == std::pair(0, true));
+  EXPECT(ask(1) == std::pair(1, true));
+  for (const auto &full : {ask(2), ask(INT64_MAX), ask(std::nullopt), ask()}) {
+    EXPECT(full == std::pair(2, false));
+  }
+  EXPECT(thrown<playable::Stopped>([&] { ask(-1); }) != "");
+}
+
 void a_bad_catalog_throws() {
   const auto complaint = [](std::string_view json) {
     return thrown<playable::CatalogError>([&] { playable::Catalog catalog(json); });
@@ -184,6 +199,7 @@ void nothing_answers_after_a_move() {
   EXPECT(refuses_after_a_move(ask(example()), [](auto &answer) { answer.choices(); }));
   EXPECT(refuses_after_a_move(ask(example()), [](auto &answer) { answer.ruled_out(); }));
   EXPECT(refuses_after_a_move(ask(example()), [](auto &answer) { answer.lacks(); }));
+  EXPECT(refuses_after_a_move(ask(example()), [](auto &answer) { answer.has_more_ruled_out(); }));
   EXPECT(refuses_after_a_move(ask(example()), [](auto &answer) { answer.is_model_listed(); }));
   EXPECT(refuses_after_a_move(ask(example()), [](auto &answer) { answer.is_software_known(); }));
 }
@@ -214,6 +230,7 @@ void threads_share_a_catalog() {
 int main() {
   an_answer_outlives_its_catalog_and_arguments();
   empty_structs_are_valid();
+  the_ruled_out_list_can_be_limited();
   a_bad_catalog_throws();
   a_bad_argument_throws_and_spares_the_catalog();
   every_zero_measurement_throws();
