@@ -201,5 +201,25 @@ export fn choose(
   }
 }
 
+// A limit gives just the start of the full ruled-out list, and changes no choice or lack.
+pub proof fn a_limit_only_shortens(
+  catalog: Catalog,
+  device: Device,
+  title: Title,
+  wishes: Preferences,
+  count: Count,
+  limit: Limit,
+) {
+  claim if choose(catalog, device, title, wishes, count) returns full {
+    if choose(catalog, device, title, wishes, count, limit) returns short {
+      short.answer.choices == full.answer.choices
+        and short.answer.lacks == full.answer.lacks
+        and short.answer.ruled_out
+          == full.answer.ruled_out[..min(limit, full.answer.ruled_out.size)]
+        and short.answer.has_more_ruled_out == (full.answer.ruled_out.size > limit)
+    }
+  }
+}
+
 // Words a reason for a log or a support page.
 export fn explain(reason: Reason) -> Text { "{reason}" }

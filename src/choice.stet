@@ -91,6 +91,14 @@ spec fn are_placed(
   }
 }
 
+// Whether the tracks belong in the full ruled-out list, and aren't in this answer's.
+spec fn Answer.leaves_out(self, title: Title, wishes: Preferences, tracks: Combination) -> Bool {
+  is_acceptable(title, wishes, tracks)
+    and not @choices.has(tracks)
+    and (@choices.is_empty() or any chosen in @choices { outranks(title, wishes, tracks, chosen) })
+    and every each in @ruled_out { each.combination != tracks }
+}
+
 // Returns the best `count` combinations that play, or all of them if there are fewer.
 pub fn choose(
   profile: Profile,
@@ -98,7 +106,7 @@ pub fn choose(
   title: Title,
   wishes: Preferences,
   count: Count,
-  _max_ruled_out: Limit?,
+  max_ruled_out: Limit?,
 ) -> Answer {
   claim every tracks in result.choices { can_offer(profile, software, title, wishes, tracks) }
   claim result.choices.size <= count and are_in_order(result.choices, title, wishes)
@@ -130,20 +138,25 @@ pub fn choose(
     }
   }
 
-  // Nothing better goes unexplained.
+  // Nothing better goes unexplained, unless the limit has been reached and the answer says so.
+  claim max_ruled_out is not some(limit) or result.ruled_out.size <= limit
+  claim if result.has_more_ruled_out {
+    max_ruled_out is some(limit) and result.ruled_out.size == limit
+  }
+
+  claim result.has_more_ruled_out
+    == any tracks: Combination { result.leaves_out(title, wishes, tracks) }
   claim every tracks: Combination {
-    if is_acceptable(title, wishes, tracks)
-        and not result.choices.has(tracks)
-        and (result.choices.is_empty()
-          or any chosen in result.choices { outranks(title, wishes, tracks, chosen) }) {
-      any each in result.ruled_out { each.combination == tracks }
+    if result.leaves_out(title, wishes, tracks) {
+      every each in result.ruled_out { outranks(title, wishes, each.combination, tracks) }
     }
   }
 
   claim every lack: Lack { result.lacks.has(lack) == is_lacking(title, wishes, lack) }
 
   // An empty answer always says why.
-  claim result.lacks.is_empty() == (result.choices.size + result.ruled_out.size > 0)
+  claim result.lacks.is_empty()
+    == (result.choices.size + result.ruled_out.size > 0 or result.has_more_ruled_out)
 
   var choices = List<Combination>(), ruled_out = List<RuledOut>()
   candidates = ranking.ranked(title, wishes)

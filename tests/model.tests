@@ -3,6 +3,7 @@
 
 import random
 import /playable { Device }
+import /src/choice { Answer }
 import /src/preferences { Preferences }
 import /src/profiles { Reason }
 import /src/tracks { Combination, Picture, Sound, Subtitle, SubtitleKind, Title }
@@ -331,6 +332,14 @@ fn compare(seed: u64, edit tally: Map<Text, Int>) {
     expect answer.lacks.is_empty() == (choices.size + passed_over.size > 0)
     expect selection.is_model_listed == is_listed
     expect selection.is_software_known == (version is not none)
+    expect not answer.has_more_ruled_out
+
+    limit = rng.below(passed_over.size + 2)
+    expect playable.choose(catalog, device, title, wishes, count, limit).answer == Answer {
+      ..answer,
+      ruled_out: answer.ruled_out.first_items(limit),
+      has_more_ruled_out: passed_over.size > limit,
+    }
 
     if choices.size > 1 {
       tally.increment(if is_listed { "listed" } else { "unknown" })

@@ -1,5 +1,6 @@
 // Runs a portal-sized catalog and a very large title through the library, and prints how long each
 // call takes. All 900 models are in one family, which is the worst case for an unknown model.
+#include <algorithm>
 #include <chrono>
 #include <cstdio>
 #include <cstdlib>
@@ -56,12 +57,31 @@ struct LargeTitle {
       }
     }
   }
+
+  playable_Title title() const { return {borrow(pictures), borrow(sounds), borrow(subtitles)}; }
 };
 
 void expect(bool is_true, const char *what) {
   if (is_true) return;
   std::fprintf(stderr, "scale: expected %s\n", what);
   std::exit(1);
+}
+
+// Whether a call for 5 choices fits in 32 MB. This uses the C interface, whose heaps can be capped.
+bool is_small(const std::string &json, const playable_Device &device, const playable_Title &title,
+              const playable_Preferences &wishes, playable_IntOrNone limit) {
+  playable_Heap catalog_heap{}, call_heap{};
+  call_heap.limit = 32 << 20;
+  playable_CatalogOrCatalogError catalog;
+  expect(playable_try_compile(&catalog_heap, {json.data(), json.size()}, &catalog) ==
+                 playable_RETURNED && catalog.kind == playable_CatalogOrCatalogError_ok,
+         "a catalog");
+  playable_SelectionOrUnknownFamily selection;
+  const auto status =
+      playable_try_choose(&call_heap, &catalog.ok, &device, &title, &wishes, 5, limit, &selection);
+  playable_free_heap(&call_heap);
+  playable_free_heap(&catalog_heap);
+  return status == playable_RETURNED && selection.kind == playable_SelectionOrUnknownFamily_ok;
 }
 
 template <class Call>
@@ -80,7 +100,7 @@ int main() {
 
   const playable::Catalog catalog(json);
   const LargeTitle large;
-  const playable_Title title = {borrow(large.pictures), borrow(large.sounds), borrow(large.subtitles)};
+  const playable_Title title = large.title();
   const std::vector<playable_Text> english = {borrow("en")};
   playable_Preferences plain{}, reader{}, any_language{};
   plain.sound_languages = reader.sound_languages = borrow(english);
@@ -114,7 +134,23 @@ int main() {
     expect(selection.choices().empty() && selection.lacks().empty(), "no choices and no lacks");
     expect(selection.ruled_out().size() == 10 && selection.has_more_ruled_out(), "10 of more");
     for (const auto &each : selection.ruled_out()) {
-      expect(each.reasons.size == model_count, "every fault among the reasons");
+      const auto reasons = playable::items(each.reasons);
+      expect(std::ranges::count(reasons, playable_Reason_fault, &playable_Reason::kind) == model_count,
+             "every fault among the reasons");
     }
   });
+
+  // A reason that isn't in the answer takes no memory, even for a while.
+  expect(is_small(catalog_json(1), unknown, title, any_language, {.is_some = true, .value = 10}),
+         "no memory for reasons past the limit");
+
+  // The tall picture is the only choice, and 2,000 faulty ones rank below it.
+  LargeTitle lopsided;
+  lopsided.pictures.assign(2001, large.pictures[1]);
+  lopsided.pictures[0].width = 160;
+  lopsided.pictures[0].height = 2160;
+  lopsided.sounds.resize(1);
+  lopsided.subtitles.resize(1);
+  expect(is_small(catalog_json(161), unknown, lopsided.title(), any_language, {}),
+         "no memory for reasons below the last choice");
 }
