@@ -1,15 +1,15 @@
 # Notes
 
 ## Open questions about the spec
-- **Should the ruled-out list have a limit?** Today it's complete, however few choices were asked for, so one answer can take gigabytes when nothing plays (README.md has figures). The alternative is a limit that the caller sets.
 
 ## Rules that must always hold
 1. My television is never offered a track that it can't decode, or a combination that's over one of its budgets.
 2. My television is never offered a combination that triggers a fault listed for its software.
 3. If I require subtitles or audio description, every offer has them, in a language that I asked for, whatever that costs in picture quality.
 4. If my model is unknown, I'm offered only what its family, the families that inherit from it and all their models could play, and I'm refused nothing that they all could.
-5. I'm offered the best that plays, in order and with no repeats, and each better combination comes with all the true reasons why it was ruled out.
+5. I'm offered the best that plays, in order and with no repeats, and each better combination, up to the call's limit, comes with all the true reasons why it was ruled out.
 6. A guess about my script changes only the order of my offers, and never costs me subtitles that I'd have had.
+7. A limit on the ruled-out list gives me just the start of the full list, and changes none of my choices.
 
 ## Other rules
 - An unknown model may be a listed one under another name. So it has its family's own abilities, the lowest limit that any of the family's models has for each budget, and the faults of them all. Families that inherit from it, and their models, count too.

@@ -35,8 +35,9 @@ for (const auto &choice : selection.choices()) offer(pictures[choice.picture], s
 ```
 - `choices()` has up to as many combinations as you asked for, best first, as positions in your lists.
 - `ruled_out()` has each combination that ranks above the last choice but doesn't play, with all of its reasons. If nothing plays, it has each one that the viewer would have accepted.
+- The last argument is the most ruled-out combinations that you want, which may be zero. You get that many from the start of the full list, and `has_more_ruled_out()` says whether any were left out. Without it you get the full list, which can take gigabytes, so a shared server should set one.
 - `lacks()` says if the title itself has no picture, no sound, or not the subtitles or description that the viewer requires.
-- A mistake in the catalog throws `CatalogError`, and a family that it doesn't list throws `UnknownFamily`. A zero measurement or count, or text that isn't UTF-8, throws `Stopped`.
+- A mistake in the catalog throws `CatalogError`, and a family that it doesn't list throws `UnknownFamily`. A zero measurement or count, a negative limit, or text that isn't UTF-8, throws `Stopped`.
 - `borrow` doesn't compile for a temporary string or list, and a `Catalog` or a `Selection` that's been moved from throws `std::logic_error`.
 
 With 900 models and a title of 24 pictures, 60 sounds and 40 subtitles, `dist/scale` compiled the catalog in about 4 ms, and answered a viewer of one language in 0.3 to 3 ms. Time and memory grow with pictures × sounds × acceptable subtitles, and with the model's faults. The worst case is when nothing plays on an unknown model with unknown software, since every combination then lists every fault that it triggers. With 900 differently named faults, that took about 0.1 s and 110 MB for a viewer who required subtitles in one language, and 3 s and 2 GB for one who accepted any.
@@ -91,9 +92,10 @@ The proofs begin at the catalog as it's written, once its JSON has been read int
 **The answer**
 - The choices are the best acceptable combinations that play, in the order of "The ranking", with no repeats. There are as many as you asked for, or else all that there are.
 - A guessed script rules nothing out. If subtitles that the viewer asked for would play with a sound that they'd accept, there's a choice, and that sound is offered with them before it's offered without.
-- `ruled_out()` has just the acceptable combinations that don't play and rank above the last choice, or all of them if there's no choice. They're in order, and each says how many choices are ahead of it.
+- With no limit, `ruled_out()` has just the acceptable combinations that don't play and rank above the last choice, or all of them if there's no choice. They're in order, and each says how many choices are ahead of it.
 - Each has every reason that's true of it, and no other. For an unknown model, that means true of some set that it may be, and a budget is reported only with its lowest limit.
-- `lacks()` says exactly what the title lacks, and it's empty just when there's a choice or something ruled out.
+- A limit gives just the start of that list, with the same reasons, and the same choices and lacks. `has_more_ruled_out()` is true just when the full list is longer.
+- `lacks()` says exactly what the title lacks, and it's empty just when there's a choice or something ruled out, listed or not.
 - `is_model_listed()` and `is_software_known()` are right, and a family is refused just when the catalog doesn't list it.
 
 **Reading**
@@ -110,6 +112,7 @@ The claims say what these words mean in spec functions that are written apart fr
 - The wording of reasons and of a catalog's mistakes, and that a list of reasons or of lacks is in order and has no repeats.
 - That the rule for comparing languages agrees with BCP 47, by [tests/tags.tests](tests/tags.tests). The claims and the code share its list of language groups.
 - How long a call takes. A catalog of 900 models and a title of 57,600 combinations are run from C++.
+- That reasons which aren't listed take no memory. The worst case is run with a limit of 10 in a heap of 32 MB.
 - The C++ layer, by [tests.cpp](hosts/cpp/tests.cpp), threads included.
 
 Besides the examples, [tests/model.tests](tests/model.tests) compares whole answers with a plain model's, on small random catalogs that use every field of the JSON, and on random titles and viewers.

@@ -46,7 +46,8 @@ export fn compile(json: Str) -> Catalog fails CatalogError {
   catalogs.compile(json)
 }
 
-// Returns up to `count` combinations that play on the device, and why better ones don't.
+// Returns up to `count` combinations that play on the device, and why better ones don't. It lists
+// at most `max_ruled_out` of those. With no limit, one answer can take gigabytes.
 export fn choose(
   catalog: Catalog,
   device: Device,

@@ -25,7 +25,7 @@ pub data Answer {
   // Combinations that play, best first.
   choices: List<Combination>,
   // Each combination that ranks above the last choice but doesn't play, best first. If there are no
-  // choices, it's each one that the viewer would have accepted.
+  // choices, it's each one that the viewer would have accepted. A limit keeps just the start of it.
   ruled_out: List<RuledOut>,
   // If the title lacks anything, the other two lists are empty.
   lacks: List<Lack>,
@@ -99,7 +99,8 @@ spec fn Answer.leaves_out(self, title: Title, wishes: Preferences, tracks: Combi
     and every each in @ruled_out { each.combination != tracks }
 }
 
-// Returns the best `count` combinations that play, or all of them if there are fewer.
+// Returns the best `count` combinations that play, or all of them if there are fewer, and up to
+// `max_ruled_out` of the better ones that don't.
 pub fn choose(
   profile: Profile,
   software: Version?,
@@ -158,6 +159,47 @@ pub fn choose(
   claim result.lacks.is_empty()
     == (result.choices.size + result.ruled_out.size > 0 or result.has_more_ruled_out)
 
+  full = sift(profile, software, title, wishes, count)
+  listed = full.ruled_out.first_items(max_ruled_out else full.ruled_out.size)
+
+  // A combination can have hundreds of reasons, so they're only found for those that are listed.
+  ruled_out = listed.map(each => RuledOut {
+    ..each,
+    reasons: profile.objections(software, title.mix(each.combination)),
+  })
+
+  spec first_left_out = full.ruled_out.get(listed.size)
+  answer = Answer { ..full, ruled_out, has_more_ruled_out: listed.size < full.ruled_out.size }
+  prove if first_left_out is some(next) { answer.leaves_out(title, wishes, next.combination) }
+  answer
+}
+
+// Returns the answer for no limit, with its reasons left empty.
+fn sift(
+  profile: Profile,
+  software: Version?,
+  title: Title,
+  wishes: Preferences,
+  count: Count,
+) -> Answer {
+  claim every tracks in result.choices { can_offer(profile, software, title, wishes, tracks) }
+  claim result.choices.size <= count and are_in_order(result.choices, title, wishes)
+  claim every tracks: Combination {
+    if can_offer(profile, software, title, wishes, tracks) and not result.choices.has(tracks) {
+      result.choices.size == count
+        and every chosen in result.choices { outranks(title, wishes, chosen, tracks) }
+    }
+  }
+
+  claim are_placed(result.ruled_out, result.choices, title, wishes)
+  claim every each in result.ruled_out {
+    not can_offer(profile, software, title, wishes, each.combination)
+      and (result.choices.is_empty() or each.choices_ahead < result.choices.size)
+  }
+
+  claim every tracks: Combination { not result.leaves_out(title, wishes, tracks) }
+  claim result.lacks == lacks(title, wishes)
+
   var choices = List<Combination>(), ruled_out = List<RuledOut>()
   candidates = ranking.ranked(title, wishes)
   for at, candidate in candidates {
@@ -180,11 +222,10 @@ pub fn choose(
     if choices.size == count { break }
 
     combination = candidate.combination
-    reasons = profile.objections(software, title.mix(combination))
-    if reasons.is_empty() {
+    if profile.can_play(software, title.mix(combination)) {
       choices.push(combination)
     } else {
-      ruled_out.push(RuledOut { combination, choices_ahead: choices.size, reasons })
+      ruled_out.push(RuledOut { combination, choices_ahead: choices.size, reasons: [] })
     }
   }
 

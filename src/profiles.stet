@@ -66,6 +66,18 @@ pub spec fn Profile.bears_out(self, software: Version?, mix: Mix, reason: Reason
   }
 }
 
+// This stops at the first objection, and builds no reasons.
+pub fn Profile.can_play(self, software: Version?, mix: Mix) -> Bool {
+  claim result == @plays(software, mix)
+  claim never allocates
+
+  @abilities.decodes_picture(mix.picture)
+    and @abilities.decodes_sound(mix.sound)
+    and (mix.subtitle is not some(shown) or @abilities.decodes_subtitle(shown))
+    and @limits.all((budget, limit) => budget.cost(mix) <= limit)
+    and not @faults.any(fault => fault.is_triggered_by(mix) and fault.affects(software))
+}
+
 // Returns every reason why the tracks wouldn't play, so an empty list means that they would.
 pub fn Profile.objections(self, software: Version?, mix: Mix) -> List<Reason> {
   claim result.is_empty() == @plays(software, mix)

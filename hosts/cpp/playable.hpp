@@ -134,7 +134,8 @@ class Catalog {
  public:
   explicit Catalog(std::string_view json) : value_(compile(json)) {}
 
-  // Returns up to `count` combinations that play on the device, and why better ones don't.
+  // Returns up to `count` combinations that play on the device, and why better ones don't. It lists
+  // at most `max_ruled_out` of those. With no limit, one answer can take gigabytes.
   Selection choose(const playable_Device &device, const playable_Title &title,
                    const playable_Preferences &wishes, int64_t count,
                    std::optional<int64_t> max_ruled_out = std::nullopt) const {
