@@ -30,7 +30,7 @@ wishes.subtitles = playable_Need_required;
 
 const playable_Device device = {borrow("aurora"), borrow("A50"), borrow("3.9")};
 const playable_Title title = {borrow(pictures), borrow(sounds), borrow(subtitles)};
-const auto selection = catalog.choose(device, title, wishes, 3);
+const auto selection = catalog.choose(device, title, wishes, 3, 10);  // At most 3 choices, and 10 ruled out.
 for (const auto &choice : selection.choices()) offer(pictures[choice.picture], sounds[choice.sound]);
 ```
 - `choices()` has up to as many combinations as you asked for, best first, as positions in your lists.
@@ -40,7 +40,14 @@ for (const auto &choice : selection.choices()) offer(pictures[choice.picture], s
 - A mistake in the catalog throws `CatalogError`, and a family that it doesn't list throws `UnknownFamily`. A zero measurement or count, a negative limit, or text that isn't UTF-8, throws `Stopped`.
 - `borrow` doesn't compile for a temporary string or list, and a `Catalog` or a `Selection` that's been moved from throws `std::logic_error`.
 
-With 900 models and a title of 24 pictures, 60 sounds and 40 subtitles, `dist/scale` compiled the catalog in about 4 ms, and answered a viewer of one language in 0.3 to 3 ms. Time and memory grow with pictures × sounds × acceptable subtitles, and with the model's faults. The worst case is when nothing plays on an unknown model with unknown software, since every combination then lists every fault that it triggers. With 900 differently named faults, that took about 0.1 s and 110 MB for a viewer who required subtitles in one language, and 3 s and 2 GB for one who accepted any.
+With 900 models and a title of 24 pictures, 60 sounds and 40 subtitles, `dist/scale` compiled the catalog in about 4 ms, and answered a viewer of one language in 0.3 to 3 ms. Time and memory grow with pictures × sounds × acceptable subtitles, and with the model's faults. The worst case is when nothing plays on an unknown model with unknown software, since every combination then lists every fault that it triggers. With 900 differently named faults that every combination triggers, one call took this time, in a process that grew to this size:
+
+| The viewer requires subtitles in | With a limit of 10 | With no limit |
+|-|-|-|
+| One language | 1 ms, 7 MB | 0.1 s, 170 MB |
+| Any language | 15 ms, 19 MB | 3 s, 3.3 GB |
+
+If only the last of the 900 faults is triggered, the call for any language with a limit takes 0.1 s, and no more memory.
 
 ## The catalog
 It's JSON with `budgets` and `families`, as in [examples/catalog.json](examples/catalog.json). A field that's misspelled or repeated is refused. A family has `models`, and both have these fields, of which only `name` is needed:

@@ -19,6 +19,24 @@ ruled out  4K, stereo, English subtitles
              known fault: subtitles freeze a 4K picture
 END
 
+dist/pick examples/catalog.json basic B1 1 > dist/pick.txt
+diff - dist/pick.txt <<'END'
+The model is unknown.
+plays      HD, stereo
+plays      HD, described stereo
+ruled out  4K, surround
+             can't decode the picture
+             can't decode the sound
+             costs 20384 of the network budget's 12000
+             costs 110 of the decoder budget's 100
+ruled out  4K, stereo
+             can't decode the picture
+             costs 20128 of the network budget's 12000
+ruled out  HD, surround
+             can't decode the sound
+More were ruled out.
+END
+
 status=0
 dist/pick examples/catalog.json other A50 3.9 2> dist/pick.txt || status=$?
 test "$status" = 1

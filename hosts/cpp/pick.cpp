@@ -9,6 +9,9 @@ using playable::borrow;
 
 namespace {
 
+constexpr int max_choices = 2;
+constexpr int max_ruled_out = 3;
+
 // The library answers with positions, so the server keeps its own details in matching lists.
 const char *const picture_names[] = {"4K", "HD"};
 const std::vector<playable_Picture> pictures = {
@@ -50,6 +53,7 @@ void print(const playable::Selection &selection) {
       std::cout << "             " << playable::explain(reason) << '\n';
     }
   }
+  if (selection.has_more_ruled_out()) std::cout << "More were ruled out.\n";
 }
 
 std::string read_file(const std::string &path) {
@@ -85,7 +89,7 @@ int main(int argc, char **argv) try {
       .family = borrow(argv[2]), .model = borrow(argv[3]), .software = borrow(argv[4])};
   const playable_Title title = {
       .pictures = borrow(pictures), .sounds = borrow(sounds), .subtitles = borrow(subtitles)};
-  print(catalog.choose(device, title, wishes, 2));
+  print(catalog.choose(device, title, wishes, max_choices, max_ruled_out));
 } catch (const std::exception &error) {
   std::cerr << "pick: " << error.what() << '\n';
   return 1;
