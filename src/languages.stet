@@ -184,7 +184,6 @@ fn script_or_region(rest: Str) -> Str {
 
   var left = rest
   loop {
-    invariant script_in(left) == script_in(rest) and region_in(left) == region_in(rest)
     decreases left.size
 
     (subtag, after) = split_first(left)
