@@ -1,6 +1,8 @@
 # Notes
 
 ## Open questions about the spec
+- **Should a viewer with no languages get the sound's likely script?** Today they have no wish to compare scripts with, so over a zh-TW sound, zh-Hans and zh-Hant subtitles that they asked for tie. The alternative is to take the sound's tag as the wish, as forced subtitles do.
+- **May forced subtitles decide between two pictures that tie?** They never move a sound or a picture in the ranking. But if two pictures tie in everything that's ranked, and the better forced subtitles play only with the second, that pair is offered first. The alternative is the first picture with the worse subtitles.
 
 ## Rules that must always hold
 1. My television is never offered a track that it can't decode, or a combination that's over one of its budgets.
@@ -23,7 +25,7 @@
 - Two tags are the same language unless they name different languages, as zh-cmn and zh-yue do, or different scripts, as zh-Hant and zh-cmn-Hans do. As in BCP 47, zh-yue is yue. A group such as zh takes in any tag that begins with it, but not a bare yue. Case doesn't matter, and `_` does for `-`. Codes aren't translated, so "eng" and "und" aren't "en".
 - A track is in a wish's dialect if it has each part that the wish names. So pt-PT is in the dialect of pt and of pt-PT, but pt and pt-BR aren't in that of pt-PT. A dialect matches in full or not at all.
 - A language ranks at its first mention, so with pt-BR, en, pt-PT, a pt-PT sound comes before English.
-- A viewer with no subtitle languages reads their sound languages, and one with no languages at all accepts any.
+- A viewer with no subtitle languages reads their sound languages, and one with no languages at all accepts any. If they ask for subtitles, a dub with subtitles in its own language comes before a dub with only others.
 - Unless description is required, a viewer may be offered a sound in a language that they didn't list, or a described one that they didn't want, below all those that fit.
 - With subtitles off, only forced ones are offered, and they come before a sharper picture without them.
 - Subtitles with only the dialogue meet a requirement even for a viewer who prefers captions.
