@@ -1,32 +1,38 @@
 # Notes
 
 ## Open questions about the spec
-- **Should a viewer with no languages get the sound's likely script?** Today they have no wish to compare scripts with, so over a zh-TW sound, zh-Hans and zh-Hant subtitles that they asked for tie. The alternative is to take the sound's tag as the wish, as forced subtitles do.
-- **May forced subtitles decide between two pictures that tie?** They never move a sound or a picture in the ranking. But if two pictures tie in everything that's ranked, and the better forced subtitles play only with the second, that pair is offered first. The alternative is the first picture with the worse subtitles.
+None.
 
 ## Rules that must always hold
-1. My television is never offered a track that it can't decode, or a combination that's over one of its budgets.
-2. My television is never offered a combination that triggers a fault listed for its software.
-3. If I require subtitles or audio description, every offer has them, in a language that I asked for, whatever that costs in picture quality.
+1. My television is never offered a track that it can't decode, or a combination that's over one of its budgets or needs more than my line's speed.
+2. My television is never offered a combination that triggers a fault listed for its software. A switching fault is triggered only by a jump.
+3. If I require subtitles or audio description, every choice and every ladder has them, in a language that I asked for, whatever that costs in picture quality or rungs, and however slow my line.
 4. If my model is unknown, I'm offered only what its family, the families that inherit from it and all their models could play, and I'm refused nothing that they all could.
 5. I'm offered the best that plays, in order and with no repeats, and each better combination, up to the call's limit, comes with all the true reasons why it was ruled out.
 6. A guess about my script changes only the order of my offers, and never costs me subtitles that I'd have had.
-7. A limit on the ruled-out list gives me just the start of the full list, and changes none of my choices.
+7. A limit on the ruled-out list gives me just the start of the full list, and changes none of my choices or ladders.
+8. Whichever two rungs my player jumps between, both play on my set, and so does the jump, even if my model or software is unknown.
+9. I get a ladder whenever I'd get a choice, and my first ladder's top is my first choice.
 
 ## Other rules
-- An unknown model may be a listed one under another name. So it has its family's own abilities, the lowest limit that any of the family's models has for each budget, and the faults of them all. Families that inherit from it, and their models, count too.
+- An unknown model may be a listed one under another name. So it has its family's own abilities, the lowest limit that any of the family's models has for each budget, and the faults of them all, switching faults included. Families that inherit from it, and their models, count too.
 - A set whose software version is missing or unreadable has all of its model's faults, whichever versions they're listed for.
 - If nothing that plays has what the viewer requires, nothing is offered, and the answer says why. Neither forced subtitles nor a track in another language meets a requirement.
 - A title with no sound gets no choices.
 - Versions compare number by number, and missing numbers are zero, so 3.9 is before 3.10, and 3 is 3.0. One with anything else in it, such as 3.1-beta, is unreadable.
 - A catalog is refused if a fault's `fixed_in` isn't later than its `since`, or a filter's `min` is above its `max`.
-- A model can't shed an ability or a fault that it inherits. To take an ability away, list a fault with no versions.
+- A model can't shed an ability or a fault that it inherits. To take an ability or a switch away, list a fault with no versions.
 - If a combination triggers two different faults that have one name, that name is given once in its reasons.
 - Two tags are the same language unless they name different languages, as zh-cmn and zh-yue do, or different scripts, as zh-Hant and zh-cmn-Hans do. As in BCP 47, zh-yue is yue. A group such as zh takes in any tag that begins with it, but not a bare yue. Case doesn't matter, and `_` does for `-`. Codes aren't translated, so "eng" and "und" aren't "en".
 - A track is in a wish's dialect if it has each part that the wish names. So pt-PT is in the dialect of pt and of pt-PT, but pt and pt-BR aren't in that of pt-PT. A dialect matches in full or not at all.
 - A language ranks at its first mention, so with pt-BR, en, pt-PT, a pt-PT sound comes before English.
 - A viewer with no subtitle languages reads their sound languages, and one with no languages at all accepts any. If they ask for subtitles, a dub with subtitles in its own language comes before a dub with only others.
+- A viewer with no languages has no likely script, so over a zh-TW sound, zh-Hans and zh-Hant subtitles that they asked for tie.
+- Forced subtitles never move a sound or a picture in the ranking. But if two pictures tie in everything that's ranked, and the better forced subtitles play only with the second, that pair is offered first.
 - Unless description is required, a viewer may be offered a sound in a language that they didn't list, or a described one that they didn't want, below all those that fit.
 - With subtitles off, only forced ones are offered, and they come before a sharper picture without them.
 - Subtitles with only the dialogue meet a requirement even for a viewer who prefers captions.
 - A track whose codec or format the library doesn't name can't be described, so the server leaves it out.
+- A jump needs the same switches, and triggers the same faults, up a ladder as down it.
+- A picture that's left off a ladder has only the kind of its reason, and no name of a switch or a fault. The limit on the ruled-out list doesn't shorten a ladder's list of them.
+- A combination that needs exactly the line's speed plays. If it needs more, that reason comes after its others.
