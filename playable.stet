@@ -11,6 +11,7 @@ import ./src/order { outranks }
 import ./src/preferences { Preferences }
 import ./src/profiles { Reason }
 import ./src/ranking { is_acceptable }
+import ./src/setups { Setup, Speed, blames_line, is_too_slow }
 import ./src/source { Source, position }
 import ./src/tracks { Combination, Title }
 import ./src/versions
@@ -56,6 +57,27 @@ export fn choose(
   count: Count,
   max_ruled_out: Limit? = none,
 ) -> Selection fails UnknownFamily {
+  // So all of `choose_on_line`'s claims hold.
+  claim terminates
+  claim fails == (catalog.family(device.family) is none)
+  claim if choose_on_line(catalog, device, title, wishes, count, max_ruled_out, none) returns same {
+    succeeds and result == same
+  }
+
+  choose_on_line(catalog, device, title, wishes, count, max_ruled_out, none)
+}
+
+// The same, but what needs more than `line_kbps` doesn't play. C has no default arguments, so
+// adding this one to `choose` would break those who call that directly.
+export fn choose_on_line(
+  catalog: Catalog,
+  device: Device,
+  title: Title,
+  wishes: Preferences,
+  count: Count,
+  max_ruled_out: Limit?,
+  line_kbps: Speed?,
+) -> Selection fails UnknownFamily {
   spec written = catalog.written
   spec release = versions.parse(device.software)
 
@@ -64,18 +86,22 @@ export fn choose(
   claim fails == (position(written.family_entries(), device.family) is none)
 
   // By the catalog as it's written, each choice can be decoded, is within every budget and triggers
-  // no fault, on every set that the device may be.
+  // no fault, on every set that the device may be. And the line carries it.
   claim if succeeds {
     every tracks in result.answer.choices {
-      title.has(tracks) and written.plays(device.family, device.model, release, title.mix(tracks))
+      title.has(tracks)
+        and written.plays(device.family, device.model, release, title.mix(tracks))
+        and not is_too_slow(line_kbps, title.mix(tracks))
     }
   }
 
-  // What the viewer would accept and the catalog allows is left out only for better choices.
+  // What the viewer would accept, and the catalog and the line allow, is left out only for better
+  // choices.
   claim if succeeds {
     every tracks: Combination {
       if is_acceptable(title, wishes, tracks)
           and written.plays(device.family, device.model, release, title.mix(tracks))
+          and not is_too_slow(line_kbps, title.mix(tracks))
           and not result.answer.choices.has(tracks) {
         result.answer.choices.size == count
           and every chosen in result.answer.choices { outranks(title, wishes, chosen, tracks) }
@@ -83,8 +109,8 @@ export fn choose(
     }
   }
 
-  // The catalog bears out each reason, and all that it bears out are given. An unknown model is
-  // only told of the lowest limit for each budget.
+  // The catalog or the line bears out each reason, and all that they bear out are given. An unknown
+  // model is only told of the lowest limit for each budget.
   claim if succeeds {
     every each in result.answer.ruled_out {
       title.has(each.combination) and every reason: Reason {
@@ -94,7 +120,7 @@ export fn choose(
           release,
           title.mix(each.combination),
           reason,
-        )
+        ) or blames_line(line_kbps, title.mix(each.combination), reason)
         if each.reasons.has(reason) {
           is_true
         } else {
@@ -104,11 +130,15 @@ export fn choose(
     }
   }
 
-  // The answer is the one for this model and software, so all of `choice.choose`'s claims hold.
+  // The answer is the one for this model, software and line, so all of `choice.choose`'s claims
+  // hold.
   claim if succeeds and catalog.family(device.family) is some(listed) {
     result.answer == choice.choose(
-      listed.models.get(device.model) else listed.guaranteed,
-      versions.parse(device.software),
+      Setup {
+        profile: listed.models.get(device.model) else listed.guaranteed,
+        software: versions.parse(device.software),
+        line_kbps,
+      },
       title,
       wishes,
       count,
@@ -188,15 +218,9 @@ export fn choose(
     )
   }
 
+  setup = Setup { profile: family.profile(device.model), software, line_kbps }
   Selection {
-    answer: choice.choose(
-      family.profile(device.model),
-      software,
-      title,
-      wishes,
-      count,
-      max_ruled_out,
-    ),
+    answer: choice.choose(setup, title, wishes, count, max_ruled_out),
     is_model_listed: family.models.has(device.model),
     is_software_known: software is not none,
   }
@@ -210,9 +234,10 @@ pub proof fn a_limit_only_shortens(
   wishes: Preferences,
   count: Count,
   limit: Limit,
+  line_kbps: Speed?,
 ) {
-  claim if choose(catalog, device, title, wishes, count) returns full {
-    if choose(catalog, device, title, wishes, count, limit) returns short {
+  claim if choose_on_line(catalog, device, title, wishes, count, none, line_kbps) returns full {
+    if choose_on_line(catalog, device, title, wishes, count, limit, line_kbps) returns short {
       short.answer.choices == full.answer.choices
         and short.answer.lacks == full.answer.lacks
         and short.answer.ruled_out

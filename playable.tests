@@ -89,6 +89,18 @@ test "a limit gives the start of the ruled-out list, and says if there's more" {
     == Answer { choices: [at(3, 0)], ruled_out, lacks: [], has_more_ruled_out }
 }
 
+test "a slow line is one more reason, and the catalog's budgets still apply" {
+  device = Device { family: "basic", model: "", software: "1" }
+  title = Title { pictures: [uhd, hd], sounds: [stereo], subtitles: [] }
+  reasons = ["can't decode the picture", "costs 20128 of the network budget's 12000"]
+  slow = choose_on_line(compile(example), device, title, Preferences {}, 1, none, 7000).answer
+  expect slow.ruled_out[0].reasons.map(explain).join("; ")
+    == reasons.join("; ") + "; needs 20128 of the line's 7000 kbit/s"
+
+  fast = choose_on_line(compile(example), device, title, Preferences {}, 1, none, 99_000).answer
+  expect fast.ruled_out[0].reasons.map(explain).join("; ") == reasons.join("; ")
+}
+
 test "the answer says what a title lacks" {
   welsh = Preferences { sound_languages: ["cy"], description: :required, subtitles: :required }
   expect ask(aurora("A90", "4"), welsh)

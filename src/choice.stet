@@ -2,10 +2,10 @@
 
 import ./order { is_subtitled, outranks }
 import ./preferences { Preferences }
-import ./profiles { Profile, Reason }
+import ./profiles { Reason }
 import ./ranking { is_acceptable }
+import ./setups { Setup }
 import ./tracks { Combination, Title }
-import ./versions { Version }
 
 pub type Count = Int where it >= 1
 pub type Limit = Int where it >= 0
@@ -34,19 +34,18 @@ pub data Answer {
 }
 
 pub spec fn can_offer(
-  profile: Profile,
-  software: Version?,
+  setup: Setup,
   title: Title,
   wishes: Preferences,
   tracks: Combination,
 ) -> Bool {
-  is_acceptable(title, wishes, tracks) and profile.plays(software, title.mix(tracks))
+  is_acceptable(title, wishes, tracks) and setup.plays(title.mix(tracks))
 }
 
 // Whether it has all the reasons that are true, and no others.
-spec fn RuledOut.is_justified(self, profile: Profile, software: Version?, title: Title) -> Bool {
+spec fn RuledOut.is_justified(self, setup: Setup, title: Title) -> Bool {
   title.has(@combination) and not @reasons.is_empty() and every reason: Reason {
-    @reasons.has(reason) == profile.bears_out(software, title.mix(@combination), reason)
+    @reasons.has(reason) == setup.bears_out(title.mix(@combination), reason)
   }
 }
 
@@ -102,17 +101,16 @@ spec fn Answer.leaves_out(self, title: Title, wishes: Preferences, tracks: Combi
 // Returns the best `count` combinations that play, or all of them if there are fewer, and up to
 // `max_ruled_out` of the better ones that don't.
 pub fn choose(
-  profile: Profile,
-  software: Version?,
+  setup: Setup,
   title: Title,
   wishes: Preferences,
   count: Count,
   max_ruled_out: Limit?,
 ) -> Answer {
-  claim every tracks in result.choices { can_offer(profile, software, title, wishes, tracks) }
+  claim every tracks in result.choices { can_offer(setup, title, wishes, tracks) }
   claim result.choices.size <= count and are_in_order(result.choices, title, wishes)
   claim result.choices.all_distinct(tracks => tracks)
-  claim every each in result.ruled_out { each.is_justified(profile, software, title) }
+  claim every each in result.ruled_out { each.is_justified(setup, title) }
   claim are_placed(result.ruled_out, result.choices, title, wishes)
 
   // Nothing is reported that's worse than every choice.
@@ -121,7 +119,7 @@ pub fn choose(
 
   // What plays is left out only to make room for choices that outrank it.
   claim every tracks: Combination {
-    if can_offer(profile, software, title, wishes, tracks) and not result.choices.has(tracks) {
+    if can_offer(setup, title, wishes, tracks) and not result.choices.has(tracks) {
       result.choices.size == count
         and every chosen in result.choices { outranks(title, wishes, chosen, tracks) }
     }
@@ -130,7 +128,7 @@ pub fn choose(
   // A guess at a script costs nobody their subtitles. If some in the viewer's language would play,
   // there's a choice, and their sound is never offered without subtitles in their place.
   claim every tracks: Combination {
-    if can_offer(profile, software, title, wishes, tracks) and is_subtitled(title, wishes, tracks) {
+    if can_offer(setup, title, wishes, tracks) and is_subtitled(title, wishes, tracks) {
       not result.choices.is_empty() and every at, chosen in result.choices {
         if chosen.sound == tracks.sound and not is_subtitled(title, wishes, chosen) {
           result.choices[..at].has(tracks)
@@ -159,14 +157,12 @@ pub fn choose(
   claim result.lacks.is_empty()
     == (result.choices.size + result.ruled_out.size > 0 or result.has_more_ruled_out)
 
-  full = sift(profile, software, title, wishes, count)
+  full = sift(setup, title, wishes, count)
   listed = full.ruled_out.first_items(max_ruled_out else full.ruled_out.size)
 
   // A combination can have hundreds of reasons, so they're only found for those that are listed.
-  ruled_out = listed.map(each => RuledOut {
-    ..each,
-    reasons: profile.objections(software, title.mix(each.combination)),
-  })
+  ruled_out =
+    listed.map(each => RuledOut { ..each, reasons: setup.objections(title.mix(each.combination)) })
 
   spec first_left_out = full.ruled_out.get(listed.size)
   answer = Answer { ..full, ruled_out, has_more_ruled_out: listed.size < full.ruled_out.size }
@@ -175,17 +171,11 @@ pub fn choose(
 }
 
 // Returns the answer for no limit, with its reasons left empty.
-fn sift(
-  profile: Profile,
-  software: Version?,
-  title: Title,
-  wishes: Preferences,
-  count: Count,
-) -> Answer {
-  claim every tracks in result.choices { can_offer(profile, software, title, wishes, tracks) }
+fn sift(setup: Setup, title: Title, wishes: Preferences, count: Count) -> Answer {
+  claim every tracks in result.choices { can_offer(setup, title, wishes, tracks) }
   claim result.choices.size <= count and are_in_order(result.choices, title, wishes)
   claim every tracks: Combination {
-    if can_offer(profile, software, title, wishes, tracks) and not result.choices.has(tracks) {
+    if can_offer(setup, title, wishes, tracks) and not result.choices.has(tracks) {
       result.choices.size == count
         and every chosen in result.choices { outranks(title, wishes, chosen, tracks) }
     }
@@ -193,7 +183,7 @@ fn sift(
 
   claim are_placed(result.ruled_out, result.choices, title, wishes)
   claim every each in result.ruled_out {
-    not can_offer(profile, software, title, wishes, each.combination)
+    not can_offer(setup, title, wishes, each.combination)
       and (result.choices.is_empty() or each.choices_ahead < result.choices.size)
   }
 
@@ -212,7 +202,7 @@ fn sift(
 
     invariant every earlier in 0..at {
       tracks = candidates[earlier].combination
-      if profile.plays(software, title.mix(tracks)) {
+      if setup.plays(title.mix(tracks)) {
         choices.has(tracks)
       } else {
         any each in ruled_out { each.combination == tracks }
@@ -222,7 +212,7 @@ fn sift(
     if choices.size == count { break }
 
     combination = candidate.combination
-    if profile.can_play(software, title.mix(combination)) {
+    if setup.can_play(title.mix(combination)) {
       choices.push(combination)
     } else {
       ruled_out.push(RuledOut { combination, choices_ahead: choices.size, reasons: [] })

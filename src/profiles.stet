@@ -15,13 +15,17 @@ pub data Profile {
 
 pub data Overrun { budget: Text, cost: Int, limit: u32 }
 
-// Why a television can't play a combination.
+// What a picture and a sound need together, and the lower speed of the viewer's line.
+pub data Shortfall { needed_kbps: Int, line_kbps: Int }
+
+// Why a combination doesn't play.
 pub type Reason =
   | unsupported_picture
   | unsupported_sound
   | unsupported_subtitle
   | over_budget(Overrun)
   | fault(Text)
+  | over_line(Shortfall)
 
 pub Reason is Shown {
   fn text(self) -> Text {
@@ -31,6 +35,7 @@ pub Reason is Shown {
       :unsupported_subtitle => "can't show the subtitles"
       :over_budget(over) => "costs {over.cost} of the {over.budget} budget's {over.limit}"
       :fault(name) => "known fault: {name}"
+      :over_line(short) => "needs {short.needed_kbps} of the line's {short.line_kbps} kbit/s"
     }
   }
 }
@@ -63,6 +68,7 @@ pub spec fn Profile.bears_out(self, software: Version?, mix: Mix, reason: Reason
       budget.name == over.budget and budget.total(mix) == over.cost and limit == over.limit
     }
     :fault(name) => any fault in @faults { fault.name == name and fault.strikes(software, mix) }
+    :over_line(_) => false
   }
 }
 

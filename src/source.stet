@@ -130,6 +130,7 @@ pub spec fn Source.line_bears_out(
     :fault(name) => any entry in line {
       any fault in entry.faults { fault.name == name and fault.strikes(software, mix) }
     }
+    :over_line(_) => false
   }
 }
 

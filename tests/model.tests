@@ -6,6 +6,7 @@ import /playable { Device }
 import /src/choice { Answer }
 import /src/preferences { Preferences }
 import /src/profiles { Reason }
+import /src/setups { Speed }
 import /src/tracks { Combination, Picture, Sound, Subtitle, SubtitleKind, Title }
 import ./drawing { Bug, Cost, Filter, Node, Pool, Screen }
 
@@ -75,6 +76,7 @@ fn complaints(
   pools: [Pool],
   lines: [List<Node>],
   version: Size?,
+  speed: Int?,
   title: Title,
   tracks: Combination,
 ) -> Set<Text> {
@@ -116,6 +118,10 @@ fn complaints(
     if lines.filter_map(line => nearest_limit(line, pool)).min() is some(limit) and cost > limit {
       found.add("{pool.name}: {cost} of {limit}")
     }
+  }
+
+  if speed is some(kbps) and picture.kbps + sound.kbps > kbps {
+    found.add("line {picture.kbps + sound.kbps} of {kbps}")
   }
 
   found
@@ -279,6 +285,7 @@ fn label(reason: Reason) -> Text {
     :unsupported_subtitle => "unsupported_subtitle"
     :over_budget(over) => "{over.budget}: {over.cost} of {over.limit}"
     :fault(name) => name
+    :over_line(short) => "line {short.needed_kbps} of {short.line_kbps}"
   }
 }
 
@@ -294,6 +301,7 @@ fn compare(seed: u64, edit tally: Map<Text, Int>) {
     wishes = palette.draw_wishes(edit rng)
     (version, software) = drawing.draw_software(edit rng)
     count = drawing.pick(edit rng, [1, 2, 3, 4, 999])
+    speed: Speed? = if rng.below(3) == 0 { 1 + rng.below(6) } else { none }
 
     // No model has a family's name, so that stands for an unknown one, which may be anything below.
     is_listed = node.family != at
@@ -310,7 +318,7 @@ fn compare(seed: u64, edit tally: Map<Text, Int>) {
     var better = 0
     for tracks in acceptable_in_order(title, wishes) {
       if choices.size == count { break }
-      found = complaints(pools, lines, version, title, tracks)
+      found = complaints(pools, lines, version, speed, title, tracks)
       if found.is_empty() {
         choices.push(tracks)
         better = passed_over.size
@@ -322,7 +330,8 @@ fn compare(seed: u64, edit tally: Map<Text, Int>) {
     if not choices.is_empty() { passed_over.truncate(better) }
 
     device = Device { family: nodes[node.family].name, model: node.name, software }
-    selection = playable.choose(catalog, device, title, wishes, count)
+    selection = playable.choose_on_line(catalog, device, title, wishes, count, none, speed)
+    expect speed is not none or playable.choose(catalog, device, title, wishes, count) == selection
     answer = selection.answer
     expect answer.choices == choices
     expect answer.ruled_out.map(
@@ -335,7 +344,8 @@ fn compare(seed: u64, edit tally: Map<Text, Int>) {
     expect not answer.has_more_ruled_out
 
     limit = rng.below(passed_over.size + 2)
-    expect playable.choose(catalog, device, title, wishes, count, limit).answer == Answer {
+    short = playable.choose_on_line(catalog, device, title, wishes, count, limit, speed)
+    expect short.answer == Answer {
       ..answer,
       ruled_out: answer.ruled_out.first_items(limit),
       has_more_ruled_out: passed_over.size > limit,
@@ -361,6 +371,6 @@ test "the library agrees with a plain model" (seed: u64) {
 test "the comparison meets every kind of answer often" {
   var tally = Map<Text, Int>()
   for seed in 0..400 { compare(u64(seed), edit tally) }
-  expect tally.size == 11
+  expect tally.size == 12
   expect tally.all((_, times) => times >= 40)
 }

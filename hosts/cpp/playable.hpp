@@ -104,6 +104,10 @@ inline void check(playable_TryStatus status) {
   if (status != playable_RETURNED) throw Stopped(playable_stopped());
 }
 
+inline playable_IntOrNone int_or_none(std::optional<int64_t> number) {
+  return {.is_some = number.has_value(), .value = number.value_or(0)};
+}
+
 }  // namespace detail
 
 // The answer for one viewer. It refers to neither the catalog nor the arguments, and its spans last
@@ -135,16 +139,17 @@ class Catalog {
   explicit Catalog(std::string_view json) : value_(compile(json)) {}
 
   // Returns up to `count` combinations that play on the device, and why better ones don't. It lists
-  // at most `max_ruled_out` of those. With no limit, one answer can take gigabytes.
+  // at most `max_ruled_out` of those. With no limit, one answer can take gigabytes. What needs more
+  // than `line_kbps`, the speed of the viewer's line, doesn't play.
   Selection choose(const playable_Device &device, const playable_Title &title,
                    const playable_Preferences &wishes, int64_t count,
-                   std::optional<int64_t> max_ruled_out = std::nullopt) const {
-    const playable_IntOrNone limit = {.is_some = max_ruled_out.has_value(),
-                                      .value = max_ruled_out.value_or(0)};
+                   std::optional<int64_t> max_ruled_out = std::nullopt,
+                   std::optional<int64_t> line_kbps = std::nullopt) const {
     detail::Heap heap(new playable_Heap{});
     playable_SelectionOrUnknownFamily result;
-    detail::check(playable_try_choose(heap.get(), value_.get(), &device, &title, &wishes, count,
-                                      limit, &result));
+    detail::check(playable_try_choose_on_line(heap.get(), value_.get(), &device, &title, &wishes,
+                                              count, detail::int_or_none(max_ruled_out),
+                                              detail::int_or_none(line_kbps), &result));
     if (result.kind == playable_SelectionOrUnknownFamily_failed) {
       throw UnknownFamily("the catalog has no family named " +
                           std::string(view(result.failed.name)));

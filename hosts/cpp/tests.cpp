@@ -128,6 +128,24 @@ void the_ruled_out_list_can_be_limited() {
   EXPECT(thrown<playable::Stopped>([&] { ask(-1); }) != "");
 }
 
+void a_line_has_a_speed_above_zero() {
+  const auto catalog = example();
+  const auto ask = [&](int64_t line_kbps) {
+    return catalog.choose(aurora("A90", "4"), Film().title(), {}, 1, std::nullopt, line_kbps);
+  };
+  const auto slow = ask(6384), fast = ask(INT64_MAX);
+  EXPECT(slow.choices()[0].picture == 1 && fast.choices()[0].picture == 0);
+
+  const auto reasons = playable::items(slow.ruled_out()[0].reasons);
+  EXPECT(reasons.size() == 1 && reasons[0].kind == playable_Reason_over_line);
+  EXPECT(reasons[0].over_line.needed_kbps == 20384 && reasons[0].over_line.line_kbps == 6384);
+  EXPECT(playable::explain(reasons[0]) == "needs 20384 of the line's 6384 kbit/s");
+
+  EXPECT(thrown<playable::Stopped>([&] { ask(1); }) == "");
+  EXPECT(thrown<playable::Stopped>([&] { ask(0); }) != "");
+  EXPECT(thrown<playable::Stopped>([&] { ask(-1); }) != "");
+}
+
 void a_bad_catalog_throws() {
   const auto complaint = [](std::string_view json) {
     return thrown<playable::CatalogError>([&] { playable::Catalog catalog(json); });
@@ -231,6 +249,7 @@ int main() {
   an_answer_outlives_its_catalog_and_arguments();
   empty_structs_are_valid();
   the_ruled_out_list_can_be_limited();
+  a_line_has_a_speed_above_zero();
   a_bad_catalog_throws();
   a_bad_argument_throws_and_spares_the_catalog();
   every_zero_measurement_throws();
