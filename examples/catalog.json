@@ -14,14 +14,15 @@
       "abilities": {
         "pictures": [{"codec": "h264", "max_width": 1920, "max_height": 1080, "max_frame_rate": 50}],
         "sounds": [{"codec": "aac", "max_channels": 2}],
-        "subtitles": ["ttml"]
+        "subtitles": ["ttml"],
+        "switches": ["size"]
       },
       "limits": {"network": 12000}
     },
     {
       "name": "aurora",
       "inherits": "basic",
-      "abilities": {"sounds": [{"codec": "eac3", "max_channels": 6}]},
+      "abilities": {"sounds": [{"codec": "eac3", "max_channels": 6}], "switches": ["frame_rate"]},
       "limits": {"decoder": 100, "network": 25000},
       "models": [
         {
@@ -32,7 +33,8 @@
                 "codec": "hevc", "max_width": 3840, "max_height": 2160, "max_frame_rate": 60,
                 "max_bit_depth": 10, "ranges": ["sdr", "hlg"]
               }
-            ]
+            ],
+            "switches": ["codec", "range", "bit_depth"]
           },
           "faults": [
             {
@@ -41,6 +43,12 @@
               "fixed_in": "3.10",
               "picture": {"width": {"min": 1921}},
               "subtitle": {}
+            },
+            {
+              "name": "a change of frame rate blanks the screen under subtitles",
+              "fixed_in": "3.10",
+              "subtitle": {},
+              "switches": ["frame_rate"]
             }
           ]
         },

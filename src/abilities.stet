@@ -1,6 +1,7 @@
-// What a television can decode, taking one track at a time.
+// What a television can decode, taking one track at a time, and what it can switch between.
 
 import json { Json }
+import ./switches { Switch }
 import ./tracks {
   DynamicRange, Measure, Picture, PictureCodec, Sound, SoundCodec, Subtitle, SubtitleFormat,
 }
@@ -21,6 +22,8 @@ pub data Abilities {
   pictures: List<PictureAbility> = [],
   sounds: List<SoundAbility> = [],
   subtitles: List<SubtitleFormat> = [],
+  // The changes of picture that it survives while playing.
+  switches: List<Switch> = [],
 }
 
 pub Abilities is Json
@@ -84,12 +87,14 @@ pub spec fn Abilities.is_within(self, other: Abilities) -> Bool {
   (every ability in @pictures { other.pictures.has(ability) })
     and (every ability in @sounds { other.sounds.has(ability) })
     and (every format in @subtitles { other.subtitles.has(format) })
+    and (every switch in @switches { other.switches.has(switch) })
 }
 
 pub fn Abilities.add_all(edit self, other: Abilities) {
   @pictures.extend(other.pictures)
   @sounds.extend(other.sounds)
   @subtitles.extend(other.subtitles)
+  @switches.extend(other.switches)
 }
 
 // Keeps only the abilities that both list.
@@ -97,4 +102,5 @@ pub fn Abilities.retain_all(edit self, other: Abilities) {
   @pictures.retain(ability => other.pictures.has(ability))
   @sounds.retain(ability => other.sounds.has(ability))
   @subtitles.retain(format => other.subtitles.has(format))
+  @switches.retain(switch => other.switches.has(switch))
 }

@@ -62,6 +62,24 @@ test "a limit of 0 is a limit" {
   expect summary(each("old", "new"), "Z", text).contains("decoder=0 ")
 }
 
+test "switches are inherited, and an unknown model has only its family's" {
+  catalog = compile(
+    sample
+      .replace(`["ttml"]`, `["ttml"], "switches": ["size"]`)
+      .replace(`["webvtt"]`, `["webvtt"], "switches": ["codec"]`)
+      .replace(`["srt"]`, `["srt"], "switches": ["range", "bit_depth"]`)
+  )
+  (family, model, expected) = each(
+    ("old", "A", "size"),
+    ("old", "Z", "size"),
+    ("new", "B", "size codec range bit_depth"),
+    ("new", "C", "size codec"),
+    ("new", "Z", "size codec"),
+  )
+  profile = (catalog.family(family) else panic("it's listed")).profile(model)
+  expect profile.abilities.switches.map(switch => switch.name).join(" ") == expected
+}
+
 expect summary("other", "A") == "none"
 
 // Returns the complaint about the sample, after one change to it.
@@ -139,3 +157,13 @@ test "a max of zero is refused, in a fault or a cost" {
 
 expect complaint(`{"name": "network"}`, `{"name": "network", "sounds": [{"points": 0}]}`)
   == "accepted"
+
+test "a misspelled switch is refused, and so is a fault with an empty list of them" {
+  expect complaint(`["ttml"]`, `["ttml"], "switches": ["framerate"]`)
+    .starts_with(`"families[0].abilities.switches[0]": must be`)
+  expect complaint(`"of old"`, `"x", "switches": ["size", "framerate"]`)
+    .starts_with(`"families[0].faults[0].switches[1]": must be`)
+  expect complaint(`"of old"`, `"x", "switches": []`)
+    == `"families[0].faults[0].switches": can't be empty; leave it out if the fault isn't in switching`
+  expect complaint(`["ttml"]`, `["ttml"], "switches": []`) == "accepted"
+}

@@ -2,10 +2,14 @@
 
 import json { Json }
 import ./filters { PictureFilter, SoundFilter, SubtitleFilter }
+import ./switches { Switch }
 import ./tracks { Mix }
 import ./versions { Version }
 
 pub type Fix = Version where it > versions.zero, "can't be zero; leave it out if there's no fix yet"
+
+pub type FaultySwitches = List<Switch>
+  where not it.is_empty(), "can't be empty; leave it out if the fault isn't in switching"
 
 // A fault is triggered by a combination that matches all of its filters.
 pub data Fault {
@@ -18,13 +22,16 @@ pub data Fault {
   sound: SoundFilter = SoundFilter {},
   // With a filter here, even an empty one, the fault needs subtitles to be showing.
   subtitle: SubtitleFilter? = none,
+  // With these, it's a switching fault. The combination plays, but a jump to or from it fails if it
+  // needs any of them.
+  switches: FaultySwitches? = none,
 }
   where since is not some(first) or fixed_in is not some(fix) or first < fix,
     "must have a fixed_in that's later than its since"
 
 pub Fault is Json
 
-// The claims use these three, and never the code below, so that a slip there can't change a claim.
+// The claims use these four, and never the code below, so that a slip there can't change a claim.
 
 // The only ways for software to escape a fault are to be known to be too old for it, or to have the
 // fix.
@@ -41,7 +48,21 @@ spec fn Fault.spares_tracks(self, mix: Mix) -> Bool {
 }
 
 pub spec fn Fault.strikes(self, software: Version?, mix: Mix) -> Bool {
-  not @spares_software(software) and not @spares_tracks(mix)
+  @switches is none and not @spares_software(software) and not @spares_tracks(mix)
+}
+
+// Whether it forbids every jump that needs the switch, and has the tracks at either end.
+pub spec fn Fault.forbids(self, software: Version?, mix: Mix, switch: Switch) -> Bool {
+  @switches is some(listed)
+    and listed.has(switch)
+    and not @spares_software(software)
+    and not @spares_tracks(mix)
+}
+
+pub fn Fault.rules_out(self, software: Version?, mix: Mix) -> Bool {
+  claim result == @strikes(software, mix)
+
+  @switches is none and @is_triggered_by(mix) and @affects(software)
 }
 
 // Software whose version isn't known may have any fault.

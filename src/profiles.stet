@@ -3,6 +3,7 @@
 import ./abilities { Abilities }
 import ./budgets { Budget }
 import ./faults { Fault }
+import ./switches { Switch }
 import ./tracks { Mix }
 import ./versions { Version }
 
@@ -81,7 +82,7 @@ pub fn Profile.can_play(self, software: Version?, mix: Mix) -> Bool {
     and @abilities.decodes_sound(mix.sound)
     and (mix.subtitle is not some(shown) or @abilities.decodes_subtitle(shown))
     and @limits.all((budget, limit) => budget.cost(mix) <= limit)
-    and not @faults.any(fault => fault.is_triggered_by(mix) and fault.affects(software))
+    and not @faults.any(fault => fault.rules_out(software, mix))
 }
 
 // Returns every reason why the tracks wouldn't play, so an empty list means that they would.
@@ -132,12 +133,28 @@ fn Profile.triggered_faults(self, software: Version?, mix: Mix) -> List<Reason> 
       reasons.has(reason) == (reason is :fault(name) and named.has(name))
     }
 
-    if fault.is_triggered_by(mix) and fault.affects(software) and named.add(fault.name) {
-      reasons.push(:fault(fault.name))
-    }
+    if fault.rules_out(software, mix) and named.add(fault.name) { reasons.push(:fault(fault.name)) }
   }
 
   reasons
+}
+
+pub spec fn Profile.forbids(self, software: Version?, mix: Mix, switch: Switch) -> Bool {
+  any fault in @faults { fault.forbids(software, mix, switch) }
+}
+
+// Returns the switches that would trigger a fault, in a jump to or from these tracks.
+pub fn Profile.faulty_switches(self, software: Version?, mix: Mix) -> List<Switch> {
+  claim every switch: Switch { result.has(switch) == @forbids(software, mix, switch) }
+
+  var faulty = List<Switch>()
+  for fault in @faults {
+    if fault.switches is some(listed) and fault.is_triggered_by(mix) and fault.affects(software) {
+      for switch in listed { faulty.push_unique(switch) }
+    }
+  }
+
+  faulty
 }
 
 // Returns the profile of a family or a model that inherits this one. It has the abilities and the
@@ -146,6 +163,7 @@ pub fn Profile.extended(self, own: Profile) -> Profile {
   claim result.abilities.pictures == @abilities.pictures + own.abilities.pictures
   claim result.abilities.sounds == @abilities.sounds + own.abilities.sounds
   claim result.abilities.subtitles == @abilities.subtitles + own.abilities.subtitles
+  claim result.abilities.switches == @abilities.switches + own.abilities.switches
   claim every budget: Budget {
     result.limits.get(budget) == (own.limits.get(budget) else @limits.get(budget))
   }

@@ -42,3 +42,15 @@ test "every reason is given" {
   ]
   expect not basic.objections(versions.parse("2"), mix).has(:fault("silence"))
 }
+
+test "a switching fault forbids its switches, and rules nothing out" {
+  var profile = copy basic
+  profile.faults.add(Fault { name: "blank", fixed_in: versions.parse("2"), switches: [:size] })
+  profile.faults.add(Fault { ..silence, switches: [:codec, :size] })
+  mix = Mix { picture: hd, sound: stereo, subtitle: none }
+  expect profile.can_play(none, mix) and profile.objections(none, mix).is_empty()
+
+  expect profile.faulty_switches(each(none, versions.parse("1")), mix) == [:size]
+  expect profile.faulty_switches(none, Mix { ..mix, sound: surround }) == [:size, :codec]
+  expect profile.faulty_switches(versions.parse("2"), mix).is_empty()
+}

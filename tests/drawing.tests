@@ -31,6 +31,8 @@ pub data Bug {
   picture: Filter?,
   sound: Filter?,
   subtitle: Filter?,
+  // This is empty unless it's a switching fault.
+  switches: List<Text> = [],
 }
 
 pub data Screen {
@@ -52,6 +54,7 @@ pub data Node {
   screens: List<Screen>,
   speakers: List<Speaker>,
   formats: List<Text>,
+  switches: List<Text>,
   limits: Map<Text, Int>,
   bugs: List<Bug>,
 }
@@ -85,6 +88,8 @@ const frame_rates: List<Int> = [25, 50]
 const bit_depths: List<Int> = [8, 9]
 const channel_counts: List<Int> = [1, 2, 6]
 const bitrates: List<Int> = [1, 2, 3]
+
+const switches: List<Text> = ["size", "codec", "range", "frame_rate", "bit_depth"]
 
 const tag_groups: List<List<Text>> = [
   ["en", "en-GB", "en-US", "cy"],
@@ -207,6 +212,11 @@ fn Palette.draw_bug(self, edit rng: Rng) -> Bug {
   }
 }
 
+fn Palette.draw_switching_bug(self, edit rng: Rng) -> Bug {
+  bug = @draw_bug(edit rng)
+  Bug { ..bug, switches: List.filled_by(1 + rng.below(3), _ => pick(edit rng, switches)) }
+}
+
 fn Palette.draw_screen(self, edit rng: Rng) -> Screen {
   ranges: List<Text> = @ranges.map(each => each.name)
   Screen {
@@ -249,8 +259,10 @@ pub fn Palette.draw_nodes(self, edit rng: Rng, pools: [Pool]) -> List<Node> {
         channels: pick_high(edit rng, channel_counts),
       }),
       formats: some_of(edit rng, @formats.map(each => each.name)),
+      switches: if rng.below(4) > 0 { some_of(edit rng, switches) } else { [] },
       limits,
-      bugs: List.filled_by(pick(edit rng, [0, 0, 0, 1, 2, 3]), _ => @draw_bug(edit rng)),
+      bugs: List.filled_by(pick(edit rng, [0, 0, 0, 1, 2, 3]), _ => @draw_bug(edit rng))
+        + List.filled_by(rng.below(4), _ => @draw_switching_bug(edit rng)),
     })
   }
 
@@ -352,6 +364,7 @@ fn bug_json(bug: Bug) -> Text {
     member("picture", bug.picture.map(filter_json)),
     member("sound", bug.sound.map(filter_json)),
     member("subtitle", bug.subtitle.map(filter_json)),
+    array_if_any("switches", bug.switches.map(quoted)),
   ])
 }
 
@@ -376,6 +389,7 @@ fn node_json(nodes: [Node], at: Size) -> Text {
     array_if_any("pictures", node.screens.map(screen_json)),
     array_if_any("sounds", node.speakers.map(speaker_json)),
     array_if_any("subtitles", node.formats.map(quoted)),
+    array_if_any("switches", node.switches.map(quoted)),
   ])
   limits = object(node.limits.map((name, limit) => number(name, limit)))
 

@@ -63,6 +63,12 @@ fn has_bug(version: Size?, bug: Bug) -> Bool {
   version is not some(known) or (bug.since else 0) <= known < (bug.fixed_in else 99)
 }
 
+fn fits(bug: Bug, seen: Facts, heard: Facts, subtitle: Facts?) -> Bool {
+  if bug.subtitle is not none and subtitle is none { return false }
+  if subtitle is some(shown) and not passes(shown, bug.subtitle) { return false }
+  passes(seen, bug.picture) and passes(heard, bug.sound)
+}
+
 // Returns a node's position and then those of its ancestors, nearest first.
 fn lineage(nodes: [Node], at: Size) -> List<Size> {
   var line: List<Size> = [at]
@@ -104,10 +110,9 @@ fn complaints(
     }
 
     for bug in line.flat_map(node => node.bugs) {
-      if not has_bug(version, bug) { continue }
-      if bug.subtitle is not none and subtitle is none { continue }
-      if subtitle is some(shown) and not passes(shown, bug.subtitle) { continue }
-      if passes(seen, bug.picture) and passes(heard, bug.sound) { found.add(bug.name) }
+      if bug.switches.is_empty() and has_bug(version, bug) and fits(bug, seen, heard, subtitle) {
+        found.add(bug.name)
+      }
     }
   }
 

@@ -24,6 +24,7 @@ spec fn says(profile: Profile, line: [Entry], budgets: [Budget]) -> Bool {
   profile.abilities.pictures == line.flat_map(entry => entry.abilities.pictures)
     and profile.abilities.sounds == line.flat_map(entry => entry.abilities.sounds)
     and profile.abilities.subtitles == line.flat_map(entry => entry.abilities.subtitles)
+    and profile.abilities.switches == line.flat_map(entry => entry.abilities.switches)
     and (every fault: Fault {
       profile.faults.has(fault) == any entry in line { entry.faults.has(fault) }
     })
