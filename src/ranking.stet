@@ -187,6 +187,37 @@ pub fn ranked(title: Title, wishes: Preferences) -> List<Candidate> {
   candidates
 }
 
+// Returns what ranks below `top` with the same sound and subtitles, best first.
+pub fn ranked_below(title: Title, wishes: Preferences, top: Combination) -> List<Candidate> {
+  require title.has(top)
+  claim every each in result {
+    each.combination.sound == top.sound
+      and each.combination.subtitle == top.subtitle
+      and title.has(each.combination)
+      and outranks(title, wishes, top, each.combination)
+  }
+
+  claim every tracks: Combination {
+    if tracks.sound == top.sound
+        and tracks.subtitle == top.subtitle
+        and outranks(title, wishes, top, tracks) {
+      lists(result, tracks)
+    }
+  }
+
+  claim every j in 0..result.size {
+    every i in 0..j {
+      outranks(title, wishes, result[i].combination, result[j].combination)
+    }
+  }
+
+  var candidates = with_each_picture(title, wishes, top.sound, top.subtitle)
+  rank = candidates[top.picture].rank
+  candidates.retain(each => (rank, top.picture) < (each.rank, each.combination.picture))
+  candidates.sort_by(candidate => candidate.rank)
+  candidates
+}
+
 fn with_sound(title: Title, wishes: Preferences, sound: Size) -> List<Candidate> {
   require sound < title.sounds.size
   proved require wishes.accepts_sound(title.sounds[sound])
