@@ -60,7 +60,7 @@ spec fn is_lacking(title: Title, wishes: Preferences, lack: Lack) -> Bool {
   }
 }
 
-spec fn are_in_order(choices: [Combination], title: Title, wishes: Preferences) -> Bool {
+pub spec fn are_in_order(choices: [Combination], title: Title, wishes: Preferences) -> Bool {
   every j in 0..choices.size {
     every i in 0..j { outranks(title, wishes, choices[i], choices[j]) }
   }
@@ -68,7 +68,7 @@ spec fn are_in_order(choices: [Combination], title: Title, wishes: Preferences) 
 
 // Whether these are combinations that the viewer would accept, in order, and each says how many of
 // the choices outrank it.
-spec fn are_placed(
+pub spec fn are_placed(
   ruled_out: [RuledOut],
   choices: [Combination],
   title: Title,
@@ -91,11 +91,44 @@ spec fn are_placed(
 }
 
 // Whether the tracks belong in the full ruled-out list, and aren't in this answer's.
-spec fn Answer.leaves_out(self, title: Title, wishes: Preferences, tracks: Combination) -> Bool {
+spec fn Answer.leaves_out(
+  self,
+  setup: Setup,
+  title: Title,
+  wishes: Preferences,
+  tracks: Combination,
+) -> Bool {
   is_acceptable(title, wishes, tracks)
-    and not @choices.has(tracks)
+    and not setup.plays(title.mix(tracks))
     and (@choices.is_empty() or any chosen in @choices { outranks(title, wishes, tracks, chosen) })
     and every each in @ruled_out { each.combination != tracks }
+}
+
+// Whether the rest of the answer is right for its choices.
+pub spec fn Answer.explains_choices(
+  self,
+  setup: Setup,
+  title: Title,
+  wishes: Preferences,
+  max_ruled_out: Limit?,
+) -> Bool {
+  (every each in @ruled_out { each.is_justified(setup, title) })
+    and are_placed(@ruled_out, @choices, title, wishes)
+    // Nothing is reported that's worse than every choice.
+    and (@choices.is_empty() or every each in @ruled_out { each.choices_ahead < @choices.size })
+    // Nothing better goes unexplained, unless the limit has been reached and the answer says so.
+    and (max_ruled_out is not some(limit) or @ruled_out.size <= limit)
+    and (not @has_more_ruled_out or (max_ruled_out is some(limit) and @ruled_out.size == limit))
+    and @has_more_ruled_out
+      == (any tracks: Combination { @leaves_out(setup, title, wishes, tracks) })
+    and (every tracks: Combination {
+      if @leaves_out(setup, title, wishes, tracks) {
+        every each in @ruled_out { outranks(title, wishes, each.combination, tracks) }
+      }
+    })
+    and (every lack: Lack { @lacks.has(lack) == is_lacking(title, wishes, lack) })
+    // An empty answer always says why.
+    and @lacks.is_empty() == (@choices.size + @ruled_out.size > 0 or @has_more_ruled_out)
 }
 
 // Returns the best `count` combinations that play, or all of them if there are fewer, and up to
@@ -110,12 +143,7 @@ pub fn choose(
   claim every tracks in result.choices { can_offer(setup, title, wishes, tracks) }
   claim result.choices.size <= count and are_in_order(result.choices, title, wishes)
   claim result.choices.all_distinct(tracks => tracks)
-  claim every each in result.ruled_out { each.is_justified(setup, title) }
-  claim are_placed(result.ruled_out, result.choices, title, wishes)
-
-  // Nothing is reported that's worse than every choice.
-  claim result.choices.is_empty()
-    or every each in result.ruled_out { each.choices_ahead < result.choices.size }
+  claim result.explains_choices(setup, title, wishes, max_ruled_out)
 
   // What plays is left out only to make room for choices that outrank it.
   claim every tracks: Combination {
@@ -137,42 +165,61 @@ pub fn choose(
     }
   }
 
-  // Nothing better goes unexplained, unless the limit has been reached and the answer says so.
-  claim max_ruled_out is not some(limit) or result.ruled_out.size <= limit
-  claim if result.has_more_ruled_out {
-    max_ruled_out is some(limit) and result.ruled_out.size == limit
-  }
+  sift(setup, title, wishes, count).answer(setup, title, wishes, max_ruled_out)
+}
 
-  claim result.has_more_ruled_out
-    == any tracks: Combination { result.leaves_out(title, wishes, tracks) }
-  claim every tracks: Combination {
-    if result.leaves_out(title, wishes, tracks) {
-      every each in result.ruled_out { outranks(title, wishes, each.combination, tracks) }
+// What was met on the way down the ranking. The reasons in `passed_over` are left empty.
+pub data Sifted { choices: List<Combination>, passed_over: List<RuledOut> }
+
+// Whether the choices play, and all that's better and doesn't play was passed over, in its place.
+pub spec fn Sifted.is_thorough(self, setup: Setup, title: Title, wishes: Preferences) -> Bool {
+  (every tracks in @choices { can_offer(setup, title, wishes, tracks) })
+    and are_placed(@passed_over, @choices, title, wishes)
+    and (every each in @passed_over { not can_offer(setup, title, wishes, each.combination) })
+    and every tracks: Combination {
+      if is_acceptable(title, wishes, tracks)
+          and (@choices.is_empty()
+            or (not setup.plays(title.mix(tracks))
+              and any chosen in @choices { outranks(title, wishes, tracks, chosen) })) {
+        any each in @passed_over { each.combination == tracks }
+      }
     }
-  }
+}
 
-  claim every lack: Lack { result.lacks.has(lack) == is_lacking(title, wishes, lack) }
+pub fn Sifted.answer(
+  take self,
+  setup: Setup,
+  title: Title,
+  wishes: Preferences,
+  max_ruled_out: Limit?,
+) -> Answer {
+  proved require @is_thorough(setup, title, wishes)
+  claim result.choices == old @choices
+  claim result.explains_choices(setup, title, wishes, max_ruled_out)
 
-  // An empty answer always says why.
-  claim result.lacks.is_empty()
-    == (result.choices.size + result.ruled_out.size > 0 or result.has_more_ruled_out)
+  choices = take @choices
+  var better = take @passed_over
 
-  full = sift(setup, title, wishes, count)
-  listed = full.ruled_out.first_items(max_ruled_out else full.ruled_out.size)
+  // What ranks below the last choice wasn't better than anything.
+  if not choices.is_empty() { better.retain(each => each.choices_ahead < choices.size) }
+  listed = better.first_items(max_ruled_out else better.size)
 
   // A combination can have hundreds of reasons, so they're only found for those that are listed.
   ruled_out =
     listed.map(each => RuledOut { ..each, reasons: setup.objections(title.mix(each.combination)) })
 
-  spec first_left_out = full.ruled_out.get(listed.size)
-  answer = Answer { ..full, ruled_out, has_more_ruled_out: listed.size < full.ruled_out.size }
-  prove if first_left_out is some(next) { answer.leaves_out(title, wishes, next.combination) }
+  spec first_left_out = better.get(listed.size)
+  has_more_ruled_out = listed.size < better.size
+  answer = Answer { choices, ruled_out, lacks: lacks(title, wishes), has_more_ruled_out }
+  prove if first_left_out is some(next) {
+    answer.leaves_out(setup, title, wishes, next.combination)
+  }
+
   answer
 }
 
-// Returns the answer for no limit, with its reasons left empty.
-fn sift(setup: Setup, title: Title, wishes: Preferences, count: Count) -> Answer {
-  claim every tracks in result.choices { can_offer(setup, title, wishes, tracks) }
+fn sift(setup: Setup, title: Title, wishes: Preferences, count: Count) -> Sifted {
+  claim result.is_thorough(setup, title, wishes)
   claim result.choices.size <= count and are_in_order(result.choices, title, wishes)
   claim every tracks: Combination {
     if can_offer(setup, title, wishes, tracks) and not result.choices.has(tracks) {
@@ -180,15 +227,6 @@ fn sift(setup: Setup, title: Title, wishes: Preferences, count: Count) -> Answer
         and every chosen in result.choices { outranks(title, wishes, chosen, tracks) }
     }
   }
-
-  claim are_placed(result.ruled_out, result.choices, title, wishes)
-  claim every each in result.ruled_out {
-    not can_offer(setup, title, wishes, each.combination)
-      and (result.choices.is_empty() or each.choices_ahead < result.choices.size)
-  }
-
-  claim every tracks: Combination { not result.leaves_out(title, wishes, tracks) }
-  claim result.lacks == lacks(title, wishes)
 
   var choices = List<Combination>(), ruled_out = List<RuledOut>()
   candidates = ranking.ranked(title, wishes)
@@ -219,9 +257,7 @@ fn sift(setup: Setup, title: Title, wishes: Preferences, count: Count) -> Answer
     }
   }
 
-  // What ranks below the last choice wasn't better than anything.
-  if not choices.is_empty() { ruled_out.retain(each => each.choices_ahead < choices.size) }
-  Answer { choices, ruled_out, lacks: lacks(title, wishes) }
+  Sifted { choices, passed_over: ruled_out }
 }
 
 fn lacks(title: Title, wishes: Preferences) -> List<Lack> {
