@@ -6,6 +6,7 @@ must only panic explicitly
 import json { decode_strict }
 import ./src/catalog as catalogs { Catalog, CatalogError }
 import ./src/choice { Answer, Count, Limit }
+import ./src/ladders { Ladder }
 import ./src/languages
 import ./src/order { outranks }
 import ./src/preferences { Preferences }
@@ -32,6 +33,13 @@ pub data Selection {
   // If either of these is false, the device may be able to do more than it was offered.
   is_model_listed: Bool,
   is_software_known: Bool,
+}
+
+pub data LadderSelection {
+  // Best first.
+  ladders: List<Ladder>,
+  // The rest of the answer. Its choices are the ladders' tops.
+  selection: Selection,
 }
 
 // Compiles a catalog from its JSON. Nothing changes it afterward, so threads can share it.
@@ -244,6 +252,31 @@ pub proof fn a_limit_only_shortens(
           == full.answer.ruled_out[..min(limit, full.answer.ruled_out.size)]
         and short.answer.has_more_ruled_out == (full.answer.ruled_out.size > limit)
     }
+  }
+}
+
+// Returns up to `count` ladders that the device can switch through, and why better tops don't play.
+// `max_ruled_out` and `line_kbps` are as for `choose_on_line`.
+export fn choose_ladders(
+  catalog: Catalog,
+  device: Device,
+  title: Title,
+  wishes: Preferences,
+  count: Count,
+  max_ruled_out: Limit? = none,
+  line_kbps: Speed? = none,
+) -> LadderSelection fails UnknownFamily {
+  family = catalog.family(device.family) else fail UnknownFamily { name: device.family }
+  software = versions.parse(device.software)
+  setup = Setup { profile: family.profile(device.model), software, line_kbps }
+  (found, answer) = ladders.choose(setup, title, wishes, count, max_ruled_out)
+  LadderSelection {
+    ladders: found,
+    selection: Selection {
+      answer,
+      is_model_listed: family.models.has(device.model),
+      is_software_known: software is not none,
+    },
   }
 }
 

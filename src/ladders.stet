@@ -1,5 +1,6 @@
-// Builds one ladder: the pictures that a player may jump between, under one sound and subtitles.
+// Ladders: the pictures that a player may jump between, under one sound and subtitles.
 
+import ./choice { Answer, Count, Limit, RuledOut, Sifted }
 import ./preferences { Preferences }
 import ./ranking
 import ./setups { Setup }
@@ -21,11 +22,46 @@ pub data Ladder {
   left_off: List<LeftOff>,
 }
 
+// Returns up to `count` ladders, and an answer whose choices are their tops.
+pub fn choose(
+  setup: Setup,
+  title: Title,
+  wishes: Preferences,
+  count: Count,
+  max_ruled_out: Limit?,
+) -> (List<Ladder>, Answer) {
+  (found, sifted) = sift(setup, title, wishes, count)
+  (found, sifted.answer(setup, title, wishes, max_ruled_out))
+}
+
+// Goes down the ranking as `choice.sift` does, but skips what's already a rung.
+fn sift(setup: Setup, title: Title, wishes: Preferences, count: Count) -> (List<Ladder>, Sifted) {
+  var found = List<Ladder>(), tops = List<Combination>(), passed_over = List<RuledOut>()
+  var rungs = Set<Combination>()
+  for candidate in ranking.ranked(title, wishes) {
+    if tops.size == count { break }
+
+    combination = candidate.combination
+    if rungs.has(combination) { continue }
+
+    if setup.can_play(title.mix(combination)) {
+      ladder = build(setup, title, wishes, combination)
+      for picture in ladder.rungs { rungs.add(Combination { ..combination, picture }) }
+      found.push(ladder)
+      tops.push(combination)
+    } else {
+      passed_over.push(RuledOut { combination, choices_ahead: tops.size, reasons: [] })
+    }
+  }
+
+  (found, Sifted { choices: tops, passed_over })
+}
+
 // A picture on a ladder, or one that's being tried for it.
 data Rung { picture: Picture, faulty_switches: List<Switch> }
 
 // Tries each picture that ranks below the top, in order.
-pub fn build(setup: Setup, title: Title, wishes: Preferences, top: Combination) -> Ladder {
+fn build(setup: Setup, title: Title, wishes: Preferences, top: Combination) -> Ladder {
   require title.has(top)
 
   var ladder = Ladder {
