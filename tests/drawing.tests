@@ -269,18 +269,38 @@ pub fn Palette.draw_nodes(self, edit rng: Rng, pools: [Pool]) -> List<Node> {
   nodes
 }
 
+fn Palette.draw_picture(self, edit rng: Rng) -> Picture {
+  Picture {
+    codec: pick(edit rng, @picture_codecs),
+    width: u32(pick(edit rng, widths)),
+    height: u32(pick(edit rng, heights)),
+    frame_rate: u32(pick(edit rng, frame_rates)),
+    bit_depth: u32(pick(edit rng, bit_depths)),
+    range: pick(edit rng, @ranges),
+    kbps: u32(pick(edit rng, bitrates)),
+  }
+}
+
+// Each is an earlier picture with a few changes, so that a jump often needs only a switch or two.
+pub fn Palette.add_variants(self, edit rng: Rng, edit pictures: List<Picture>) {
+  for _ in 0..pictures.size * 2 {
+    var variant = pick(edit rng, pictures)
+    other = @draw_picture(edit rng)
+    if rng.below(4) == 0 { variant.codec = other.codec }
+    if rng.below(3) == 0 { variant.width = other.width }
+    if rng.below(3) == 0 { variant.height = other.height }
+    if rng.below(3) == 0 { variant.frame_rate = other.frame_rate }
+    if rng.below(3) == 0 { variant.bit_depth = other.bit_depth }
+    if rng.below(3) == 0 { variant.range = other.range }
+    variant.kbps = u32(1 + rng.below(5))
+    pictures.push(variant)
+  }
+}
+
 // Now and then a title has no picture or no sound.
 pub fn Palette.draw_title(self, edit rng: Rng) -> Title {
   Title {
-    pictures: List.filled_by((rng.below(25) + 5) / 6, _ => Picture {
-      codec: pick(edit rng, @picture_codecs),
-      width: u32(pick(edit rng, widths)),
-      height: u32(pick(edit rng, heights)),
-      frame_rate: u32(pick(edit rng, frame_rates)),
-      bit_depth: u32(pick(edit rng, bit_depths)),
-      range: pick(edit rng, @ranges),
-      kbps: u32(pick(edit rng, bitrates)),
-    }),
+    pictures: List.filled_by((rng.below(25) + 5) / 6, _ => @draw_picture(edit rng)),
     sounds: List.filled_by((rng.below(25) + 5) / 6, _ => Sound {
       codec: pick(edit rng, @sound_codecs),
       channels: u32(pick(edit rng, channel_counts)),

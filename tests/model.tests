@@ -4,6 +4,7 @@
 import random
 import /playable { Device }
 import /src/choice { Answer }
+import /src/ladders { Ladder, LeftOff, Obstacle }
 import /src/preferences { Preferences }
 import /src/profiles { Reason }
 import /src/setups { Speed }
@@ -135,6 +136,47 @@ fn complaints(
 fn nearest_limit(line: [Node], pool: Pool) -> Int? {
   for node in line {
     if node.limits.has(pool.name) { return node.limits[pool.name] }
+  }
+
+  none
+}
+
+fn switches_between(a: Picture, b: Picture) -> List<Text> {
+  var needed = List<Text>()
+  if a.width != b.width or a.height != b.height { needed.push("size") }
+  if a.codec != b.codec { needed.push("codec") }
+  if a.range != b.range { needed.push("range") }
+  if a.frame_rate != b.frame_rate { needed.push("frame_rate") }
+  if a.bit_depth != b.bit_depth { needed.push("bit_depth") }
+  needed
+}
+
+// Returns why a picture that plays can't go below the rungs, on any of some sets.
+fn obstacle(
+  lines: [List<Node>],
+  version: Size?,
+  title: Title,
+  ladder: Ladder,
+  at: Size,
+) -> Obstacle? {
+  picture = title.pictures[at]
+  rungs = ladder.rungs.map(rung => title.pictures[rung])
+  if not (picture.kbps < rungs[rungs.size - 1].kbps) { return :saves_no_bits }
+
+  for name in rungs.flat_map(rung => switches_between(rung, picture)) {
+    if not lines.all(line => line.any(node => node.switches.has(name))) { return :missing_switch }
+  }
+
+  heard = sound_facts(title.sounds[ladder.sound])
+  subtitle = ladder.subtitle.map(shown => subtitle_facts(title.subtitles[shown]))
+  for bug in lines.flat_map(line => line.flat_map(node => node.bugs)) {
+    for rung in rungs {
+      if has_bug(version, bug)
+          and switches_between(rung, picture).any(name => bug.switches.has(name))
+          and [rung, picture].any(end => fits(bug, picture_facts(end), heard, subtitle)) {
+        return :switching_fault
+      }
+    }
   }
 
   none
@@ -294,15 +336,17 @@ fn label(reason: Reason) -> Text {
   }
 }
 
-// Asks about each family and model of one catalog, and counts the kinds of answer in `tally`.
-fn compare(seed: u64, edit tally: Map<Text, Int>) {
+// Asks about each family and model of one catalog, and counts the kinds of answer in `tally`. If it
+// asks for ladders, their tops are the choices.
+fn compare(seed: u64, wants_ladders: Bool, edit tally: Map<Text, Int>) {
   var rng = random.new(seed)
   palette = drawing.draw_palette(edit rng)
   pools = palette.draw_pools(edit rng)
   nodes = palette.draw_nodes(edit rng, pools)
   catalog = playable.compile(drawing.catalog_json(pools, nodes))
   for at, node in nodes {
-    title = palette.draw_title(edit rng)
+    var title = palette.draw_title(edit rng)
+    if wants_ladders { palette.add_variants(edit rng, edit title.pictures) }
     wishes = palette.draw_wishes(edit rng)
     (version, software) = drawing.draw_software(edit rng)
     count = drawing.pick(edit rng, [1, 2, 3, 4, 999])
@@ -321,8 +365,14 @@ fn compare(seed: u64, edit tally: Map<Text, Int>) {
     var choices = List<Combination>()
     var passed_over = List<(Combination, Int, List<Text>)>()
     var better = 0
-    for tracks in acceptable_in_order(title, wishes) {
+    var ladders = List<Ladder>()
+    ranked = acceptable_in_order(title, wishes)
+    for place, tracks in ranked {
       if choices.size == count { break }
+      (sound, subtitle) = (tracks.sound, tracks.subtitle)
+      alike = ladders.filter(ladder => ladder.sound == sound and ladder.subtitle == subtitle)
+      if alike.any(ladder => ladder.rungs.has(tracks.picture)) { continue }
+
       found = complaints(pools, lines, version, speed, title, tracks)
       if found.is_empty() {
         choices.push(tracks)
@@ -330,13 +380,40 @@ fn compare(seed: u64, edit tally: Map<Text, Int>) {
       } else {
         passed_over.push((tracks, choices.size, found.keys().sorted()))
       }
+
+      if not (wants_ladders and found.is_empty()) { continue }
+      var ladder = Ladder { sound, subtitle, rungs: [tracks.picture], left_off: [] }
+      for lower in ranked[place + 1..] {
+        if lower.sound != sound or lower.subtitle != subtitle { continue }
+        plays = complaints(pools, lines, version, speed, title, lower).is_empty()
+        picture = lower.picture
+        why: Obstacle? = if plays {
+          obstacle(lines, version, title, ladder, picture)
+        } else {
+          :does_not_play
+        }
+
+        match why {
+          some(first) => ladder.left_off.push(LeftOff { picture, obstacle: first })
+          none => ladder.rungs.push(picture)
+        }
+      }
+
+      ladders.push(ladder)
     }
 
     if not choices.is_empty() { passed_over.truncate(better) }
 
     device = Device { family: nodes[node.family].name, model: node.name, software }
-    selection = playable.choose_on_line(catalog, device, title, wishes, count, none, speed)
+    var selection = playable.choose_on_line(catalog, device, title, wishes, count, none, speed)
     expect speed is not none or playable.choose(catalog, device, title, wishes, count) == selection
+    if wants_ladders {
+      laddered = playable.choose_ladders(catalog, device, title, wishes, count, none, speed)
+      expect laddered.ladders == ladders
+      expect choices.first() == selection.answer.choices.first()
+      selection = laddered.selection
+    }
+
     answer = selection.answer
     expect answer.choices == choices
     expect answer.ruled_out.map(
@@ -349,7 +426,14 @@ fn compare(seed: u64, edit tally: Map<Text, Int>) {
     expect not answer.has_more_ruled_out
 
     limit = rng.below(passed_over.size + 2)
-    short = playable.choose_on_line(catalog, device, title, wishes, count, limit, speed)
+    short = if wants_ladders {
+      laddered = playable.choose_ladders(catalog, device, title, wishes, count, limit, speed)
+      expect laddered.ladders == ladders
+      laddered.selection
+    } else {
+      playable.choose_on_line(catalog, device, title, wishes, count, limit, speed)
+    }
+
     expect short.answer == Answer {
       ..answer,
       ruled_out: answer.ruled_out.first_items(limit),
@@ -358,6 +442,11 @@ fn compare(seed: u64, edit tally: Map<Text, Int>) {
 
     if choices.size > 1 {
       tally.increment(if is_listed { "listed" } else { "unknown" })
+    }
+
+    if ladders.any(ladder => ladder.rungs.size >= 3) { tally.increment("three rungs") }
+    for kind in Set.of(ladders.flat_map(ladder => ladder.left_off.map(each => each.obstacle))) {
+      tally.increment(kind.name)
     }
 
     for lack in answer.lacks { tally.increment(lack.name) }
@@ -369,13 +458,25 @@ fn compare(seed: u64, edit tally: Map<Text, Int>) {
 
 test "the library agrees with a plain model" (seed: u64) {
   var tally = Map<Text, Int>()
-  compare(seed, edit tally)
+  compare(seed, false, edit tally)
+}
+
+test "the library's ladders agree with a plain model's" (seed: u64) {
+  var tally = Map<Text, Int>()
+  compare(seed, true, edit tally)
 }
 
 // Random televisions that played nothing, or everything, would agree with almost any model.
 test "the comparison meets every kind of answer often" {
   var tally = Map<Text, Int>()
-  for seed in 0..400 { compare(u64(seed), edit tally) }
+  for seed in 0..400 { compare(u64(seed), false, edit tally) }
   expect tally.size == 12
+  expect tally.all((_, times) => times >= 40)
+}
+
+test "the comparison meets long ladders and every obstacle often" {
+  var tally = Map<Text, Int>()
+  for seed in 0..400 { compare(u64(seed), true, edit tally) }
+  expect tally.size == 17
   expect tally.all((_, times) => times >= 40)
 }
