@@ -133,7 +133,31 @@ class Selection {
   detail::Owned<playable_Selection> value_;
 };
 
-// A compiled catalog. Any number of threads may call `choose` at once.
+// An answer with ladders, which lasts as a Selection does. Their tops take the place of its choices.
+class LadderSelection {
+ public:
+  std::span<const playable_Ladder> ladders() const & { return items(value_->ladders); }
+  std::span<const playable_RuledOut> ruled_out() const & { return items(answer().ruled_out); }
+  std::span<const playable_Lack> lacks() const & { return items(answer().lacks); }
+  bool has_more_ruled_out() const { return answer().has_more_ruled_out; }
+  bool is_model_listed() const { return value_->selection.is_model_listed; }
+  bool is_software_known() const { return value_->selection.is_software_known; }
+
+  void ladders() const && = delete;
+  void ruled_out() const && = delete;
+  void lacks() const && = delete;
+
+ private:
+  friend class Catalog;
+  LadderSelection(detail::Heap heap, const playable_LadderSelection &value)
+      : value_(std::move(heap), value) {}
+
+  const playable_Answer &answer() const { return value_->selection.answer; }
+
+  detail::Owned<playable_LadderSelection> value_;
+};
+
+// A compiled catalog. Any number of threads may call it at once.
 class Catalog {
  public:
   explicit Catalog(std::string_view json) : value_(compile(json)) {}
@@ -150,14 +174,29 @@ class Catalog {
     detail::check(playable_try_choose_on_line(heap.get(), value_.get(), &device, &title, &wishes,
                                               count, detail::int_or_none(max_ruled_out),
                                               detail::int_or_none(line_kbps), &result));
-    if (result.kind == playable_SelectionOrUnknownFamily_failed) {
-      throw UnknownFamily("the catalog has no family named " +
-                          std::string(view(result.failed.name)));
-    }
+    if (result.kind == playable_SelectionOrUnknownFamily_failed) throw unknown(result.failed);
     return Selection(std::move(heap), result.ok);
   }
 
+  // Returns up to `count` ladders that the device can switch through. The rest is as for `choose`.
+  LadderSelection choose_ladders(const playable_Device &device, const playable_Title &title,
+                                 const playable_Preferences &wishes, int64_t count,
+                                 std::optional<int64_t> max_ruled_out = std::nullopt,
+                                 std::optional<int64_t> line_kbps = std::nullopt) const {
+    detail::Heap heap(new playable_Heap{});
+    playable_LadderSelectionOrUnknownFamily result;
+    detail::check(playable_try_choose_ladders(heap.get(), value_.get(), &device, &title, &wishes,
+                                              count, detail::int_or_none(max_ruled_out),
+                                              detail::int_or_none(line_kbps), &result));
+    if (result.kind == playable_LadderSelectionOrUnknownFamily_failed) throw unknown(result.failed);
+    return LadderSelection(std::move(heap), result.ok);
+  }
+
  private:
+  static UnknownFamily unknown(const playable_UnknownFamily &family) {
+    return UnknownFamily("the catalog has no family named " + std::string(view(family.name)));
+  }
+
   static detail::Owned<playable_Catalog> compile(std::string_view json) {
     detail::Heap heap(new playable_Heap{});
     playable_CatalogOrCatalogError result;

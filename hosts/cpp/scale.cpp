@@ -13,8 +13,11 @@ namespace {
 
 constexpr int model_count = 900;
 
-// Each model has a fault of its own, in subtitles over a picture that's at least this wide.
-std::string catalog_json(int faulty_width) {
+// Each model has a fault of its own, in subtitles over a picture that's at least this wide. With a
+// `faulty_switch`, it's a switching fault.
+std::string catalog_json(int faulty_width, const std::string &faulty_switch = "") {
+  const std::string switches =
+      faulty_switch.empty() ? "" : R"(, "switches": [")" + faulty_switch + R"("])";
   std::string json = R"({
     "budgets": [{"name": "decoder",
                  "pictures": [{"points": 30}, {"when": {"width": {"min": 1921}}, "points": 50}],
@@ -22,14 +25,15 @@ std::string catalog_json(int faulty_width) {
     "families": [{"name": "all", "limits": {"decoder": 100},
       "abilities": {
         "pictures": [{"codec": "hevc", "max_width": 3840, "max_height": 2160, "max_frame_rate": 60}],
-        "sounds": [{"codec": "aac", "max_channels": 6}], "subtitles": ["ttml"]},
+        "sounds": [{"codec": "aac", "max_channels": 6}], "subtitles": ["ttml"],
+        "switches": ["size"]},
       "models": [)";
   for (int model = 0; model < model_count; model++) {
     const std::string name = std::to_string(model);
     json += (model ? ", " : "") + (R"({"name": "M)" + name) + R"(", "faults": [{"name": "fault )" +
             name + R"(", "since": ")" + std::to_string(model % 30) + R"(.1", "fixed_in": ")" +
             std::to_string(model % 30) + R"(.5", "picture": {"width": {"min": )" +
-            std::to_string(faulty_width) + R"(}}, "subtitle": {}}]})";
+            std::to_string(faulty_width) + R"(}}, "subtitle": {})" + switches + "}]}";
   }
   return json + "]}]}";
 }
@@ -67,21 +71,33 @@ void expect(bool is_true, const char *what) {
   std::exit(1);
 }
 
-// Whether a call for 5 choices fits in 32 MB. This uses the C interface, whose heaps can be capped.
-bool is_small(const std::string &json, const playable_Device &device, const playable_Title &title,
-              const playable_Preferences &wishes, playable_IntOrNone limit) {
+// Whether a call fits in 32 MB. It's made through the C interface, whose heaps can be capped.
+template <class Call>
+bool fits(const std::string &json, Call call) {
   playable_Heap catalog_heap{}, call_heap{};
   call_heap.limit = 32 << 20;
   playable_CatalogOrCatalogError catalog;
   expect(playable_try_compile(&catalog_heap, {json.data(), json.size()}, &catalog) ==
                  playable_RETURNED && catalog.kind == playable_CatalogOrCatalogError_ok,
          "a catalog");
-  playable_SelectionOrUnknownFamily selection;
-  const auto status =
-      playable_try_choose(&call_heap, &catalog.ok, &device, &title, &wishes, 5, limit, &selection);
+  const bool is_answered = call(&call_heap, &catalog.ok);
   playable_free_heap(&call_heap);
   playable_free_heap(&catalog_heap);
-  return status == playable_RETURNED && selection.kind == playable_SelectionOrUnknownFamily_ok;
+  return is_answered;
+}
+
+// Whether a call for 5 choices fits, and so does one for 3 ladders.
+bool is_small(const std::string &json, const playable_Device &device, const playable_Title &title,
+              const playable_Preferences &wishes, playable_IntOrNone limit) {
+  return fits(json, [&](playable_Heap *heap, const playable_Catalog *catalog) {
+    playable_SelectionOrUnknownFamily result;
+    return playable_try_choose(heap, catalog, &device, &title, &wishes, 5, limit, &result) ==
+               playable_RETURNED && result.kind == playable_SelectionOrUnknownFamily_ok;
+  }) && fits(json, [&](playable_Heap *heap, const playable_Catalog *catalog) {
+    playable_LadderSelectionOrUnknownFamily result;
+    return playable_try_choose_ladders(heap, catalog, &device, &title, &wishes, 3, limit, {}, &result) ==
+               playable_RETURNED && result.kind == playable_LadderSelectionOrUnknownFamily_ok;
+  });
 }
 
 template <class Call>
@@ -139,6 +155,26 @@ int main() {
              "every fault among the reasons");
     }
   });
+
+  const auto climb = [&](const char *name, const std::string &text, const playable_Device &device,
+                         const playable_Preferences &wishes, size_t ladders, size_t first_rungs) {
+    const playable::Catalog compiled(text);
+    time_calls(name, 5, [&] {
+      const auto found = compiled.choose_ladders(device, title, wishes, 3, 10);
+      expect(found.ladders().size() == ladders, name);
+      expect(ladders == 0 || found.ladders()[0].rungs.size == first_rungs, name);
+    });
+    expect(is_small(text, device, title, wishes, {.is_some = true, .value = 10}), name);
+  };
+
+  const playable_Device listed = {borrow("all"), borrow("M7"), borrow("7.2")};
+  climb("3 ladders, for a listed model", json, listed, plain, 3, 24);
+  climb("3 ladders, for an unknown model and software", json, unknown, reader, 3, 8);
+  climb("3 ladders, with 900 faults in a switch that they need", catalog_json(1281, "size"), unknown,
+        reader, 3, 1);
+  climb("3 ladders, with 900 faults in another switch", catalog_json(1, "codec"), unknown, reader, 3, 24);
+  climb("the same, with subtitles in any language", catalog_json(1, "codec"), unknown, any_language, 3, 24);
+  climb("no ladders, since nothing plays", catalog_json(1), unknown, any_language, 0, 0);
 
   // A reason that isn't in the answer takes no memory, even for a while.
   expect(is_small(catalog_json(1), unknown, title, any_language, {.is_some = true, .value = 10}),

@@ -1,5 +1,6 @@
 // Tests what only C++ can show: that values cross intact, and that memory, errors and threads
 // behave. It runs in the package's folder.
+#include <algorithm>
 #include <cstdlib>
 #include <fstream>
 #include <iostream>
@@ -80,6 +81,41 @@ void an_answer_outlives_its_catalog_and_arguments() {
   EXPECT(reasons[0].over_budget.cost == 110 && reasons[0].over_budget.limit == 100);
   EXPECT(playable::explain(reasons[1]) == "known fault: subtitles freeze a 4K picture");
 }
+
+void ladders_outlive_their_catalog_and_arguments() {
+  const auto ask = [](const char *software, auto... rest) {
+    return example().choose_ladders(aurora("A90", software), Film().title(), with_subtitles(), rest...);
+  };
+  const auto fixed = ask("3.10", 5);
+  EXPECT(fixed.is_model_listed() && fixed.is_software_known());
+  EXPECT(fixed.ladders().size() == 1 && fixed.ruled_out().empty() && fixed.lacks().empty());
+
+  const auto &ladder = fixed.ladders()[0];
+  EXPECT(ladder.sound == 0 && ladder.subtitle.is_some && ladder.subtitle.value == 0);
+  EXPECT(std::ranges::equal(playable::items(ladder.rungs), std::vector{0, 1}));
+
+  const auto faulty = ask("3.1", 5);
+  const auto left_off = playable::items(faulty.ladders()[0].left_off);
+  EXPECT(faulty.ladders().size() == 2 && left_off.size() == 1 && left_off[0].picture == 1);
+  EXPECT(left_off[0].obstacle == playable_Obstacle_switching_fault);
+
+  const auto slow = ask("3.10", 5, 1, 6383);
+  EXPECT(slow.ladders().empty() && slow.ruled_out().size() == 1 && slow.has_more_ruled_out());
+
+  const auto unknown = ask("beta", 5);
+  EXPECT(unknown.is_model_listed() && !unknown.is_software_known());
+
+  EXPECT(thrown<playable::Stopped>([&] { ask("4", 0); }) != "");
+  EXPECT(thrown<playable::Stopped>([&] { ask("4", 1, -1); }) != "");
+  EXPECT(thrown<playable::Stopped>([&] { ask("4", 1, 1, 0); }) != "");
+  EXPECT(thrown<playable::UnknownFamily>([] {
+           example().choose_ladders({borrow("x"), {}, {}}, {}, {}, 1);
+         }) == "the catalog has no family named x");
+}
+
+template <class Owner>
+constexpr bool lends_ladders = requires { std::declval<Owner>().ladders(); };
+static_assert(lends_ladders<playable::LadderSelection &> && !lends_ladders<playable::LadderSelection>);
 
 template <class Owner>
 constexpr bool lends_choices = requires { std::declval<Owner>().choices(); };
@@ -220,6 +256,8 @@ void nothing_answers_after_a_move() {
   EXPECT(refuses_after_a_move(ask(example()), [](auto &answer) { answer.has_more_ruled_out(); }));
   EXPECT(refuses_after_a_move(ask(example()), [](auto &answer) { answer.is_model_listed(); }));
   EXPECT(refuses_after_a_move(ask(example()), [](auto &answer) { answer.is_software_known(); }));
+  EXPECT(refuses_after_a_move(example().choose_ladders(aurora("A90", "4"), {}, {}, 1),
+                              [](auto &answer) { answer.ladders(); }));
 }
 
 // Some of the calls stop, and that mustn't disturb the others.
@@ -236,6 +274,8 @@ void threads_share_a_catalog() {
         EXPECT(selection.choices().size() == 1);
         EXPECT(selection.choices()[0].picture == (is_faulty ? 1 : 0));
         EXPECT(selection.ruled_out().size() == (is_faulty ? 1u : 0u));
+        const auto found = catalog.choose_ladders(device, film.title(), with_subtitles(), 1);
+        EXPECT(found.ladders()[0].rungs.size == (is_faulty ? 1u : 2u));
         if (call % 10 != 0) continue;
         EXPECT(thrown<playable::Stopped>([&] { catalog.choose(device, {}, {}, 0); }) != "");
       }
@@ -247,6 +287,7 @@ void threads_share_a_catalog() {
 
 int main() {
   an_answer_outlives_its_catalog_and_arguments();
+  ladders_outlive_their_catalog_and_arguments();
   empty_structs_are_valid();
   the_ruled_out_list_can_be_limited();
   a_line_has_a_speed_above_zero();
