@@ -37,6 +37,38 @@ ruled out  HD, surround
 More were ruled out.
 END
 
+dist/pick examples/catalog.json aurora A90 3.1 subtitles ladders line=20200 > dist/pick.txt
+diff - dist/pick.txt <<'END'
+ladder     4K, stereo, English subtitles
+             without HD: a jump triggers a switching fault
+             without 720p: a jump triggers a switching fault
+             without 360p: a jump triggers a switching fault
+ladder     HD > 720p > 360p, surround, English subtitles
+ruled out  4K, surround, English subtitles
+             needs 20384 of the line's 20200 kbit/s
+END
+
+dist/pick examples/catalog.json aurora A90 4 ladders > dist/pick.txt
+diff - dist/pick.txt <<'END'
+ladder     4K > HD > 720p > 360p, surround
+ladder     4K > HD > 720p > 360p, stereo
+END
+
+dist/pick examples/catalog.json aurora A90 4 line=20200 > dist/pick.txt
+diff - dist/pick.txt <<'END'
+plays      4K, stereo
+plays      HD, surround
+ruled out  4K, surround
+             needs 20384 of the line's 20200 kbit/s
+END
+
+# The library refuses a speed of zero, and the caller one that isn't a number.
+for refusal in 0:1 :2 5M:2; do
+  status=0
+  dist/pick examples/catalog.json aurora A90 4 "line=${refusal%:*}" 2> dist/pick.txt || status=$?
+  test "$status" = "${refusal#*:}"
+done
+
 status=0
 dist/pick examples/catalog.json other A50 3.9 2> dist/pick.txt || status=$?
 test "$status" = 1
