@@ -7,7 +7,10 @@ import ./budgets { Budget }
 import ./families { Family }
 import ./faults { Fault }
 import ./profiles { Profile, Reason }
-import ./source { Entry, Listing, Source, limit_in, lineage, parent_of, position }
+import ./source {
+  Entry, Listing, Source, limit_in, line_forbids, line_has_switch, lineage, parent_of, position,
+}
+import ./switches { Switch }
 import ./tracks { Mix }
 import ./versions { Version }
 
@@ -294,6 +297,65 @@ pub proof fn reasons_as_written(
           software,
           mix,
           reason,
+        )
+      }
+    }
+  }
+}
+
+// A device's profile has just the switches and switching faults that the written catalog gives it.
+pub proof fn switches_as_written(
+  catalog: Catalog,
+  family: Str,
+  model: Str,
+  software: Version?,
+  mix: Mix,
+  switch: Switch,
+) {
+  claim if catalog.family(family) is some(found) {
+    found.profile(model).abilities.switches.has(switch)
+      == catalog.written.has_switch(family, model, switch)
+  }
+
+  claim if catalog.family(family) is some(found) {
+    found.profile(model).forbids(software, mix, switch)
+      == catalog.written.forbids(family, model, software, mix, switch)
+  }
+
+  written = catalog.written
+  if catalog.family(family) is some(found)
+      and position(written.family_entries(), family) is some(at) {
+    prove is_family(found, written, at)
+    if position(written.families[at].models, model) is some(model_at) {
+      listing = Listing { family: at, model: model_at }
+      prove written.may_be(family, model, listing)
+      switches_of_its_line(
+        found.profile(model),
+        written,
+        written.line(listing),
+        software,
+        mix,
+        switch,
+      )
+    } else {
+      prove identical(found.profile(model), found.guaranteed) and not found.models.has(model)
+      guarantee_switches_fairly(found, written, at, software, mix, switch)
+      prove every listing: Listing {
+        if written.has_under(at, listing) {
+          (not found.guaranteed.abilities.switches.has(switch)
+              or line_has_switch(written.line(listing), switch))
+            and (found.guaranteed.forbids(software, mix, switch)
+              or not line_forbids(written.line(listing), software, mix, switch))
+        }
+      } by {
+        guarantee_is_within(catalog, found, at, listing)
+        switches_of_its_line(
+          catalog.profile_of(listing),
+          written,
+          written.line(listing),
+          software,
+          mix,
+          switch,
         )
       }
     }

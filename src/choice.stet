@@ -202,6 +202,23 @@ pub fn Sifted.answer(
 
   // What ranks below the last choice wasn't better than anything.
   if not choices.is_empty() { better.retain(each => each.choices_ahead < choices.size) }
+  prove are_placed(better, choices, title, wishes)
+  prove every each in better {
+    not setup.plays(title.mix(each.combination))
+      and (choices.is_empty()
+        or (each.choices_ahead < choices.size
+          and outranks(title, wishes, each.combination, choices[each.choices_ahead])))
+  }
+
+  prove every tracks: Combination {
+    if is_acceptable(title, wishes, tracks)
+        and not setup.plays(title.mix(tracks))
+        and (choices.is_empty()
+          or any chosen in choices { outranks(title, wishes, tracks, chosen) }) {
+      any each in better { each.combination == tracks }
+    }
+  }
+
   listed = better.first_items(max_ruled_out else better.size)
 
   // A combination can have hundreds of reasons, so they're only found for those that are listed.

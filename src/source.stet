@@ -7,6 +7,7 @@ import ./abilities { Abilities }
 import ./budgets { Budget }
 import ./faults { Fault }
 import ./profiles { Reason }
+import ./switches { Switch }
 import ./tracks { Mix }
 import ./versions { Version }
 
@@ -156,6 +157,41 @@ pub spec fn Source.bears_out(
 
   any listing: Listing {
     @may_be(family, model, listing) and @line_bears_out(@line(listing), software, mix, reason)
+  }
+}
+
+// Whether every set that the device may be has the switch.
+pub spec fn Source.has_switch(self, family: Str, model: Str, switch: Switch) -> Bool {
+  opaque
+
+  every listing: Listing {
+    if @may_be(family, model, listing) { line_has_switch(@line(listing), switch) }
+  }
+}
+
+pub spec fn line_has_switch(line: [Entry], switch: Switch) -> Bool {
+  any entry in line { entry.abilities.switches.has(switch) }
+}
+
+// Whether some set that the device may be has a fault in the switch, to or from these tracks.
+pub spec fn Source.forbids(
+  self,
+  family: Str,
+  model: Str,
+  software: Version?,
+  mix: Mix,
+  switch: Switch,
+) -> Bool {
+  opaque
+
+  any listing: Listing {
+    @may_be(family, model, listing) and line_forbids(@line(listing), software, mix, switch)
+  }
+}
+
+pub spec fn line_forbids(line: [Entry], software: Version?, mix: Mix, switch: Switch) -> Bool {
+  any entry in line {
+    any fault in entry.faults { fault.forbids(software, mix, switch) }
   }
 }
 

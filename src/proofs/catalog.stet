@@ -210,6 +210,19 @@ proof fn reasons_of_its_line(
     == written.line_bears_out(line, software, mix, reason)
 }
 
+proof fn switches_of_its_line(
+  profile: Profile,
+  written: Source,
+  line: [Entry],
+  software: Version?,
+  mix: Mix,
+  switch: Switch,
+) {
+  require says(profile, line, written.budgets)
+  claim profile.abilities.switches.has(switch) == line_has_switch(line, switch)
+  claim profile.forbids(software, mix, switch) == line_forbids(line, software, mix, switch)
+}
+
 proof fn within_descendants(catalog: Catalog, family: Family, at: Int, heir: Family, heir_at: Int) {
   require 0 <= at < catalog.written.families.size, 0 <= heir_at < catalog.written.families.size
   require catalog.written.descends(heir_at, at)
@@ -282,4 +295,28 @@ proof fn guarantee_has_cause(
   own = Listing { family: at, model: none }
   prove written.has_under(at, own)
   reasons_of_its_line(family.shared, written, written.line(own), software, mix, reason)
+}
+
+proof fn guarantee_switches_fairly(
+  family: Family,
+  written: Source,
+  at: Int,
+  software: Version?,
+  mix: Mix,
+  switch: Switch,
+) {
+  require is_family(family, written, at)
+  claim family.guaranteed.abilities.switches.has(switch) or any listing: Listing {
+    written.has_under(at, listing) and not line_has_switch(written.line(listing), switch)
+  }
+
+  claim if family.guaranteed.forbids(software, mix, switch) {
+    any listing: Listing {
+      written.has_under(at, listing) and line_forbids(written.line(listing), software, mix, switch)
+    }
+  }
+
+  own = Listing { family: at, model: none }
+  prove written.has_under(at, own)
+  switches_of_its_line(family.shared, written, written.line(own), software, mix, switch)
 }
