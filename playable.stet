@@ -6,6 +6,7 @@ must only panic explicitly
 import json { decode_strict }
 import ./src/catalog as catalogs { Catalog, CatalogError }
 import ./src/choice { Answer, Count, Limit }
+import ./src/families { Family }
 import ./src/ladders { Ladder }
 import ./src/languages
 import ./src/order { outranks }
@@ -14,8 +15,9 @@ import ./src/profiles { Reason }
 import ./src/ranking { is_acceptable }
 import ./src/setups { Setup, Speed, blames_line, is_too_slow }
 import ./src/source { Source, position }
+import ./src/switches { Switch }
 import ./src/tracks { Combination, Title }
-import ./src/versions
+import ./src/versions { Version }
 
 pub data Device {
   family: Text,
@@ -40,6 +42,30 @@ pub data LadderSelection {
   ladders: List<Ladder>,
   // The rest of the answer. Its choices are the ladders' tops.
   selection: Selection,
+}
+
+// The catalog or the line bears out each reason, and all that they bear out are given. An unknown
+// model is only told of the lowest limit for each budget.
+spec fn Selection.has_true_reasons(
+  self,
+  written: Source,
+  device: Device,
+  release: Version?,
+  title: Title,
+  line_kbps: Speed?,
+) -> Bool {
+  every each in @answer.ruled_out {
+    title.has(each.combination) and every reason: Reason {
+      mix = title.mix(each.combination)
+      is_true = written.bears_out(device.family, device.model, release, mix, reason)
+        or blames_line(line_kbps, mix, reason)
+      if each.reasons.has(reason) {
+        is_true
+      } else {
+        not is_true or (reason is :over_budget(_) and not @is_model_listed)
+      }
+    }
+  }
 }
 
 // Compiles a catalog from its JSON. Nothing changes it afterward, so threads can share it.
@@ -117,25 +143,8 @@ export fn choose_on_line(
     }
   }
 
-  // The catalog or the line bears out each reason, and all that they bear out are given. An unknown
-  // model is only told of the lowest limit for each budget.
   claim if succeeds {
-    every each in result.answer.ruled_out {
-      title.has(each.combination) and every reason: Reason {
-        is_true = written.bears_out(
-          device.family,
-          device.model,
-          release,
-          title.mix(each.combination),
-          reason,
-        ) or blames_line(line_kbps, title.mix(each.combination), reason)
-        if each.reasons.has(reason) {
-          is_true
-        } else {
-          not is_true or (reason is :over_budget(_) and not result.is_model_listed)
-        }
-      }
-    }
+    result.has_true_reasons(written, device, release, title, line_kbps)
   }
 
   // The answer is the one for this model, software and line, so all of `choice.choose`'s claims
@@ -194,38 +203,7 @@ export fn choose_on_line(
 
   family = catalog.family(device.family) else fail UnknownFamily { name: device.family }
   software = versions.parse(device.software)
-  prove every tracks: Combination {
-    if title.has(tracks) {
-      family.profile(device.model).plays(software, title.mix(tracks))
-        == written.plays(device.family, device.model, software, title.mix(tracks))
-    }
-  } by {
-    catalogs.plays_as_written(catalog, device.family, device.model, software, title.mix(tracks))
-  }
-
-  prove every tracks: Combination {
-    every reason: Reason {
-      if title.has(tracks) {
-        is_true =
-          written.bears_out(device.family, device.model, software, title.mix(tracks), reason)
-        if family.profile(device.model).bears_out(software, title.mix(tracks), reason) {
-          is_true
-        } else {
-          not is_true or (reason is :over_budget(_) and not family.models.has(device.model))
-        }
-      }
-    }
-  } by {
-    catalogs.reasons_as_written(
-      catalog,
-      device.family,
-      device.model,
-      software,
-      title.mix(tracks),
-      reason,
-    )
-  }
-
+  proof profile_as_written(catalog, family, device, software, title)
   setup = Setup { profile: family.profile(device.model), software, line_kbps }
   Selection {
     answer: choice.choose(setup, title, wishes, count, max_ruled_out),
@@ -266,8 +244,88 @@ export fn choose_ladders(
   max_ruled_out: Limit? = none,
   line_kbps: Speed? = none,
 ) -> LadderSelection fails UnknownFamily {
+  spec written = catalog.written
+  spec release = versions.parse(device.software)
+
+  claim terminates
+  claim fails == (position(written.family_entries(), device.family) is none)
+
+  // By the catalog as it's written, whichever two rungs the player jumps between, both play and so
+  // does the jump, on every set that the device may be.
+  claim if succeeds {
+    every ladder in result.ladders {
+      ladder.rungs.size > 0 and every rung in ladder.rungs {
+        title.has(ladder.tracks(rung))
+          and written.plays(device.family, device.model, release, title.mix(ladder.tracks(rung)))
+          and not is_too_slow(line_kbps, title.mix(ladder.tracks(rung)))
+      }
+    }
+  }
+
+  claim if succeeds {
+    every ladder in result.ladders {
+      every rung in ladder.rungs {
+        every other in ladder.rungs {
+          every switch: Switch {
+            mix = title.mix(ladder.tracks(rung))
+            if switch.separates(mix.picture, title.pictures[other]) {
+              written.has_switch(device.family, device.model, switch)
+                and not written.forbids(device.family, device.model, release, mix, switch)
+            }
+          }
+        }
+      }
+    }
+  }
+
+  // Whoever requires subtitles or description gets them on every ladder, in a language that they
+  // accept.
+  claim if succeeds and wishes.subtitles == :required {
+    every ladder in result.ladders {
+      ladder.subtitle is some(at)
+        and title.subtitles.get(at) is some(shown)
+        and shown.kind != :forced
+        and not languages.is_foreign(wishes.languages_read(), shown.language)
+    }
+  }
+
+  claim if succeeds and wishes.description == :required {
+    every ladder in result.ladders {
+      title.sounds.get(ladder.sound) is some(sound)
+        and sound.is_described
+        and not languages.is_foreign(wishes.sound_languages, sound.language)
+    }
+  }
+
+  // The answer is the one for this model, software and line, so all of `ladders.choose`'s claims
+  // hold.
+  claim if succeeds and catalog.family(device.family) is some(listed) {
+    (result.ladders, result.selection.answer) == ladders.choose(
+      Setup {
+        profile: listed.models.get(device.model) else listed.guaranteed,
+        software: release,
+        line_kbps,
+      },
+      title,
+      wishes,
+      count,
+      max_ruled_out,
+    )
+  }
+
+  claim if succeeds {
+    result.selection.has_true_reasons(written, device, release, title, line_kbps)
+  }
+
+  claim if succeeds and position(written.family_entries(), device.family) is some(at) {
+    result.selection.is_model_listed
+        == (position(written.families[at].models, device.model) is not none)
+      and result.selection.is_software_known == versions.is_readable(device.software)
+  }
+
   family = catalog.family(device.family) else fail UnknownFamily { name: device.family }
   software = versions.parse(device.software)
+  proof profile_as_written(catalog, family, device, software, title)
   setup = Setup { profile: family.profile(device.model), software, line_kbps }
   (found, answer) = ladders.choose(setup, title, wishes, count, max_ruled_out)
   LadderSelection {
@@ -277,6 +335,114 @@ export fn choose_ladders(
       is_model_listed: family.models.has(device.model),
       is_software_known: software is not none,
     },
+  }
+}
+
+// A viewer gets a ladder just when they'd get a choice, and the first top is the first choice.
+pub proof fn ladders_begin_with_the_first_choice(
+  catalog: Catalog,
+  device: Device,
+  title: Title,
+  wishes: Preferences,
+  counts: (Count, Count),
+  limits: (Limit?, Limit?),
+  line_kbps: Speed?,
+) {
+  claim if choose_on_line(
+    catalog, device, title, wishes, counts.0, limits.0, line_kbps,
+  ) returns plain {
+    if choose_ladders(catalog, device, title, wishes, counts.1, limits.1, line_kbps) returns found {
+      match plain.answer.choices.first() {
+        some(best) => found.ladders.size > 0 and found.ladders[0].has_top(best)
+        none => found.ladders.size == 0
+      }
+    }
+  }
+}
+
+// A limit gives just the start of the full ruled-out list, and changes no ladder or lack.
+pub proof fn a_limit_changes_no_ladder(
+  catalog: Catalog,
+  device: Device,
+  title: Title,
+  wishes: Preferences,
+  count: Count,
+  limit: Limit,
+  line_kbps: Speed?,
+) {
+  claim if choose_ladders(catalog, device, title, wishes, count, none, line_kbps) returns full {
+    if choose_ladders(catalog, device, title, wishes, count, limit, line_kbps) returns short {
+      (whole, start) = (full.selection.answer, short.selection.answer)
+      short.ladders == full.ladders
+        and start.lacks == whole.lacks
+        and start.ruled_out == whole.ruled_out[..min(limit, whole.ruled_out.size)]
+        and start.has_more_ruled_out == (whole.ruled_out.size > limit)
+    }
+  }
+}
+
+// What the device's profile says of a title's tracks is what the written catalog says.
+proof fn profile_as_written(
+  catalog: Catalog,
+  family: Family,
+  device: Device,
+  software: Version?,
+  title: Title,
+) {
+  spec written = catalog.written
+
+  require identical(catalog.family(device.family), family)
+
+  claim every tracks: Combination {
+    if title.has(tracks) {
+      family.profile(device.model).plays(software, title.mix(tracks))
+        == written.plays(device.family, device.model, software, title.mix(tracks))
+    }
+  } by {
+    catalogs.plays_as_written(catalog, device.family, device.model, software, title.mix(tracks))
+  }
+
+  claim every tracks: Combination {
+    every reason: Reason {
+      if title.has(tracks) {
+        is_true =
+          written.bears_out(device.family, device.model, software, title.mix(tracks), reason)
+        if family.profile(device.model).bears_out(software, title.mix(tracks), reason) {
+          is_true
+        } else {
+          not is_true or (reason is :over_budget(_) and not family.models.has(device.model))
+        }
+      }
+    }
+  } by {
+    catalogs.reasons_as_written(
+      catalog,
+      device.family,
+      device.model,
+      software,
+      title.mix(tracks),
+      reason,
+    )
+  }
+
+  claim every tracks: Combination {
+    every switch: Switch {
+      if title.has(tracks) {
+        family.profile(device.model).abilities.switches.has(switch)
+            == written.has_switch(device.family, device.model, switch)
+          and family.profile(device.model).forbids(software, title.mix(tracks), switch)
+            == written.forbids(device.family, device.model, software, title.mix(tracks), switch)
+      }
+    }
+  } by {
+    catalogs.switches_as_written(
+      catalog,
+      device.family,
+      device.model,
+      software,
+      title.mix(tracks),
+      switch,
+    )
   }
 }
 

@@ -131,6 +131,36 @@ pub spec fn Answer.explains_choices(
     and @lacks.is_empty() == (@choices.size + @ruled_out.size > 0 or @has_more_ruled_out)
 }
 
+// Whether the first choice is the best combination that plays, and there's none only if none does.
+pub spec fn begin_with_the_best(
+  choices: [Combination],
+  setup: Setup,
+  title: Title,
+  wishes: Preferences,
+) -> Bool {
+  opaque
+
+  (choices.size == 0 or can_offer(setup, title, wishes, choices[0])) and every tracks: Combination {
+    if can_offer(setup, title, wishes, tracks) {
+      choices.size > 0 and not outranks(title, wishes, tracks, choices[0])
+    }
+  }
+}
+
+pub proof fn only_one_is_best(
+  a: [Combination],
+  b: [Combination],
+  setup: Setup,
+  title: Title,
+  wishes: Preferences,
+) {
+  about begin_with_the_best(a, setup, title, wishes), begin_with_the_best(b, setup, title, wishes)
+  claim if begin_with_the_best(a, setup, title, wishes)
+      and begin_with_the_best(b, setup, title, wishes) {
+    a.first() == b.first()
+  }
+}
+
 // Returns the best `count` combinations that play, or all of them if there are fewer, and up to
 // `max_ruled_out` of the better ones that don't.
 pub fn choose(
@@ -143,6 +173,7 @@ pub fn choose(
   claim every tracks in result.choices { can_offer(setup, title, wishes, tracks) }
   claim result.choices.size <= count and are_in_order(result.choices, title, wishes)
   claim result.choices.all_distinct(tracks => tracks)
+  claim begin_with_the_best(result.choices, setup, title, wishes)
   claim result.explains_choices(setup, title, wishes, max_ruled_out)
 
   // What plays is left out only to make room for choices that outrank it.

@@ -198,8 +198,21 @@ pub fn choose(
   max_ruled_out: Limit?,
 ) -> (List<Ladder>, Answer) {
   claim are_best(result.0, result.1.choices, setup, title, wishes, count)
+  claim choice.begin_with_the_best(result.1.choices, setup, title, wishes)
   claim result.1.explains_choices(setup, title, wishes, max_ruled_out)
   claim every ladder in result.0 { ladder.is_safe(setup, title, wishes) }
+
+  // A guess at a script costs nobody their subtitles. If some in the viewer's language would play,
+  // there's a ladder, and their sound is never offered without subtitles in their place.
+  claim every tracks: Combination {
+    if can_offer(setup, title, wishes, tracks) and is_subtitled(title, wishes, tracks) {
+      result.0.size > 0 and every at, top in result.1.choices {
+        if top.sound == tracks.sound and not is_subtitled(title, wishes, top) {
+          any earlier in 0..at { result.0[earlier].has_rung(tracks) }
+        }
+      }
+    }
+  }
 
   (found, sifted) = sift(setup, title, wishes, count)
   prove every ladder in found { ladder.is_safe(setup, title, wishes) } by {
