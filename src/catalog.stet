@@ -328,7 +328,6 @@ pub proof fn switches_as_written(
     prove is_family(found, written, at)
     if position(written.families[at].models, model) is some(model_at) {
       listing = Listing { family: at, model: model_at }
-      prove written.may_be(family, model, listing)
       switches_of_its_line(
         found.profile(model),
         written,

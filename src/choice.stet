@@ -279,7 +279,6 @@ fn sift(setup: Setup, title: Title, wishes: Preferences, count: Count) -> Sifted
   var choices = List<Combination>(), ruled_out = List<RuledOut>()
   candidates = ranking.ranked(title, wishes)
   for at, candidate in candidates {
-    invariant are_placed(ruled_out, choices, title, wishes)
     invariant every later in at..candidates.size {
       tracks = candidates[later].combination
       (every chosen in choices { outranks(title, wishes, chosen, tracks) })

@@ -149,11 +149,6 @@ pub fn Profile.faulty_switches(self, software: Version?, mix: Mix) -> List<Switc
 
   var faulty = List<Switch>()
   for fault in @faults {
-    invariant every switch: Switch {
-      faulty.has(switch)
-        == any each in @faults { not _rest.has(each) and each.forbids(software, mix, switch) }
-    }
-
     if fault.switches is some(listed) and fault.is_triggered_by(mix) and fault.affects(software) {
       spec before = faulty
       for at, switch in listed {

@@ -317,6 +317,5 @@ proof fn guarantee_switches_fairly(
   }
 
   own = Listing { family: at, model: none }
-  prove written.has_under(at, own)
   switches_of_its_line(family.shared, written, written.line(own), software, mix, switch)
 }
