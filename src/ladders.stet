@@ -80,7 +80,7 @@ spec fn precedence(obstacle: Obstacle) -> Int {
 }
 
 // Whether the rungs are in order, and nothing should have kept one of them off.
-spec fn Ladder.has_sound_rungs(self, setup: Setup, title: Title, wishes: Preferences) -> Bool {
+spec fn Ladder.has_valid_rungs(self, setup: Setup, title: Title, wishes: Preferences) -> Bool {
   every j in 0..@rungs.size {
     title.has(@tracks(@rungs[j])) and every i in 0..j {
       outranks(title, wishes, @tracks(@rungs[i]), @tracks(@rungs[j])) and every obstacle: Obstacle {
@@ -121,7 +121,7 @@ pub spec fn Ladder.follows_rules(self, setup: Setup, title: Title, wishes: Prefe
   opaque
 
   @rungs.size > 0
-    and @has_sound_rungs(setup, title, wishes)
+    and @has_valid_rungs(setup, title, wishes)
     and @has_true_obstacles(setup, title, wishes)
     and every picture: Size {
       if outranks(title, wishes, @tracks(@rungs[0]), @tracks(picture)) { @has_tried(picture) }
@@ -335,7 +335,7 @@ fn build(setup: Setup, title: Title, wishes: Preferences, top: Combination) -> L
       each.is_true(setup, title) and each.tracks == ladder.tracks(ladder.rungs[place])
     }
 
-    invariant ladder.has_sound_rungs(setup, title, wishes)
+    invariant ladder.has_valid_rungs(setup, title, wishes)
     invariant ladder.has_true_obstacles(setup, title, wishes)
     invariant every earlier in 0..at { ladder.has_tried(candidates[earlier].combination.picture) }
     invariant every later in at..candidates.size {
