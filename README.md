@@ -1,5 +1,5 @@
 # playable
-A library for C++ servers that chooses a picture, a sound and subtitles that play together on a viewer's television. It compiles a catalog of model families, abilities, shared budgets and software faults. Given a device, a title's tracks and the viewer's preferences, it returns ranked combinations, and the reasons why better ones were ruled out. It never touches media, files or the network.
+A library for C++ servers that chooses a picture, a sound and subtitles that play together on a viewer's television. It compiles a catalog of model families, abilities, shared budgets and software faults. Given a device, a title's tracks and the viewer's preferences, it returns ranked combinations, or bitrate ladders that the set can switch through, and the reasons why better ones were ruled out. It never touches media, files or the network.
 
 ## Try it
 ```sh
@@ -15,6 +15,19 @@ ruled out  4K, surround, English subtitles
              known fault: subtitles freeze a 4K picture
 ruled out  4K, stereo, English subtitles
              known fault: subtitles freeze a 4K picture
+```
+With `ladders`, the film has two smaller pictures too. `line=` gives the speed of the viewer's line.
+```sh
+dist/pick examples/catalog.json aurora A90 3.1 subtitles ladders line=20200
+```
+```text
+ladder     4K, stereo, English subtitles
+             without HD: a jump triggers a switching fault
+             without 720p: a jump triggers a switching fault
+             without 360p: a jump triggers a switching fault
+ladder     HD > 720p > 360p, surround, English subtitles
+ruled out  4K, surround, English subtitles
+             needs 20384 of the line's 20200 kbit/s
 ```
 
 ## Call it from C++
@@ -35,10 +48,11 @@ for (const auto &choice : selection.choices()) offer(pictures[choice.picture], s
 ```
 - `choices()` has up to as many combinations as you asked for, best first, as positions in your lists.
 - `ruled_out()` has each combination that ranks above the last choice but doesn't play, with all of its reasons. If nothing plays, it has each one that the viewer would have accepted.
-- The last argument is the most ruled-out combinations that you want, which may be zero. You get that many from the start of the full list, and `has_more_ruled_out()` says whether any were left out. Without it you get the full list, which can take gigabytes, so a shared server should set one.
+- The fifth argument is the most ruled-out combinations that you want, which may be zero. You get that many from the start of the full list, and `has_more_ruled_out()` says whether any were left out. Without it you get the full list, which can take gigabytes, so a shared server should set one.
+- An optional sixth argument is the speed of the viewer's line, in kbit/s. A combination whose picture and sound together need more doesn't play. Subtitles cost nothing, and the catalog's budgets still apply. In C, this call is `playable_choose_on_line`.
 - `lacks()` says if the title itself has no picture, no sound, or not the subtitles or description that the viewer requires.
-- A mistake in the catalog throws `CatalogError`, and a family that it doesn't list throws `UnknownFamily`. A zero measurement or count, a negative limit, or text that isn't UTF-8, throws `Stopped`.
-- `borrow` doesn't compile for a temporary string or list, and a `Catalog` or a `Selection` that's been moved from throws `std::logic_error`.
+- A mistake in the catalog throws `CatalogError`, and a family that it doesn't list throws `UnknownFamily`. A zero measurement, count or speed, a negative limit or speed, or text that isn't UTF-8, throws `Stopped`.
+- `borrow` doesn't compile for a temporary string or list, and a `Catalog`, `Selection` or `LadderSelection` that's been moved from throws `std::logic_error`.
 
 With 900 models and a title of 24 pictures, 60 sounds and 40 subtitles, `dist/scale` compiled the catalog in about 4 ms, and answered a viewer of one language in 0.3 to 3 ms. Time and memory grow with pictures × sounds × acceptable subtitles, and with the model's faults. The worst case is when nothing plays on an unknown model with unknown software, since every combination then lists every fault that it triggers. With 900 differently named faults that every combination triggers, one call took this time, in a process that grew to this size:
 
@@ -49,6 +63,25 @@ With 900 models and a title of 24 pictures, 60 sounds and 40 subtitles, `dist/sc
 
 If only the last of the 900 faults is triggered, the call for any language with a limit takes 0.1 s, and no more memory.
 
+## Ladders
+A ladder is one sound, one subtitle track or none, and one or more pictures, its *rungs*, best first. The player may jump between any two rungs. `choose_ladders` takes what `choose` does.
+```cpp
+// At most 3 ladders, and 10 ruled out, on a line of 8000 kbit/s.
+const auto found = catalog.choose_ladders(device, title, wishes, 3, 10, 8000);
+for (const auto &ladder : found.ladders()) {
+  for (int64_t rung : playable::items(ladder.rungs)) offer(pictures[rung], sounds[ladder.sound]);
+}
+```
+Going down the ranking, each combination that plays, and isn't a rung of an earlier ladder with that sound and those subtitles, is the *top* of the next ladder. Each picture that ranks below the top with that sound and those subtitles is then tried, in order. It's the next rung, or else it's in the ladder's `left_off`, with the first of these obstacles that's true:
+1. `does_not_play`: it doesn't play with that sound and those subtitles.
+2. `saves_no_bits`: its bitrate isn't below the last rung's.
+3. `missing_switch`: a jump between it and any rung so far needs a switch that the set lacks.
+4. `switching_fault`: such a jump triggers a switching fault.
+
+A picture may be a rung of several ladders. The rest of the answer is as for `choose`, with the ladders' tops in place of the choices, so `choices_ahead` counts ladders.
+
+On the catalog and title above, three ladders with a limit of 10 took under 1 ms for a viewer of one language. For subtitles in any language, on an unknown model with unknown software and 900 switching faults, they took 15 ms and 15 MB. Each ladder tries every picture below its top, so asking for all 48,000 ladders of a set that survived no jump took 3.4 s and 35 MB.
+
 ## The catalog
 It's JSON with `budgets` and `families`, as in [examples/catalog.json](examples/catalog.json). A field that's misspelled or repeated is refused. A family has `models`, and both have these fields, of which only `name` is needed:
 
@@ -56,9 +89,11 @@ It's JSON with `budgets` and `families`, as in [examples/catalog.json](examples/
 |-|-|
 | `name` | What a device reports. It has to match exactly. |
 | `inherits` | An earlier family, or for a model, an earlier model of its family. A model always inherits from its family. |
-| `abilities` | Adds to those inherited. Each of `pictures` has `codec`, `max_width`, `max_height` and `max_frame_rate`, and may have `max_bit_depth` (8) and `ranges` (`["sdr"]`). Each of `sounds` has `codec` and `max_channels`. `subtitles` lists formats. |
+| `abilities` | Adds to those inherited. Each of `pictures` has `codec`, `max_width`, `max_height` and `max_frame_rate`, and may have `max_bit_depth` (8) and `ranges` (`["sdr"]`). Each of `sounds` has `codec` and `max_channels`. `subtitles` lists formats. `switches` lists the changes that the set survives while playing, and there are none by default. |
 | `limits` | The most points that a combination may cost, by the budget's name. It replaces an inherited limit. A budget with no limit doesn't apply. |
-| `faults` | Adds to those inherited. Each has a `name`, and may have versions `since` (included) and `fixed_in` (not included), and `picture`, `sound` and `subtitle` filters, which all have to match. `"subtitle": {}` means any subtitles. |
+| `faults` | Adds to those inherited. Each has a `name`, and may have versions `since` (included) and `fixed_in` (not included), and `picture`, `sound` and `subtitle` filters, which all have to match. `"subtitle": {}` means any subtitles. With `switches`, which can't be empty, it's a switching fault. |
+
+The **switches** are `size` (width or height), `codec`, `range`, `frame_rate` and `bit_depth`. A jump between two pictures needs each one in which they differ, so a change of bitrate alone needs none. A **switching fault** rules out no combination. It forbids a jump that needs any of its switches, if either picture, with the ladder's sound and subtitles, matches its filters.
 
 A **budget** has a `name`, and lists of costs for `pictures`, `sounds` and `subtitles`. A track pays the `points` of every cost whose `when` filter it matches. With `"counts_kbps": true`, each kbit/s costs a point too.
 
@@ -89,11 +124,11 @@ A tag's **likely script** is the one that it names. Failing that, one that begin
 Subtitles that were asked for are compared with the wish that gives their language its rank. Those of the same likely script come first, then those with none, then the rest. If the wish has none, they tie. This rules nothing out, and doesn't rank sounds.
 
 ## What's proved
-The proofs begin at the catalog as it's written, once its JSON has been read into entries, and end at what the exported calls return. They hold for any catalog, device, title and preferences, when a call returns.
+The proofs begin at the catalog as it's written, once its JSON has been read into entries, and end at what the exported calls return. They hold for any catalog, device, title, preferences and line, when a call returns.
 
 **What plays**
-- Each choice is within the abilities and every budget that the catalog gives the model, with all that it inherits, and triggers none of those faults for that software. Software whose version is unreadable has them all.
-- An unknown model is offered only what would play on its family, on each family that inherits from that, and on every model of those. It's refused nothing that would play on them all.
+- Each choice is within the abilities and every budget that the catalog gives the model, with all that it inherits, and triggers none of those faults for that software. Software whose version is unreadable has them all. Its picture and sound fit the line, if a speed was given.
+- An unknown model is offered only what would play on its family, on each family that inherits from that, and on every model of those. It's refused nothing that would play on them all and fits the line.
 - If subtitles or description are required, each choice has them in an accepted language, and never just forced subtitles.
 
 **The answer**
@@ -105,23 +140,30 @@ The proofs begin at the catalog as it's written, once its JSON has been read int
 - `lacks()` says exactly what the title lacks, and it's empty just when there's a choice or something ruled out, listed or not.
 - `is_model_listed()` and `is_software_known()` are right, and a family is refused just when the catalog doesn't list it.
 
+**Ladders**
+- Every rung plays, as a choice does. A jump between any two needs only switches that the catalog gives the model, and triggers none of its switching faults. For an unknown model, that holds on every set that it may be.
+- If subtitles or description are required, each ladder has them in an accepted language.
+- There's a ladder just when there would be a choice, and the first one's top is the first choice.
+- The tops, the rungs and the pictures left off, with their obstacles, are exactly those that "Ladders" describes, and in that order. There are as many ladders as you asked for, or else all that there are.
+- What's said above of a guessed script, the ruled-out list, its limit, the lacks and the device holds for ladders too. The limit changes no ladder.
+
 **Reading**
 - A catalog whose JSON can be read is refused just when it repeats a name, inherits from something that isn't listed earlier, or limits a budget that it doesn't have.
 - Each filter matches some possible track, and each fault is in some version.
 - A version is readable just when it's numbers below 2^64 with dots between them, and versions compare number by number.
-- Compiling and choosing never loop forever.
+- Compiling, choosing and building ladders never loop forever.
 - No index or sum of the library's own goes out of range, unless a budget has billions of costs.
 
-The claims say what these words mean in spec functions that are written apart from the code, and the code is proved against them. So a slip in matching an ability or a filter, comparing languages or working out a rank fails a proof. A mistake that's made in both places wouldn't. [src/source.stet](src/source.stet) says what a catalog means, and [src/order.stet](src/order.stet) gives the ranking.
+The claims say what these words mean in spec functions that are written apart from the code, and the code is proved against them. So a slip in matching an ability or a filter, comparing languages or working out a rank fails a proof. A mistake that's made in both places wouldn't. [src/source.stet](src/source.stet) says what a catalog means, [src/order.stet](src/order.stet) gives the ranking, and [src/ladders.stet](src/ladders.stet) the rules for ladders.
 
 ## What's only tested
-- Reading the JSON into entries: its field names, the defaults for what's left out, and refusing what's misspelled, repeated or out of range.
+- Reading the JSON into entries: its field names, the defaults for what's left out, and refusing what's misspelled, repeated or out of range, or a fault's empty list of switches.
 - The wording of reasons and of a catalog's mistakes, and that a list of reasons or of lacks is in order and has no repeats.
 - That the rule for comparing languages agrees with BCP 47, by [tests/tags.tests](tests/tags.tests). The claims and the code share its list of language groups.
 - How long a call takes. A catalog of 900 models and a title of 57,600 combinations are run from C++.
-- That reasons which aren't listed take no memory. The worst case is run with a limit of 10 in a heap of 32 MB.
+- That reasons which aren't listed take no memory. The worst case is run with a limit of 10 in a heap of 32 MB, for choices and for ladders.
 - The C++ layer, by [tests.cpp](hosts/cpp/tests.cpp), threads included.
 
-Besides the examples, [tests/model.tests](tests/model.tests) compares whole answers with a plain model's, on small random catalogs that use every field of the JSON, and on random titles and viewers.
+Besides the examples, [tests/model.tests](tests/model.tests) compares whole answers, ladders included, with a plain model's, on small random catalogs that use every field of the JSON, and on random titles, viewers and lines.
 
 Arguments from C++ are checked on every call. Nothing can check that the catalog is true to the televisions.

@@ -12,7 +12,7 @@ pub type Limit = Int where it >= 0
 
 pub data RuledOut {
   combination: Combination,
-  // How many choices rank above it, so 0 means that it would have been the best.
+  // How many choices or ladders rank above it, so 0 means that it would have been the best.
   choices_ahead: Size,
   // All of them, once each. There's at least one.
   reasons: List<Reason>,
