@@ -1,18 +1,20 @@
 # Notes
 
 ## Open questions about the spec
-None.
+- **Should automatic subtitles ever override required ones?** Their ticket offers a sound that the viewer follows as with subtitles off, and makes no exception for a viewer who requires subtitles. That would break rule 3, and leave a deaf viewer without them. So today automatic subtitles change nothing for that viewer.
 
 ## Rules that must always hold
 1. My television is never offered a track that it can't decode, or a combination that's over one of its budgets or needs more than my line's speed.
 2. My television is never offered a combination that triggers a fault listed for its software. A switching fault is triggered only by a jump.
-3. If I require subtitles or audio description, every choice and every ladder has them, in a language that I asked for, whatever that costs in picture quality or rungs, and however slow my line.
+3. If I require subtitles or audio description, every choice and every ladder has them, in a language that I asked for, whatever that costs in picture quality or rungs, however slow my line, and even with automatic subtitles on.
 4. If my model is unknown, I'm offered only what its family, the families that inherit from it and all their models could play, and I'm refused nothing that they all could.
 5. I'm offered the best that plays, in order and with no repeats, and each better combination, up to the call's limit, comes with all the true reasons why it was ruled out.
 6. A guess about my script changes only the order of my offers, and never costs me subtitles that I'd have had.
 7. A limit on the ruled-out list gives me just the start of the full list, and changes none of my choices or ladders.
 8. Whichever two rungs my player jumps between, both play on my set, and so does the jump, even if my model or software is unknown.
 9. I get a ladder whenever I'd get a choice, and my first ladder's top is my first choice.
+10. With automatic subtitles, a sound that I can't follow is offered with subtitles that I can read, if any play with it, before it's offered without them.
+11. With automatic subtitles off, my setting for subtitles applies to every sound, whether or not I follow it.
 
 ## Other rules
 - An unknown model may be a listed one under another name. So it has its family's own abilities, the lowest limit that any of the family's models has for each budget, and the faults of them all, switching faults included. Families that inherit from it, and their models, count too.
@@ -30,7 +32,8 @@ None.
 - A viewer with no languages has no likely script, so over a zh-TW sound, zh-Hans and zh-Hant subtitles that they asked for tie.
 - Forced subtitles never move a sound or a picture in the ranking. But if two pictures tie in everything that's ranked, and the better forced subtitles play only with the second, that pair is offered first.
 - Unless description is required, a viewer may be offered a sound in a language that they didn't list, or a described one that they didn't want, below all those that fit.
-- With subtitles off, only forced ones are offered, and they come before a sharper picture without them.
+- Where subtitles are off for a sound, only forced ones are offered, and they come before a sharper picture without them.
+- With automatic subtitles, sounds that the viewer follows rank among themselves as with subtitles off, and the others as with subtitles preferred. So of two dubs that they can't follow, both with subtitles that they can read, the better comes first, even if only the other has forced ones.
 - Subtitles with only the dialogue meet a requirement even for a viewer who prefers captions.
 - A track whose codec or format the library doesn't name can't be described, so the server leaves it out.
 - A jump needs the same switches, and triggers the same faults, up a ladder as down it.
