@@ -330,6 +330,6 @@ fn lacks(title: Title, wishes: Preferences) -> List<Lack> {
     :required_description =>
       wishes.description == :required and not title.sounds.any(sound => wishes.accepts_sound(sound))
     :required_subtitles => wishes.subtitles == :required
-      and not title.subtitles.any(subtitle => wishes.asks_for(subtitle))
+      and not title.subtitles.any(subtitle => wishes.can_read(subtitle))
   })
 }

@@ -20,6 +20,9 @@ pub data Preferences {
   // Whether subtitles that include the sounds come before those with only the dialogue.
   prefers_captions: Bool = false,
   priority: Priority = :picture,
+  // Whether subtitles are off for a sound that `sound_languages` accepts, and preferred for any
+  // other. Subtitles that are required stay required.
+  auto_subtitles: Bool = false,
 }
 
 // The claims use these spec functions, and never the code below them.
@@ -39,10 +42,18 @@ pub spec fn Preferences.is_subtitled_by(self, subtitle: Subtitle) -> Bool {
     and not languages.is_foreign(@languages_read(), subtitle.language)
 }
 
+spec fn Preferences.subtitles_over(self, sound: Sound) -> Need {
+  if @auto_subtitles and @subtitles is :off | :preferred {
+    if languages.is_foreign(@sound_languages, sound.language) { :preferred } else { :off }
+  } else {
+    @subtitles
+  }
+}
+
 spec fn Preferences.would_watch(self, subtitle: Subtitle, sound: Sound) -> Bool {
   is_part_of_sound =
     subtitle.kind == :forced and not languages.differ(subtitle.language, sound.language)
-  match @subtitles {
+  match @subtitles_over(sound) {
     :off => is_part_of_sound
     :preferred => is_part_of_sound or @is_subtitled_by(subtitle)
     :required => @is_subtitled_by(subtitle)
@@ -70,19 +81,29 @@ pub fn Preferences.accepts_sound(self, sound: Sound) -> Bool {
     or (sound.is_described and languages.accepts(@sound_languages, sound.language))
 }
 
-// Whether the viewer asked for subtitles, and these are full ones that they can read.
-pub fn Preferences.asks_for(self, subtitle: Subtitle) -> Bool {
-  claim result == (@subtitles != :off and @is_subtitled_by(subtitle))
+// Whether these are full subtitles in one of the viewer's languages.
+pub fn Preferences.can_read(self, subtitle: Subtitle) -> Bool {
+  claim result == @is_subtitled_by(subtitle)
 
-  @subtitles != :off
-    and subtitle.kind != :forced
-    and languages.accepts(@reading_languages(), subtitle.language)
+  subtitle.kind != :forced and languages.accepts(@reading_languages(), subtitle.language)
+}
+
+// Whoever requires subtitles may not hear the sound, so its language doesn't matter to them.
+fn Preferences.wants_subtitles_with(self, sound: Sound) -> Bool {
+  claim result == (@subtitles_over(sound) != :off)
+
+  if @subtitles == :required { return true }
+  if @auto_subtitles {
+    return not languages.accepts(@sound_languages, sound.language)
+  }
+
+  @subtitles == :preferred
 }
 
 // Forced subtitles belong to the sound of their language, so nobody has to ask for them.
 pub fn Preferences.accepts_subtitle(self, subtitle: Subtitle, sound: Sound) -> Bool {
   claim result == @would_watch(subtitle, sound)
 
-  if subtitle.kind != :forced { return @asks_for(subtitle) }
+  if subtitle.kind != :forced { return @wants_subtitles_with(sound) and @can_read(subtitle) }
   @subtitles != :required and languages.is_same(subtitle.language, sound.language)
 }
