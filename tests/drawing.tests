@@ -324,6 +324,7 @@ pub fn Palette.draw_wishes(self, edit rng: Rng) -> Preferences {
     subtitle_languages: List.filled_by(rng.below(3), _ => pick(edit rng, @tags)),
     prefers_captions: rng.below(2) == 0,
     priority: pick(edit rng, Priority.all),
+    auto_subtitles: rng.below(2) == 0,
   }
 }
 

@@ -5,8 +5,9 @@ import random
 import /playable { Device }
 import /src/choice { Answer }
 import /src/ladders { Ladder, LeftOff, Obstacle }
-import /src/preferences { Preferences }
+import /src/preferences { Need, Preferences }
 import /src/profiles { Reason }
+import /src/ranking
 import /src/setups { Speed }
 import /src/tracks { Combination, Picture, Sound, Subtitle, SubtitleKind, Title }
 import ./drawing { Bug, Cost, Filter, Node, Pool, Screen }
@@ -286,13 +287,27 @@ fn sort_key(title: Title, wishes: Preferences, tracks: Combination) -> List<Int>
   key
 }
 
+// Returns the plain preferences that a sound is offered by.
+fn settled_for(sound: Sound, wishes: Preferences) -> Preferences {
+  if not wishes.auto_subtitles or wishes.subtitles == :required { return wishes }
+
+  heard = wishes.sound_languages
+  follows = heard.is_empty() or heard.any(wish => is_same_language(wish, sound.language))
+  Preferences {
+    ..wishes,
+    auto_subtitles: false,
+    subtitles: if follows { :off } else { :preferred },
+  }
+}
+
 fn acceptable_in_order(title: Title, wishes: Preferences) -> List<Combination> {
   var keyed = List<(List<Int>, Combination)>()
   for picture in 0..title.pictures.size {
     for sound in 0..title.sounds.size {
+      settled = settled_for(title.sounds[sound], wishes)
       for at in -1..title.subtitles.size {
         tracks = Combination { picture, sound, subtitle: Size.of(at) }
-        if sort_key(title, wishes, tracks) is some(key) { keyed.push((key, tracks)) }
+        if sort_key(title, settled, tracks) is some(key) { keyed.push((key, tracks)) }
       }
     }
   }
@@ -456,6 +471,13 @@ fn compare(seed: u64, wants_ladders: Bool, edit tally: Map<Text, Int>) {
   }
 }
 
+// Returns the combinations that were ranked.
+fn compare_ranking(title: Title, wishes: Preferences) -> Set<Combination> {
+  ranked = ranking.ranked(title, wishes).map(each => each.combination)
+  expect ranked == acceptable_in_order(title, wishes)
+  Set.of(ranked)
+}
+
 test "the library agrees with a plain model" (seed: u64) {
   var tally = Map<Text, Int>()
   compare(seed, false, edit tally)
@@ -479,4 +501,24 @@ test "the comparison meets long ladders and every obstacle often" {
   for seed in 0..400 { compare(u64(seed), true, edit tally) }
   expect tally.size == 17
   expect tally.all((_, times) => times >= 40)
+}
+
+// Few drawn viewers have both the settings and the languages to gain subtitles, so this gives each
+// viewer every setting.
+test "the ranking agrees with the model's, as automatic subtitles add to it and take from it" {
+  var added = 0, taken = 0
+  for seed in 0..2000 {
+    var rng = random.new(u64(seed))
+    palette = drawing.draw_palette(edit rng)
+    title = palette.draw_title(edit rng)
+    drawn = palette.draw_wishes(edit rng)
+    for subtitles in Need.all {
+      manual = compare_ranking(title, Preferences { ..drawn, subtitles, auto_subtitles: false })
+      automatic = compare_ranking(title, Preferences { ..drawn, subtitles, auto_subtitles: true })
+      if not manual.has_all(automatic) { added += 1 }
+      if not automatic.has_all(manual) { taken += 1 }
+    }
+  }
+
+  expect added >= 40 and taken >= 40
 }
