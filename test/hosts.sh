@@ -62,6 +62,19 @@ ruled out  4K, surround
              needs 20384 of the line's 20200 kbit/s
 END
 
+# The viewer follows the film's sound, so they get subtitles only if they require them.
+dist/pick examples/catalog.json aurora A90 4 auto-subtitles > dist/pick.txt
+diff - dist/pick.txt <<'END'
+plays      4K, surround
+plays      4K, stereo
+END
+
+dist/pick examples/catalog.json aurora A90 4 subtitles auto-subtitles ladders > dist/pick.txt
+diff - dist/pick.txt <<'END'
+ladder     4K > HD > 720p > 360p, surround, English subtitles
+ladder     4K > HD > 720p > 360p, stereo, English subtitles
+END
+
 # The library refuses a speed of zero, and the caller one that isn't a number.
 for refusal in 0:1 :2 5M:2; do
   status=0

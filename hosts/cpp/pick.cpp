@@ -114,8 +114,8 @@ std::optional<int64_t> read_number(std::string_view text) {
 }
 
 int usage() {
-  std::cerr << "usage: pick CATALOG FAMILY MODEL SOFTWARE [subtitles] [description] [sound-first]"
-               " [ladders] [line=KBPS]\n";
+  std::cerr << "usage: pick CATALOG FAMILY MODEL SOFTWARE [subtitles] [auto-subtitles]"
+               " [description] [sound-first] [ladders] [line=KBPS]\n";
   return 2;
 }
 
@@ -131,6 +131,7 @@ int main(int argc, char **argv) try {
   std::optional<int64_t> line_kbps;
   for (std::string_view word : std::span(argv + 5, argv + argc)) {
     if (word == "subtitles") wishes.subtitles = playable_Need_required;
+    else if (word == "auto-subtitles") wishes.auto_subtitles = true;
     else if (word == "description") wishes.description = playable_Need_required;
     else if (word == "sound-first") wishes.priority = playable_Priority_sound;
     else if (word == "ladders") wants_ladders = true;

@@ -122,6 +122,15 @@ int main() {
   plain.sound_languages = reader.sound_languages = borrow(english);
   reader.subtitles = any_language.subtitles = playable_Need_required;
 
+  // This viewer reads all of the title's languages, and follows none of them.
+  const std::vector<playable_Text> korean = {borrow("ko")};
+  std::vector<playable_Text> every_language;
+  for (const auto &language : large.languages) every_language.push_back(borrow(language));
+  playable_Preferences automatic{};
+  automatic.sound_languages = borrow(korean);
+  automatic.subtitle_languages = borrow(every_language);
+  automatic.auto_subtitles = true;
+
   const auto run = [&](const char *name, int calls, const char *model, const char *software,
                        const playable_Preferences &wishes, int64_t count, uint32_t best_width) {
     time_calls(name, calls, [&] {
@@ -139,6 +148,7 @@ int main() {
   run("an unknown model, with subtitles", 100, "new", "7.2", reader, 5, 1280);
   run("an unknown model and software, with subtitles", 20, "new", "", reader, 5, 1280);
   run("subtitles in any language", 5, "M7", "7.2", any_language, 5, 1280);
+  run("automatic subtitles in 20 languages", 5, "M7", "7.2", automatic, 5, 1280);
   run("all 57,600 combinations", 2, "M7", "7.2", any_language, INT64_MAX, 1280);
   run("all of them, for an unknown model", 1, "new", "7.2", any_language, INT64_MAX, 1280);
 
@@ -174,6 +184,7 @@ int main() {
         reader, 3, 1);
   climb("3 ladders, with 900 faults in another switch", catalog_json(1, "codec"), unknown, reader, 3, 24);
   climb("the same, with subtitles in any language", catalog_json(1, "codec"), unknown, any_language, 3, 24);
+  climb("the same, with automatic subtitles", catalog_json(1, "codec"), unknown, automatic, 3, 24);
   climb("no ladders, since nothing plays", catalog_json(1), unknown, any_language, 0, 0);
 
   // A reason that isn't in the answer takes no memory, even for a while.

@@ -182,6 +182,25 @@ void a_line_has_a_speed_above_zero() {
   EXPECT(thrown<playable::Stopped>([&] { ask(-1); }) != "");
 }
 
+void subtitles_are_automatic_only_if_that_is_set() {
+  const auto catalog = example();
+  const std::vector<playable_Text> languages = {borrow("en-GB")};
+  playable_Preferences wishes{};
+  wishes.sound_languages = borrow(languages);
+  const auto is_subtitled = [&](const char *language) {
+    Film film;
+    film.sounds[0].language = borrow(language);
+    const auto selection = catalog.choose(aurora("A90", "4"), film.title(), wishes, 1);
+    const auto found = catalog.choose_ladders(aurora("A90", "4"), film.title(), wishes, 1);
+    EXPECT(found.ladders()[0].subtitle.is_some == selection.choices()[0].subtitle.is_some);
+    return selection.choices()[0].subtitle.is_some;
+  };
+  EXPECT(!is_subtitled("ko") && !is_subtitled("en"));
+
+  wishes.auto_subtitles = true;
+  EXPECT(is_subtitled("ko") && !is_subtitled("en"));
+}
+
 void a_bad_catalog_throws() {
   const auto complaint = [](std::string_view json) {
     return thrown<playable::CatalogError>([&] { playable::Catalog catalog(json); });
@@ -291,6 +310,7 @@ int main() {
   empty_structs_are_valid();
   the_ruled_out_list_can_be_limited();
   a_line_has_a_speed_above_zero();
+  subtitles_are_automatic_only_if_that_is_set();
   a_bad_catalog_throws();
   a_bad_argument_throws_and_spares_the_catalog();
   every_zero_measurement_throws();
