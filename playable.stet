@@ -9,7 +9,7 @@ import ./src/choice { Answer, Count, Limit }
 import ./src/families { Family }
 import ./src/ladders { Ladder }
 import ./src/languages
-import ./src/order { outranks }
+import ./src/order { is_subtitled, is_translated, outranks }
 import ./src/preferences { Preferences }
 import ./src/profiles { Reason }
 import ./src/ranking { is_acceptable }
@@ -189,6 +189,22 @@ export fn choose_on_line(
     }
   }
 
+  // With automatic subtitles, a sound that the viewer can't follow is offered with all those that
+  // play and that they can read, before it's offered without.
+  claim if succeeds and wishes.auto_subtitles {
+    every tracks: Combination {
+      if is_translated(title, wishes, tracks)
+          and written.plays(device.family, device.model, release, title.mix(tracks))
+          and not is_too_slow(line_kbps, title.mix(tracks)) {
+        every at, chosen in result.answer.choices {
+          if chosen.sound == tracks.sound and not is_subtitled(title, wishes, chosen) {
+            result.answer.choices[..at].has(tracks)
+          }
+        }
+      }
+    }
+  }
+
   // An unknown model gets nothing that would fail on its family, or on any of the family's models.
   claim if succeeds
       and catalog.family(device.family) is some(listed)
@@ -294,6 +310,22 @@ export fn choose_ladders(
       title.sounds.get(ladder.sound) is some(sound)
         and sound.is_described
         and not languages.is_foreign(wishes.sound_languages, sound.language)
+    }
+  }
+
+  // With automatic subtitles, a sound that the viewer can't follow has ladders with all those that
+  // play and that they can read, before it has one without.
+  claim if succeeds and wishes.auto_subtitles {
+    every tracks: Combination {
+      if is_translated(title, wishes, tracks)
+          and written.plays(device.family, device.model, release, title.mix(tracks))
+          and not is_too_slow(line_kbps, title.mix(tracks)) {
+        every at, top in result.selection.answer.choices {
+          if top.sound == tracks.sound and not is_subtitled(title, wishes, top) {
+            any earlier in 0..at { result.ladders[earlier].has_rung(tracks) }
+          }
+        }
+      }
     }
   }
 

@@ -126,6 +126,13 @@ pub spec fn is_subtitled(title: Title, wishes: Preferences, tracks: Combination)
   title.has(tracks) and title.mix(tracks).subtitle is some(shown) and wishes.is_subtitled_by(shown)
 }
 
+// Whether it has such subtitles over a sound that the viewer can't follow.
+pub spec fn is_translated(title: Title, wishes: Preferences, tracks: Combination) -> Bool {
+  title.has(tracks)
+    and is_subtitled(title, wishes, tracks)
+    and languages.is_foreign(wishes.sound_languages, title.sounds[tracks.sound].language)
+}
+
 pub proof fn subtitles_come_first(
   title: Title,
   wishes: Preferences,
@@ -138,4 +145,14 @@ pub proof fn subtitles_come_first(
       and not is_subtitled(title, wishes, b) {
     not outranks(title, wishes, b, a)
   }
+}
+
+pub proof fn automatic_subtitles_reorder_nothing(
+  title: Title,
+  wishes: Preferences,
+  a: Combination,
+  b: Combination,
+) {
+  claim outranks(title, wishes, a, b)
+    == outranks(title, Preferences { ..wishes, auto_subtitles: false }, a, b)
 }

@@ -67,6 +67,21 @@ pub spec fn Preferences.accepts(self, mix: Mix) -> Bool {
   }
 }
 
+// Unless the viewer requires them, nobody with automatic subtitles gets full ones that they don't
+// need.
+pub proof fn a_followed_sound_gets_only_forced_subtitles(wishes: Preferences, mix: Mix) {
+  require wishes.auto_subtitles, wishes.subtitles != :required
+  require not languages.is_foreign(wishes.sound_languages, mix.sound.language)
+  claim if wishes.accepts(mix) and mix.subtitle is some(shown) { shown.kind == :forced }
+}
+
+// Without automatic subtitles, or with required ones, the sound has no say in full subtitles.
+pub proof fn one_setting_covers_every_sound(wishes: Preferences, shown: Subtitle, sound: Sound) {
+  require not wishes.auto_subtitles or wishes.subtitles == :required, shown.kind != :forced
+  claim wishes.would_watch(shown, sound)
+    == (wishes.subtitles != :off and wishes.is_subtitled_by(shown))
+}
+
 pub fn Preferences.reading_languages(self) -> [Text] {
   claim result == @languages_read()
 
