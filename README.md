@@ -29,6 +29,7 @@ ladder     HD > 720p > 360p, surround, English subtitles
 ruled out  4K, surround, English subtitles
              needs 20384 of the line's 20200 kbit/s
 ```
+The word `auto-subtitles` turns on [automatic subtitles](#automatic-subtitles). This film's sounds are all in its viewer's language, so it gets no subtitles unless `subtitles` requires them.
 
 ## Call it from C++
 Include [hosts/cpp/playable.hpp](hosts/cpp/playable.hpp), which needs C++20, and link as the [Makefile](hosts/cpp/Makefile) beside it does. [pick.cpp](hosts/cpp/pick.cpp) is a whole caller, and the generated dist/c/playable.h documents each struct.
@@ -82,6 +83,19 @@ A picture may be a rung of several ladders. The rest of the answer is as for `ch
 
 On the catalog and title above, three ladders with a limit of 10 took under 1 ms for a viewer of one language. For subtitles in any language, on an unknown model with unknown software and 900 switching faults, they took 15 ms and 15 MB. Each ladder tries every picture below its top, so asking for all 48,000 ladders of a set that survived no jump took 3.4 s and 35 MB.
 
+## Automatic subtitles
+These let one saved setting show subtitles only when the viewer can't follow the sound. They're off unless you set them, and work for both choices and ladders.
+```cpp
+wishes.auto_subtitles = true;
+```
+The viewer *follows* a sound that's the same language as any of their sound languages, or every sound if they list none. Their subtitle languages don't count for this. Whether `subtitles` is `off` or `preferred`:
+- A sound that they follow is offered as with subtitles off: with forced subtitles in its language, or with none.
+- Any other sound is offered as with subtitles preferred: with those that they can read, then with forced ones, and then with none.
+
+If `subtitles` is `required`, this preference changes nothing, and every offer has subtitles. The ranking's rules are the same either way, and a combination that the preference leaves out isn't listed as ruled out.
+
+On the catalog and title above, a viewer who follows none of its 20 languages and reads them all gets five choices, or three ladders, in about 15 ms.
+
 ## The catalog
 It's JSON with `budgets` and `families`, as in [examples/catalog.json](examples/catalog.json). A field that's misspelled or repeated is refused. A family has `models`, and both have these fields, of which only `name` is needed:
 
@@ -107,7 +121,7 @@ A model that isn't listed gets its family's abilities, with the lowest limits an
 Subtitles and description are each `off`, `preferred` or `required`. Combinations without what's required are never considered. The rest are ordered by these, where each outweighs all that follow:
 1. The sound's language, in the viewer's order, and then the language of the title's first sound.
 2. Description if it's wanted, and none if it's off.
-3. Subtitles that were asked for (by language, then likely script, then captions or dialogue as preferred, then dialect), then forced subtitles in the sound's language, then none. If the viewer lists no languages at all, the sound's language ranks first, and all others tie after it.
+3. Subtitles that were asked for, automatic ones included (by language, then likely script, then captions or dialogue as preferred, then dialect), then forced subtitles in the sound's language, then none. If the viewer lists no languages at all, the sound's language ranks first, and all others tie after it.
 4. The sound's dialect, such as en-GB.
 5. The picture's pixels (width × height), dynamic range (Dolby Vision, HDR10+, HDR10, HLG, SDR) and frame rate, and then the sound's channels. With `priority` set to sound, channels come first.
 6. The picture's bitrate, the sound's bitrate, and the sound's place in the title.
@@ -146,6 +160,12 @@ The proofs begin at the catalog as it's written, once its JSON has been read int
 - There's a ladder just when there would be a choice, and the first one's top is the first choice.
 - The tops, the rungs and the pictures left off, with their obstacles, are exactly those that "Ladders" describes, and in that order. There are as many ladders as you asked for, or else all that there are.
 - What's said above of a guessed script, the ruled-out list, its limit, the lacks and the device holds for ladders too. The limit changes no ladder.
+
+**Automatic subtitles**
+- With them on, a sound that the viewer can't follow is offered with subtitles that they can read, if any play with it, before it's offered without. That holds for choices and for ladders.
+- With them on, a sound that the viewer follows is neither offered nor listed as ruled out with any but forced subtitles, unless subtitles are required.
+- With them off, or with subtitles required, the viewer's `subtitles` setting applies to every sound.
+- Turning them on never changes which of two combinations ranks higher.
 
 **Reading**
 - A catalog whose JSON can be read is refused just when it repeats a name, inherits from something that isn't listed earlier, or limits a budget that it doesn't have.
