@@ -140,6 +140,10 @@ Subtitles that were asked for are compared with the wish that gives their langua
 ## What's proved
 The proofs begin at the catalog as it's written, once its JSON has been read into entries, and end at what the exported calls return. They hold for any catalog, device, title, preferences and line, when a call returns.
 
+A combination is *acceptable* if it has what the viewer requires, and any subtitles in it are ones that they asked for, or forced ones in the sound's language.
+
+Languages are judged only by their tags, so the proofs don't say what a viewer really understands. A zh-CN viewer counts as following Cantonese that's tagged zh-yue or zh-HK. Two codes for one language, such as en and eng, or nb and no, count as different languages.
+
 **What plays**
 - Each choice is within the abilities and every budget that the catalog gives the model, with all that it inherits, and triggers none of those faults for that software. Software whose version is unreadable has them all. Its picture and sound fit the line, if a speed was given.
 - An unknown model is offered only what would play on its family, on each family that inherits from that, and on every model of those. It's refused nothing that would play on them all and fits the line.
@@ -147,11 +151,11 @@ The proofs begin at the catalog as it's written, once its JSON has been read int
 
 **The answer**
 - The choices are the best acceptable combinations that play, in the order of "The ranking", with no repeats. There are as many as you asked for, or else all that there are.
-- A guessed script rules nothing out. If subtitles that the viewer asked for would play with a sound that they'd accept, there's a choice, and that sound is offered with them before it's offered without.
+- If subtitles that the viewer asked for would play with a sound that they'd accept, there's a choice, and that sound is offered with them before it's offered without. A guessed script doesn't change that.
 - With no limit, `ruled_out()` has just the acceptable combinations that don't play and rank above the last choice, or all of them if there's no choice. They're in order, and each says how many choices are ahead of it.
 - Each has every reason that's true of it, and no other. For an unknown model, that means true of some set that it may be, and a budget is reported only with its lowest limit.
 - A limit gives just the start of that list, with the same reasons, and the same choices and lacks. `has_more_ruled_out()` is true just when the full list is longer.
-- `lacks()` says exactly what the title lacks, and it's empty just when there's a choice or something ruled out, listed or not.
+- `lacks()` says exactly what the title lacks. If it lacks anything, nothing is offered or ruled out. Otherwise something is, though a limit of zero may hide what's ruled out.
 - `is_model_listed()` and `is_software_known()` are right, and a family is refused just when the catalog doesn't list it.
 
 **Ladders**
@@ -162,14 +166,14 @@ The proofs begin at the catalog as it's written, once its JSON has been read int
 - What's said above of a guessed script, the ruled-out list, its limit, the lacks and the device holds for ladders too. The limit changes no ladder.
 
 **Automatic subtitles**
-- With them on, a sound that the viewer can't follow is offered with subtitles that they can read, if any play with it, before it's offered without. That holds for choices and for ladders.
+- With them on, a sound that the viewer can't follow is offered with subtitles that they can read, if any play with it, before it's offered without. That holds for choices and for ladders. It's a rule for each sound, so the first offer may have no subtitles even though a lower-ranked sound plays with them.
 - With them on, a sound that the viewer follows is neither offered nor listed as ruled out with any but forced subtitles, unless subtitles are required.
 - With them off, or with subtitles required, the viewer's `subtitles` setting applies to every sound.
-- Turning them on never changes which of two combinations ranks higher.
+- Turning them on never changes which of two combinations ranks higher. But it changes which are acceptable, so the first offer may have a different sound or picture.
 
 **Reading**
-- A catalog whose JSON can be read is refused just when it repeats a name, inherits from something that isn't listed earlier, or limits a budget that it doesn't have.
-- Each filter matches some possible track, and each fault is in some version.
+- Once its fields have been read and accepted, a catalog is refused just when it lists a budget, a family or one family's model twice, inherits from something that isn't listed earlier, or limits a budget that it doesn't have.
+- In a catalog that compiles, each filter matches some possible track, and each fault applies to some possible version.
 - A version is readable just when it's numbers below 2^64 with dots between them, and versions compare number by number.
 - Compiling, choosing and building ladders never loop forever.
 - No index or sum of the library's own goes out of range, unless a budget has billions of costs.
