@@ -142,6 +142,11 @@ static_assert(borrows_only_if_named<std::vector<playable_Picture>>);
 static_assert(borrows_only_if_named<std::vector<playable_Sound>>);
 static_assert(borrows_only_if_named<std::vector<playable_Subtitle>>);
 
+// A request's getter returns a new string, and braces don't make that last any longer.
+template <class String>
+constexpr bool borrows_a_field = requires(String (*field)(const char *)) { borrow({field("3.9")}); };
+static_assert(!borrows_a_field<std::string> && !borrows_a_field<const std::string>);
+
 void empty_structs_are_valid() {
   const auto selection = example().choose({borrow("basic"), {}, {}}, {}, {}, 1);
   EXPECT(!selection.is_model_listed() && !selection.is_software_known());
