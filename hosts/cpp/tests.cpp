@@ -129,12 +129,23 @@ static_assert(!borrows_braces<playable_Text> && !borrows_braces<playable_Picture
 
 template <class Owner>
 constexpr bool borrows = requires { borrow(std::declval<Owner>()); };
-static_assert(borrows<const char *> && borrows<char *> && borrows<std::string_view>);
+static_assert(borrows<decltype("3.9")> && borrows<const char *> && borrows<char *> &&
+              borrows<std::string_view>);
+
+template <class Owner>
+constexpr bool borrows_somehow = borrows<Owner> || requires { borrow({std::declval<Owner>()}); } ||
+                                 requires { borrow({{std::declval<Owner>()}}); };
+
+// A server's own kind of string.
+struct Header : std::vector<char> {
+  operator std::string_view() const { return {data(), size()}; }
+};
 
 // A temporary can be const, as `is_set ? const_string : "en"` is.
 template <class Owner>
-constexpr bool borrows_only_if_named =
-    borrows<Owner &> && borrows<const Owner &> && !borrows<Owner> && !borrows<const Owner>;
+constexpr bool borrows_only_if_named = borrows<Owner &> && borrows<const Owner &> &&
+                                       !borrows_somehow<Owner> && !borrows_somehow<const Owner>;
+static_assert(borrows_only_if_named<Header>);
 static_assert(borrows_only_if_named<std::string>);
 static_assert(borrows_only_if_named<std::pmr::string>);
 static_assert(borrows_only_if_named<std::vector<playable_Text>>);
