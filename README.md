@@ -53,7 +53,9 @@ for (const auto &choice : selection.choices()) offer(pictures[choice.picture], s
 - An optional sixth argument is the speed of the viewer's line, in kbit/s. A combination whose picture and sound together need more doesn't play. Subtitles cost nothing, and the catalog's budgets still apply. In C, this call is `playable_choose_on_line`.
 - `lacks()` says if the title itself has no picture, no sound, or not the subtitles or description that the viewer requires.
 - A mistake in the catalog throws `CatalogError`, and a family that it doesn't list throws `UnknownFamily`. A zero measurement, count or speed, a negative limit or speed, or text that isn't UTF-8, throws `Stopped`.
-- `borrow` doesn't compile for a temporary string or list, and a `Catalog`, `Selection` or `LadderSelection` that's been moved from throws `std::logic_error`.
+- `borrow` doesn't compile for a temporary string or list, with or without braces, nor for a named string in braces.
+- **`borrow` can't tell a pointer or a view into a temporary from a good one.** If `field` returns a new string, `borrow(field("x").c_str())` and `borrow(is_set ? field("x") : a_string_view)` both compile. The library then reads freed memory, and may offer a set what freezes it. The same goes for a temporary of your own class that only converts to a pointer or a view. So give the string a name, and keep it until the call returns.
+- A `Catalog`, `Selection` or `LadderSelection` that's been moved from throws `std::logic_error`.
 
 With 900 models and a title of 24 pictures, 60 sounds and 40 subtitles, `dist/scale` compiled the catalog in about 4 ms, and answered a viewer of one language in 0.3 to 3 ms. Time and memory grow with pictures × sounds × acceptable subtitles, and with the model's faults. The worst case is when nothing plays on an unknown model with unknown software, since every combination then lists every fault that it triggers. With 900 differently named faults that every combination triggers, one call took this time, in a process that grew to this size:
 

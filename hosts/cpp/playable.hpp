@@ -2,6 +2,8 @@
 // frees what the library returns, and turns its failures into exceptions.
 #pragma once
 
+#include <concepts>
+#include <initializer_list>
 #include <memory>
 #include <new>
 #include <optional>
@@ -52,11 +54,13 @@ inline playable_SubtitleList borrow(const std::vector<playable_Subtitle> &items)
   return {const_cast<playable_Subtitle *>(items.data()), items.size(), 0};
 }
 
-// A temporary would be freed before the library read it. A list in braces has no type for the
-// template to deduce, so each list is refused by name too.
+// A temporary would be freed before the library read it. What's in braces has no type for the first
+// template to deduce, so text in braces is refused too, and each list by name.
 template <std::ranges::range Owner>
   requires(!std::ranges::borrowed_range<Owner>)
 void borrow(Owner &&) = delete;
+template <std::convertible_to<std::string_view> Text>
+void borrow(std::initializer_list<Text>) = delete;
 void borrow(const std::vector<playable_Text> &&) = delete;
 void borrow(const std::vector<playable_Picture> &&) = delete;
 void borrow(const std::vector<playable_Sound> &&) = delete;
