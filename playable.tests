@@ -164,9 +164,31 @@ test "a since or a min of zero is allowed" {
     == [at(0, 0)]
 }
 
-test "software is known only if its version can be read" {
+test "a version of zero has every fault, as a missing one does" {
+  catalog = compile(example)
+  title = Title { ..film, sounds: [Sound { ..stereo, language: "ko" }] }
+  wishes = Preferences { sound_languages: ["en"], subtitles: :required }
+  device = aurora("A50", each("0", "00", "0.0.0", ""))
+  selection = choose(catalog, device, title, wishes, 1)
+  expect selection.answer.choices == [at(1, 0, 0)] and not selection.is_software_known
+  expect selection.answer.ruled_out == [
+    RuledOut {
+      combination: at(0, 0, 0),
+      choices_ahead: 0,
+      reasons: [:fault("subtitles freeze a 4K picture")],
+    },
+  ]
+
+  found = choose_ladders(catalog, device, title, wishes, 1)
+  expect found.ladders.map(ladder => ladder.rungs) == [[1]] and found.selection == selection
+
+  early = choose(catalog, aurora("A50", each("0.0.1", "3.1")), title, wishes, 1)
+  expect early.answer.choices == [at(0, 0, 0)] and early.is_software_known
+}
+
+test "software is known only if its version can be read, and isn't zero" {
   is_known = each(true, false)
-  software = if is_known { each("3.1", "0") } else { each("3.1-beta", "3.", "v3", "") }
+  software = if is_known { each("3.1", "0.1") } else { each("3.1-beta", "3.", "v3", "", "0") }
   selection = choose(compile(example), aurora("A50", software), film, Preferences {}, 1)
   expect selection.is_software_known == is_known and selection.is_model_listed
 }
