@@ -113,7 +113,8 @@ export fn choose_on_line(
   line_kbps: Speed?,
 ) -> Selection fails UnknownFamily {
   spec written = catalog.written
-  spec release = versions.parse(device.software)
+  spec is_known = versions.is_known(device.software)
+  spec release = if is_known { versions.parse(device.software) } else { none }
 
   claim terminates
   claim fails == (catalog.family(device.family) is none)
@@ -153,7 +154,7 @@ export fn choose_on_line(
     result.answer == choice.choose(
       Setup {
         profile: listed.models.get(device.model) else listed.guaranteed,
-        software: versions.parse(device.software),
+        software: release,
         line_kbps,
       },
       title,
@@ -167,9 +168,7 @@ export fn choose_on_line(
     result.is_model_listed == (position(written.families[at].models, device.model) is not none)
   }
 
-  claim if succeeds {
-    result.is_software_known == versions.is_readable(device.software)
-  }
+  claim if succeeds { result.is_software_known == is_known }
 
   // Whoever requires subtitles or description gets them, in a language that they accept.
   claim if succeeds and wishes.subtitles == :required {
@@ -210,10 +209,9 @@ export fn choose_on_line(
       and catalog.family(device.family) is some(listed)
       and not listed.models.has(device.model) {
     every tracks in result.answer.choices {
-      version = versions.parse(device.software)
       title.has(tracks)
-        and listed.shared.plays(version, title.mix(tracks))
-        and every _, model in listed.models { model.plays(version, title.mix(tracks)) }
+        and listed.shared.plays(release, title.mix(tracks))
+        and every _, model in listed.models { model.plays(release, title.mix(tracks)) }
     }
   }
 
@@ -261,7 +259,8 @@ export fn choose_ladders(
   line_kbps: Speed? = none,
 ) -> LadderSelection fails UnknownFamily {
   spec written = catalog.written
-  spec release = versions.parse(device.software)
+  spec is_known = versions.is_known(device.software)
+  spec release = if is_known { versions.parse(device.software) } else { none }
 
   claim terminates
   claim fails == (position(written.family_entries(), device.family) is none)
@@ -352,7 +351,7 @@ export fn choose_ladders(
   claim if succeeds and position(written.family_entries(), device.family) is some(at) {
     result.selection.is_model_listed
         == (position(written.families[at].models, device.model) is not none)
-      and result.selection.is_software_known == versions.is_readable(device.software)
+      and result.selection.is_software_known == is_known
   }
 
   family = catalog.family(device.family) else fail UnknownFamily { name: device.family }

@@ -51,7 +51,12 @@ pub spec fn is_readable(text: Str) -> Bool {
   every part in text.bytes.parts('.') { is_number(part) }
 }
 
-// Returns none for anything else, such as "3.1-beta", whose place in the order would be a guess.
+// Whether a device that reports this has said which software it runs. Zero is only a placeholder.
+pub spec fn is_known(text: Str) -> Bool {
+  is_readable(text) and any part in text.bytes.parts('.') { value_of_digits(part, 10) > 0 }
+}
+
+// Returns none if it's unreadable, since the place of "3.1-beta" in the order would be a guess.
 pub fn parse(text: Str) -> Version? {
   spec parts = text.bytes.parts('.')
 

@@ -70,7 +70,7 @@ pub data Palette {
 
 // Software versions from the oldest to the newest, each with the ways to spell it.
 const releases: List<List<Text>> = [
-  ["0", "0.0"],
+  ["0", "00", "0.0.0", "0.0"],
   ["1", "1.0.0"],
   ["1.0.1"],
   ["1.9", "01.09.0"],
@@ -328,11 +328,12 @@ pub fn Palette.draw_wishes(self, edit rng: Rng) -> Preferences {
   }
 }
 
-// Returns a position in `releases`, or none if it's unreadable, and what the device reports.
+// Returns a position in `releases`, or none if it's unreadable or zero, and what the device
+// reports.
 pub fn draw_software(edit rng: Rng) -> (Size?, Text) {
   if rng.below(6) == 0 { return (none, pick(edit rng, unreadable)) }
   at = rng.below(releases.size)
-  (at, pick(edit rng, releases[at]))
+  (if at > 0 { at } else { none }, pick(edit rng, releases[at]))
 }
 
 // These return JSON. A member is an empty text if it's left out.
