@@ -15,10 +15,10 @@
 9. I get a ladder whenever I'd get a choice, and my first ladder's top is my first choice.
 10. With automatic subtitles, a sound that I can't follow is offered with subtitles that I can read, if any play with it, before it's offered without them.
 11. With automatic subtitles off, my setting for subtitles applies to every sound, whether or not I follow it.
+12. If my set's version is missing, unreadable or zero, I'm offered nothing that triggers any of its model's faults.
 
 ## Other rules
 - An unknown model may be a listed one under another name. So it has its family's own abilities, the lowest limit that any of the family's models has for each budget, and the faults of them all, switching faults included. Families that inherit from it, and their models, count too.
-- A set whose software version is missing or unreadable has all of its model's faults, whichever versions they're listed for.
 - If nothing that plays has what the viewer requires, nothing is offered, and the answer says why. Neither forced subtitles nor a track in another language meets a requirement.
 - A title with no sound gets no choices.
 - Versions compare number by number, and missing numbers are zero, so 3.9 is before 3.10, and 3 is 3.0. One with anything else in it, such as 3.1-beta, is unreadable.

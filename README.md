@@ -51,6 +51,7 @@ for (const auto &choice : selection.choices()) offer(pictures[choice.picture], s
 - `ruled_out()` has each combination that ranks above the last choice but doesn't play, with all of its reasons. If nothing plays, it has each one that the viewer would have accepted.
 - The fifth argument is the most ruled-out combinations that you want, which may be zero. You get that many from the start of the full list, and `has_more_ruled_out()` says whether any were left out. Without it you get the full list, which can take gigabytes, so a shared server should set one.
 - An optional sixth argument is the speed of the viewer's line, in kbit/s. A combination whose picture and sound together need more doesn't play. Subtitles cost nothing, and the catalog's budgets still apply. In C, this call is `playable_choose_on_line`.
+- A software version is numbers with dots between them. One that's missing or unreadable is unknown, and so is one whose numbers are all zero, such as "0.0.0". The set then has all of its model's faults, and `is_software_known()` is false.
 - `lacks()` says if the title itself has no picture, no sound, or not the subtitles or description that the viewer requires.
 - A mistake in the catalog throws `CatalogError`, and a family that it doesn't list throws `UnknownFamily`. A zero measurement, count or speed, a negative limit or speed, or text that isn't UTF-8, throws `Stopped`.
 - `borrow` doesn't compile for a temporary string or list, with or without braces, nor for a named string in braces.
@@ -147,7 +148,7 @@ A combination is *acceptable* if it has what the viewer requires, and any subtit
 Languages are judged only by their tags, so the proofs don't say what a viewer really understands. A zh-CN viewer counts as following Cantonese that's tagged zh-yue or zh-HK. Two codes for one language, such as en and eng, or nb and no, count as different languages.
 
 **What plays**
-- Each choice is within the abilities and every budget that the catalog gives the model, with all that it inherits, and triggers none of those faults for that software. Software whose version is unreadable has them all. Its picture and sound fit the line, if a speed was given.
+- Each choice is within the abilities and every budget that the catalog gives the model, with all that it inherits, and triggers none of those faults for that software. Software whose version is missing, unreadable or zero has them all. Its picture and sound fit the line, if a speed was given.
 - An unknown model is offered only what would play on its family, on each family that inherits from that, and on every model of those. It's refused nothing that would play on them all and fits the line.
 - If subtitles or description are required, each choice has them in an accepted language, and never just forced subtitles.
 

@@ -23,7 +23,7 @@ pub data Device {
   family: Text,
   // A model that the family doesn't list gets only what the family guarantees.
   model: Text,
-  // Numbers with dots between them. Anything else, or nothing, is taken to have every fault.
+  // Numbers with dots between them. Zero, anything else, or nothing, is taken to have every fault.
   software: Text,
 }
 
@@ -216,7 +216,7 @@ export fn choose_on_line(
   }
 
   family = catalog.family(device.family) else fail UnknownFamily { name: device.family }
-  software = versions.parse(device.software)
+  software = versions.of_device(device.software)
   proof profile_as_written(catalog, family, device, software, title)
   setup = Setup { profile: family.profile(device.model), software, line_kbps }
   Selection {
@@ -355,7 +355,7 @@ export fn choose_ladders(
   }
 
   family = catalog.family(device.family) else fail UnknownFamily { name: device.family }
-  software = versions.parse(device.software)
+  software = versions.of_device(device.software)
   proof profile_as_written(catalog, family, device, software, title)
   setup = Setup { profile: family.profile(device.model), software, line_kbps }
   (found, answer) = ladders.choose(setup, title, wishes, count, max_ruled_out)

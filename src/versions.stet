@@ -73,3 +73,12 @@ pub fn parse(text: Str) -> Version? {
   numbers.truncate(if last is some(at) { at + 1 } else { 0 })
   Version { numbers }
 }
+
+// Reads what a device reports. Zero would pass for older than every fault, so it's unknown too.
+pub fn of_device(text: Str) -> Version? {
+  claim (result is not none) == is_known(text)
+  claim result is none or result == parse(text)
+
+  version = try parse(text)
+  if version == zero { none } else { version }
+}
