@@ -1,6 +1,6 @@
 const sample = `
   {
-    "budgets": [{"name": "decoder"}, {"name": "network"}],
+    "budgets": [{"name": "decoder", "pictures": [{"points": 1}]}, {"name": "network", "counts_kbps": true}],
     "families": [
       {
         "name": "old",
@@ -90,8 +90,7 @@ fn complaint(before: Str, after: Str) -> Text {
 }
 
 test "names have to be unique" {
-  expect complaint(`{"name": "network"}`, `{"name": "decoder"}`)
-    == `budget "decoder" is listed twice`
+  expect complaint(`"name": "network"`, `"name": "decoder"`) == `budget "decoder" is listed twice`
   expect complaint(`"name": "new"`, `"name": "old"`) == `family "old" is listed twice`
   expect complaint(`"C"`, `"B"`) == `model "B" of family "new" is listed twice`
 }
@@ -151,12 +150,21 @@ test "a max of zero is refused, in a fault or a cost" {
     == `"families[0].faults[0].picture.kbps.max": ` + advice
 
   cost = `{"when": {"channels": ` + bounds + `}, "points": 1}`
-  expect complaint(`{"name": "network"}`, `{"name": "network", "sounds": [` + cost + "]}")
+  expect complaint(`"counts_kbps": true`, `"sounds": [` + cost + "]")
     == `"budgets[1].sounds[0].when.channels.max": ` + advice
 }
 
-expect complaint(`{"name": "network"}`, `{"name": "network", "sounds": [{"points": 0}]}`)
-  == "accepted"
+test "a budget that charges nothing is refused, whether or not anything limits it" {
+  (name, others) = each(("network", ""), ("spare", `, "counts_kbps": true}, {"name": "spare"`))
+  costs = each("", `, "counts_kbps": false, "pictures": []`, `, "sounds": [{"points": 0}]`)
+  expect complaint(`, "counts_kbps": true`, others + costs)
+    == "budget \"{name}\" charges nothing; give it counts_kbps or a cost above zero points"
+}
+
+test "a cost of zero is allowed beside anything that charges" {
+  charge = each(`"subtitles": [{"points": 1}]`, `"counts_kbps": true`)
+  expect complaint(`"counts_kbps": true`, `"sounds": [{"points": 0}], ` + charge) == "accepted"
+}
 
 test "a misspelled switch is refused, and so is a fault with an empty list of them" {
   expect complaint(`["ttml"]`, `["ttml"], "switches": ["framerate"]`)
