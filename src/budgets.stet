@@ -32,6 +32,13 @@ pub spec fn Budget.total(self, mix: Mix) -> Int {
   bitrate + picture + sound + subtitle
 }
 
+// Whether some possible combination costs a point. If none does, the budget's limits do nothing.
+pub spec fn Budget.can_charge(self) -> Bool {
+  opaque
+
+  any mix: Mix { @total(mix) >= 1 }
+}
+
 // Returns what the tracks cost together.
 pub fn Budget.cost(self, mix: Mix) -> Int {
   claim result == @total(mix)

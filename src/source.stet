@@ -212,5 +212,6 @@ pub spec fn Source.allows_family(self, at: Int) -> Bool {
 
 pub spec fn Source.is_valid(self) -> Bool {
   @budgets.all_distinct(budget => budget.name)
+    and (every budget in @budgets { budget.can_charge() })
     and every at in 0..@families.size { @allows_family(at) }
 }

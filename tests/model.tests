@@ -3,6 +3,7 @@
 
 import random
 import /playable { Device }
+import /src/catalog { CatalogError }
 import /src/choice { Answer }
 import /src/ladders { Ladder, LeftOff, Obstacle }
 import /src/preferences { Need, Preferences }
@@ -50,6 +51,11 @@ fn passes(facts: Facts, given: Filter?) -> Bool {
 
 fn points(facts: Facts, costs: [Cost]) -> Int {
   costs.sum(cost => if passes(facts, cost.when) { cost.points } else { 0 })
+}
+
+fn is_free(pool: Pool) -> Bool {
+  not pool.counts_kbps
+    and (pool.pictures + pool.sounds + pool.subtitles).all(cost => cost.points == 0)
 }
 
 fn shows(screen: Screen, picture: Picture) -> Bool {
@@ -358,7 +364,13 @@ fn compare(seed: u64, wants_ladders: Bool, edit tally: Map<Text, Int>) {
   palette = drawing.draw_palette(edit rng)
   pools = palette.draw_pools(edit rng)
   nodes = palette.draw_nodes(edit rng, pools)
-  catalog = playable.compile(drawing.catalog_json(pools, nodes))
+  json = drawing.catalog_json(pools, nodes)
+  if pools.first_where(is_free) is some(pool) {
+    expect playable.compile(json) fails CatalogError { message } and message.contains(pool.name)
+    return
+  }
+
+  catalog = playable.compile(json)
   for at, node in nodes {
     var title = palette.draw_title(edit rng)
     if wants_ladders { palette.add_variants(edit rng, edit title.pictures) }
