@@ -16,6 +16,7 @@
 10. With automatic subtitles, a sound that I can't follow is offered with subtitles that I can read, if any play with it, before it's offered without them.
 11. With automatic subtitles off, my setting for subtitles applies to every sound, whether or not I follow it.
 12. If my set's version is missing, unreadable or zero, I'm offered nothing that triggers any of its model's faults.
+13. In a catalog that compiles, every budget charges some possible combination at least one point.
 
 ## Other rules
 - An unknown model may be a listed one under another name. So it has its family's own abilities, the lowest limit that any of the family's models has for each budget, and the faults of them all, switching faults included. Families that inherit from it, and their models, count too.

@@ -112,7 +112,7 @@ It's JSON with `budgets` and `families`, as in [examples/catalog.json](examples/
 
 The **switches** are `size` (width or height), `codec`, `range`, `frame_rate` and `bit_depth`. A jump between two pictures needs each one in which they differ, so a change of bitrate alone needs none. A **switching fault** rules out no combination. It forbids a jump that needs any of its switches, if either picture, with the ladder's sound and subtitles, matches its filters.
 
-A **budget** has a `name`, and lists of costs for `pictures`, `sounds` and `subtitles`. A track pays the `points` of every cost whose `when` filter it matches. With `"counts_kbps": true`, each kbit/s costs a point too.
+A **budget** has a `name`, and lists of costs for `pictures`, `sounds` and `subtitles`. A track pays the `points` of every cost whose `when` filter it matches. With `"counts_kbps": true`, each kbit/s costs a point too. A budget that neither counts kbit/s nor has a cost above zero points is refused, whether or not anything limits it.
 
 A **filter** on a picture may have `codecs`, `ranges`, `width`, `height`, `frame_rate`, `bit_depth` and `kbps`. One on a sound may have `codecs`, `channels` and `kbps`, and one on subtitles `formats`. Numbers are given as `{"min": 3, "max": 6}`, with both ends included and optional. What's left out, or an empty list, matches everything. [src/tracks.stet](src/tracks.stet) names the codecs, ranges and formats.
 
@@ -175,8 +175,8 @@ Languages are judged only by their tags, so the proofs don't say what a viewer r
 - Turning them on never changes which of two combinations ranks higher. But it changes which are acceptable, so the first offer may have a different sound or picture.
 
 **Reading**
-- Once its fields have been read and accepted, a catalog is refused just when it lists a budget, a family or one family's model twice, inherits from something that isn't listed earlier, or limits a budget that it doesn't have.
-- In a catalog that compiles, each filter matches some possible track, and each fault applies to some possible version.
+- Once its fields have been read and accepted, a catalog is refused just when it lists a budget, a family or one family's model twice, inherits from something that isn't listed earlier, limits a budget that it doesn't have, or has a budget that charges no possible combination.
+- In a catalog that compiles, each budget charges some possible combination at least one point, each filter matches some possible track, and each fault applies to some possible version.
 - A version is readable just when it's numbers below 2^64 with dots between them, and versions compare number by number.
 - Compiling, choosing and building ladders never loop forever.
 - No index or sum of the library's own goes out of range, unless a budget has billions of costs.

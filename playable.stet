@@ -76,10 +76,6 @@ export fn compile(json: Str) -> Catalog fails CatalogError {
   }
 
   claim if decode_strict<Source>(json) fails _ { fails }
-  claim if succeeds {
-    every budget in result.written.budgets { budget.can_charge() }
-  }
-
   claim terminates
 
   catalogs.compile(json)

@@ -56,3 +56,26 @@ pub fn Budget.cost(self, mix: Mix) -> Int {
   Int.of(bitrate + picture + sound + subtitle)
     else panic("a budget has fewer than two billion costs")
 }
+
+// Each filter matches some track, so any cost above zero will do.
+pub fn Budget.charges_anything(self) -> Bool {
+  claim result == @can_charge()
+
+  proof charges_for(self, @charged_example())
+  @counts_kbps
+    or @pictures.any(cost => cost.points > 0)
+    or @sounds.any(cost => cost.points > 0)
+    or @subtitles.any(cost => cost.points > 0)
+}
+
+// Each of these tracks matches the first cost of its kind that's above zero, if there is one.
+spec fn Budget.charged_example(self) -> Mix {
+  picture = @pictures.first_where(cost => cost.points > 0)?.when else PictureFilter {}
+  sound = @sounds.first_where(cost => cost.points > 0)?.when else SoundFilter {}
+  subtitle = @subtitles.first_where(cost => cost.points > 0)?.when else SubtitleFilter {}
+  Mix { picture: picture.example(), sound: sound.example(), subtitle: subtitle.example() }
+}
+
+proof fn charges_for(budget: Budget, mix: Mix) {
+  claim if budget.total(mix) >= 1 { budget.can_charge() }
+}

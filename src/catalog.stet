@@ -38,6 +38,13 @@ fn link(written: Source) -> Catalog fails CatalogError {
   claim if succeeds { identical(result.written, written) }
 
   budgets = by_name(written.budgets)
+  if written.budgets.first_where(budget => not budget.charges_anything()) is some(free) {
+    fail mistake(
+      "budget \"{free.name}\"",
+      "charges nothing; give it counts_kbps or a cost above zero points",
+    )
+  }
+
   var families = Map<Text, Family>()
   for at, listed in written.families {
     // The families so far are compiled, so a parent is ready for its heirs.

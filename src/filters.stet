@@ -90,38 +90,38 @@ pub fn SubtitleFilter.matches(self, subtitle: Subtitle) -> Bool {
 }
 
 // A filter that no track could match would lose its fault or its cost, so none can be written.
+// These give a track that it matches.
 
 spec fn Bounds.least(self) -> u32 { max(@min, 1) }
 
-pub proof fn some_picture_matches(filter: PictureFilter) {
-  claim any picture: Picture { not filter.excludes(picture) }
+pub spec fn PictureFilter.example(self) -> Picture {
+  claim not @excludes(result)
 
-  prove not filter.excludes(Picture {
-    codec: filter.codecs.first() else :h264,
-    width: filter.width.least(),
-    height: filter.height.least(),
-    frame_rate: filter.frame_rate.least(),
-    bit_depth: filter.bit_depth.least(),
-    range: filter.ranges.first() else :sdr,
-    kbps: filter.kbps.least(),
-  })
+  Picture {
+    codec: @codecs.first() else :h264,
+    width: @width.least(),
+    height: @height.least(),
+    frame_rate: @frame_rate.least(),
+    bit_depth: @bit_depth.least(),
+    range: @ranges.first() else :sdr,
+    kbps: @kbps.least(),
+  }
 }
 
-pub proof fn some_sound_matches(filter: SoundFilter) {
-  claim any sound: Sound { not filter.excludes(sound) }
+pub spec fn SoundFilter.example(self) -> Sound {
+  claim not @excludes(result)
 
-  prove not filter.excludes(Sound {
-    codec: filter.codecs.first() else :aac,
-    channels: filter.channels.least(),
-    kbps: filter.kbps.least(),
+  Sound {
+    codec: @codecs.first() else :aac,
+    channels: @channels.least(),
+    kbps: @kbps.least(),
     language: "en",
     is_described: false,
-  })
+  }
 }
 
-pub proof fn some_subtitle_matches(filter: SubtitleFilter) {
-  claim any subtitle: Subtitle { not filter.excludes(subtitle) }
+pub spec fn SubtitleFilter.example(self) -> Subtitle {
+  claim not @excludes(result)
 
-  format = filter.formats.first() else :ttml
-  prove not filter.excludes(Subtitle { format, kind: :dialogue, language: "en" })
+  Subtitle { format: @formats.first() else :ttml, kind: :dialogue, language: "en" }
 }
