@@ -1,0 +1,82 @@
+// Whole answers for the ways that a language may be written, for a Korean film on an aurora A90.
+
+import /playable { Device }
+import /src/choice { Answer }
+import /src/preferences { Preferences }
+import /src/samples { english, hd, stereo }
+import /src/tracks { Sound, Subtitle, Title }
+
+const example: Str = embed "../examples/catalog.json"
+const device = Device { family: "aurora", model: "A90", software: "4" }
+const lacks_subtitles = Answer { choices: [], ruled_out: [], lacks: [:required_subtitles] }
+
+fn film(subtitles: [Str], sounds: [Str] = ["ko"]) -> Title {
+  Title {
+    pictures: [hd],
+    sounds: sounds.map(language => Sound { ..stereo, language }),
+    subtitles: subtitles.map(language => Subtitle { ..english, language }),
+  }
+}
+
+fn reader_of(languages: [Text]) -> Preferences {
+  Preferences { sound_languages: languages, subtitles: :required }
+}
+
+// With one picture, the ladders' tops have to be the choices.
+fn ask(title: Title, wishes: Preferences) -> Answer {
+  catalog = playable.compile(example)
+  selection = playable.choose(catalog, device, title, wishes, 9)
+  expect playable.choose_ladders(catalog, device, title, wishes, 9).selection == selection
+  selection.answer
+}
+
+// Returns the tags of each choice's subtitles.
+fn shown(title: Title, wishes: Preferences) -> List<Text> {
+  ask(title, wishes).choices.map(tracks => {
+    tracks.subtitle.map(at => title.subtitles[at].language) else "none"
+  })
+}
+
+test "another code for the viewer's language meets their requirement" {
+  (a, b) = each(
+    ("en", "eng"),
+    ("de", "ger"),
+    ("de", "DEU"),
+    ("cy", "wel"),
+    ("he", "iw"),
+    ("heb", "iw"),
+    ("nb-NO", "no"),
+    ("nob", "nor"),
+  )
+  (wish, tag) = each((a, b), (b, a))
+  expect shown(film([tag]), reader_of([wish])) == [tag]
+}
+
+test "a code for another language doesn't" {
+  (a, b) = each(("en", "enm"), ("en", "und"), ("es", "est"), ("nb", "nn"), ("no", "nno"))
+  (wish, tag) = each((a, b), (b, a))
+  expect ask(film([tag]), reader_of([wish])) == lacks_subtitles
+}
+
+test "scripts, groups and dialects apply to any code" {
+  expect shown(film(["chi-CN", "zho-TW"]), reader_of(["zh-TW"])) == ["zho-TW", "chi-CN"]
+  expect shown(film(["zho-cmn", "chi_yue"]), reader_of(["yue"])) == ["chi_yue"]
+
+  british = Preferences { sound_languages: ["en-GB"] }
+  expect ask(film([], ["eng-US", "eng-GB"]), british).choices.map(tracks => tracks.sound) == [1, 0]
+}
+
+test "description under another code meets a requirement" {
+  var title = film([], ["fre"])
+  title.sounds[0].is_described = true
+  expect ask(title, Preferences { sound_languages: ["fr"], description: :required }).choices.size
+    == 1
+}
+
+test "automatic and forced subtitles know a sound by any code" {
+  wishes = Preferences { sound_languages: ["en"], auto_subtitles: true }
+  var title = film(["en", "en"], ["eng"])
+  title.subtitles[1].kind = :forced
+  expect ask(title, wishes).choices.map(tracks => tracks.subtitle) == [1, none]
+  expect shown(film(["eng"], ["kor"]), wishes) == ["eng", "none"]
+}
