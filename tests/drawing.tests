@@ -7,6 +7,7 @@ import /src/tracks {
   DynamicRange, Picture, PictureCodec, Sound, SoundCodec, Subtitle, SubtitleFormat, SubtitleKind,
   Title,
 }
+import ./codes
 
 // Each field is named as it is in a filter's JSON.
 pub data Filter { one_of: List<OneOf>, between: List<Between> }
@@ -93,6 +94,7 @@ const switches: List<Text> = ["size", "codec", "range", "frame_rate", "bit_depth
 
 const tag_groups: List<List<Text>> = [
   ["en", "en-GB", "en-US", "cy"],
+  ["nb", "nb-NO", "nn", "he", "he-IL", "id"],
   ["pt", "pt-PT", "pt-BR", "br"],
   ["EN_gb", "en-GB", "en", "enm", "en-Latn-GB", ""],
   ["zh", "zh-Hans", "zh_hant", "zh-Hant-TW", "zh-TW", "en"],
@@ -326,6 +328,35 @@ pub fn Palette.draw_wishes(self, edit rng: Rng) -> Preferences {
     priority: pick(edit rng, Priority.all),
     auto_subtitles: rng.below(2) == 0,
   }
+}
+
+// Gives the tag any of its language's codes, in either case.
+fn recoded(edit rng: Rng, tag: Str) -> Text {
+  end = tag.find_in(ascii_set("-_")) else tag.size
+  usual = tag[..end].lower_ascii()
+  names = codes.by_language.first_where(each => each[0] == usual) else return tag
+  code = pick(edit rng, names)
+  pick(edit rng, [code, code.upper_ascii()]) + tag[end..]
+}
+
+// These return what a server might send for a drawn title or viewer, which means the same.
+
+pub fn sent_title(edit rng: Rng, take title: Title) -> Title {
+  for edit sound in title.sounds { sound.language = recoded(edit rng, sound.language) }
+  for edit shown in title.subtitles { shown.language = recoded(edit rng, shown.language) }
+  title
+}
+
+pub fn sent_wishes(edit rng: Rng, wishes: Preferences) -> Preferences {
+  Preferences {
+    ..wishes,
+    sound_languages: sent_languages(edit rng, wishes.sound_languages),
+    subtitle_languages: sent_languages(edit rng, wishes.subtitle_languages),
+  }
+}
+
+fn sent_languages(edit rng: Rng, tags: [Text]) -> List<Text> {
+  tags.map(tag => recoded(edit rng, tag))
 }
 
 // Returns a position in `releases`, or none if it's unreadable or zero, and what the device

@@ -431,11 +431,13 @@ fn compare(seed: u64, wants_ladders: Bool, edit tally: Map<Text, Int>) {
 
     if not choices.is_empty() { passed_over.truncate(better) }
 
+    // The model has seen each language written one way, and the library is sent it in any.
+    (sent, asked) = (drawing.sent_title(edit rng, title), drawing.sent_wishes(edit rng, wishes))
     device = Device { family: nodes[node.family].name, model: node.name, software }
-    var selection = playable.choose_on_line(catalog, device, title, wishes, count, none, speed)
-    expect speed is not none or playable.choose(catalog, device, title, wishes, count) == selection
+    var selection = playable.choose_on_line(catalog, device, sent, asked, count, none, speed)
+    expect speed is not none or playable.choose(catalog, device, sent, asked, count) == selection
     if wants_ladders {
-      laddered = playable.choose_ladders(catalog, device, title, wishes, count, none, speed)
+      laddered = playable.choose_ladders(catalog, device, sent, asked, count, none, speed)
       expect laddered.ladders == ladders
       expect choices.first() == selection.answer.choices.first()
       selection = laddered.selection
@@ -454,11 +456,11 @@ fn compare(seed: u64, wants_ladders: Bool, edit tally: Map<Text, Int>) {
 
     limit = rng.below(passed_over.size + 2)
     short = if wants_ladders {
-      laddered = playable.choose_ladders(catalog, device, title, wishes, count, limit, speed)
+      laddered = playable.choose_ladders(catalog, device, sent, asked, count, limit, speed)
       expect laddered.ladders == ladders
       laddered.selection
     } else {
-      playable.choose_on_line(catalog, device, title, wishes, count, limit, speed)
+      playable.choose_on_line(catalog, device, sent, asked, count, limit, speed)
     }
 
     expect short.answer == Answer {

@@ -5,6 +5,7 @@ import /src/choice { Answer }
 import /src/preferences { Preferences }
 import /src/samples { english, hd, stereo }
 import /src/tracks { Sound, Subtitle, Title }
+import ./codes
 
 const example: Str = embed "../examples/catalog.json"
 const device = Device { family: "aurora", model: "A90", software: "4" }
@@ -56,6 +57,13 @@ test "a code for another language doesn't" {
   (a, b) = each(("en", "enm"), ("en", "und"), ("es", "est"), ("nb", "nn"), ("no", "nno"))
   (wish, tag) = each((a, b), (b, a))
   expect ask(film([tag]), reader_of([wish])) == lacks_subtitles
+}
+
+test "each code finds the subtitles under every code of its language, and no others" {
+  title = film(codes.by_language.flat_map(names => names.map(code => code[..])))
+  for names in codes.by_language {
+    for code in names { expect shown(title, reader_of([code])) == names }
+  }
 }
 
 test "scripts, groups and dialects apply to any code" {
