@@ -17,6 +17,7 @@
 11. With automatic subtitles off, my setting for subtitles applies to every sound, whether or not I follow it.
 12. If my set's version is missing, unreadable or zero, I'm offered nothing that triggers any of its model's faults.
 13. In a catalog that compiles, every budget charges some possible combination at least one point.
+14. I get the same answer whichever of a language's codes is used, in my wishes or on any track. README.md lists the codes.
 
 ## Other rules
 - An unknown model may be a listed one under another name. So it has its family's own abilities, the lowest limit that any of the family's models has for each budget, and the faults of them all, switching faults included. Families that inherit from it, and their models, count too.
@@ -26,7 +27,8 @@
 - A catalog is refused if a fault's `fixed_in` isn't later than its `since`, or a filter's `min` is above its `max`.
 - A model can't shed an ability or a fault that it inherits. To take an ability or a switch away, list a fault with no versions.
 - If a combination triggers two different faults that have one name, that name is given once in its reasons.
-- Two tags are the same language unless they name different languages, as zh-cmn and zh-yue do, or different scripts, as zh-Hant and zh-cmn-Hans do. As in BCP 47, zh-yue is yue. A group such as zh takes in any tag that begins with it, but not a bare yue. Case doesn't matter, and `_` does for `-`. Codes aren't translated, so "eng" and "und" aren't "en".
+- Two tags are the same language unless they name different languages, as zh-cmn and zh-yue do, or different scripts, as zh-Hant and zh-cmn-Hans do. As in BCP 47, zh-yue is yue. A group such as zh takes in any tag that begins with it, but not a bare yue. Case doesn't matter, and `_` does for `-`.
+- A code that ISO 639-2 has withdrawn, such as "scc" for Serbian or "mol" for Moldavian, isn't translated.
 - A track is in a wish's dialect if it has each part that the wish names. So pt-PT is in the dialect of pt and of pt-PT, but pt and pt-BR aren't in that of pt-PT. A dialect matches in full or not at all.
 - A language ranks at its first mention, so with pt-BR, en, pt-PT, a pt-PT sound comes before English.
 - A viewer with no subtitle languages reads their sound languages, and one with no languages at all accepts any. If they ask for subtitles, a dub with subtitles in its own language comes before a dub with only others.

@@ -120,6 +120,17 @@ A `fixed_in` of zero, however it's spelled, or a `max` of 0 could never match, s
 
 A model that isn't listed gets its family's abilities, with the lowest limits and all the faults of that family's models, and of the families that inherit from it.
 
+## Languages
+Each track's language, and each of the viewer's *wishes* in `sound_languages` and `subtitle_languages`, is a BCP 47 tag in upper or lower case. Its first subtag may be another code for the language:
+
+| The first subtag | Counts as |
+|-|-|
+| The ISO 639-2 code of a language that has a two-letter code, such as `eng`. Where there are two, such as `ger` and `deu`, both do. | The two-letter code |
+| `iw`, `in`, `ji` | `he`, `id`, `yi` |
+| `no`, `nor` | `nb` |
+
+The rules for groups, scripts and dialects then apply, so `chi-TW` is just like `zh-TW`. **Nothing else is translated.** So `cmn` isn't `zh`, `fil` isn't `tl`, `nn` isn't `nb`, and `und` and `mul` are languages of their own. [src/codes.stet](src/codes.stet) has the whole table.
+
 ## The ranking
 Subtitles and description are each `off`, `preferred` or `required`. Combinations without what's required are never considered. The rest are ordered by these, where each outweighs all that follow:
 1. The sound's language, in the viewer's order, and then the language of the title's first sound.
@@ -145,7 +156,7 @@ The proofs begin at the catalog as it's written, once its JSON has been read int
 
 A combination is *acceptable* if it has what the viewer requires, and any subtitles in it are ones that they asked for, or forced ones in the sound's language.
 
-Languages are judged only by their tags, so the proofs don't say what a viewer really understands. A zh-CN viewer counts as following Cantonese that's tagged zh-yue or zh-HK. Two codes for one language, such as en and eng, or nb and no, count as different languages.
+Languages are judged only by their tags, so the proofs don't say what a viewer really understands. A zh-CN viewer counts as following Cantonese that's tagged zh-yue or zh-HK. Two codes for one language count as different languages unless [Languages](#languages) joins them.
 
 **What plays**
 - Each choice is within the abilities and every budget that the catalog gives the model, with all that it inherits, and triggers none of those faults for that software. Software whose version is missing, unreadable or zero has them all. Its picture and sound fit the line, if a speed was given.
@@ -174,6 +185,10 @@ Languages are judged only by their tags, so the proofs don't say what a viewer r
 - With them off, or with subtitles required, the viewer's `subtitles` setting applies to every sound.
 - Turning them on never changes which of two combinations ranks higher. But it changes which are acceptable, so the first offer may have a different sound or picture.
 
+**Languages**
+- All that's said above goes by each tag's *standard form*, which is in lower case, with its first subtag translated by the library's table. Nothing else about a track or a preference is changed.
+- Tags with the same standard form give the same choices, ladders and reasons, whether they're in the wishes or on any track. That the table gives all of a language's codes one form is only tested.
+
 **Reading**
 - Once its fields have been read and accepted, a catalog is refused just when it lists a budget, a family or one family's model twice, inherits from something that isn't listed earlier, limits a budget that it doesn't have, or has a budget that charges no possible combination.
 - In a catalog that compiles, each budget charges some possible combination at least one point, each filter matches some possible track, and each fault applies to some possible version.
@@ -187,10 +202,11 @@ The claims say what these words mean in spec functions that are written apart fr
 - Reading the JSON into entries: its field names, the defaults for what's left out, and refusing what's misspelled, repeated or out of range, or a fault's empty list of switches.
 - The wording of reasons and of a catalog's mistakes, and that a list of reasons or of lacks is in order and has no repeats.
 - That the rule for comparing languages agrees with BCP 47, by [tests/tags.tests](tests/tags.tests). The claims and the code share its list of language groups.
+- That the table of codes is the one that "Languages" describes. [tests/spellings.tests](tests/spellings.tests) checks every code of two or three letters against a second list. Both lists were made from the iso-codes project's data.
 - How long a call takes. A catalog of 900 models and a title of 57,600 combinations are run from C++.
 - That reasons which aren't listed take no memory. The worst case is run with a limit of 10 in a heap of 32 MB, for choices and for ladders.
 - The C++ layer, by [tests.cpp](hosts/cpp/tests.cpp), threads included.
 
-Besides the examples, [tests/model.tests](tests/model.tests) compares whole answers, ladders included, with a plain model's, on small random catalogs that use every field of the JSON, and on random titles, viewers and lines.
+Besides the examples, [tests/model.tests](tests/model.tests) compares whole answers, ladders included, with a plain model's, on small random catalogs that use every field of the JSON, and on random titles, viewers and lines. The library is sent each language under any of its codes.
 
 Arguments from C++ are checked on every call. Nothing can check that the catalog is true to the televisions.

@@ -116,6 +116,10 @@ export fn choose_on_line(
   spec is_known = versions.is_known(device.software)
   spec release = if is_known { versions.parse(device.software) } else { none }
 
+  // The caller's tracks and wishes, with nothing changed but how their languages are written.
+  spec tagged = title.standardized()
+  spec wanted = wishes.standardized()
+
   claim terminates
   claim fails == (catalog.family(device.family) is none)
   claim fails == (position(written.family_entries(), device.family) is none)
@@ -124,9 +128,9 @@ export fn choose_on_line(
   // no fault, on every set that the device may be. And the line carries it.
   claim if succeeds {
     every tracks in result.answer.choices {
-      title.has(tracks)
-        and written.plays(device.family, device.model, release, title.mix(tracks))
-        and not is_too_slow(line_kbps, title.mix(tracks))
+      tagged.has(tracks)
+        and written.plays(device.family, device.model, release, tagged.mix(tracks))
+        and not is_too_slow(line_kbps, tagged.mix(tracks))
     }
   }
 
@@ -134,18 +138,18 @@ export fn choose_on_line(
   // choices.
   claim if succeeds {
     every tracks: Combination {
-      if is_acceptable(title, wishes, tracks)
-          and written.plays(device.family, device.model, release, title.mix(tracks))
-          and not is_too_slow(line_kbps, title.mix(tracks))
+      if is_acceptable(tagged, wanted, tracks)
+          and written.plays(device.family, device.model, release, tagged.mix(tracks))
+          and not is_too_slow(line_kbps, tagged.mix(tracks))
           and not result.answer.choices.has(tracks) {
         result.answer.choices.size == count
-          and every chosen in result.answer.choices { outranks(title, wishes, chosen, tracks) }
+          and every chosen in result.answer.choices { outranks(tagged, wanted, chosen, tracks) }
       }
     }
   }
 
   claim if succeeds {
-    result.has_true_reasons(written, device, release, title, line_kbps)
+    result.has_true_reasons(written, device, release, tagged, line_kbps)
   }
 
   // The answer is the one for this model, software and line, so all of `choice.choose`'s claims
@@ -157,8 +161,8 @@ export fn choose_on_line(
         software: release,
         line_kbps,
       },
-      title,
-      wishes,
+      tagged,
+      wanted,
       count,
       max_ruled_out,
     )
@@ -171,32 +175,32 @@ export fn choose_on_line(
   claim if succeeds { result.is_software_known == is_known }
 
   // Whoever requires subtitles or description gets them, in a language that they accept.
-  claim if succeeds and wishes.subtitles == :required {
+  claim if succeeds and wanted.subtitles == :required {
     every tracks in result.answer.choices {
       tracks.subtitle is some(at)
-        and title.subtitles.get(at) is some(shown)
+        and tagged.subtitles.get(at) is some(shown)
         and shown.kind != :forced
-        and not languages.is_foreign(wishes.languages_read(), shown.language)
+        and not languages.is_foreign(wanted.languages_read(), shown.language)
     }
   }
 
-  claim if succeeds and wishes.description == :required {
+  claim if succeeds and wanted.description == :required {
     every tracks in result.answer.choices {
-      title.sounds.get(tracks.sound) is some(sound)
+      tagged.sounds.get(tracks.sound) is some(sound)
         and sound.is_described
-        and not languages.is_foreign(wishes.sound_languages, sound.language)
+        and not languages.is_foreign(wanted.sound_languages, sound.language)
     }
   }
 
   // With automatic subtitles, a sound that the viewer can't follow is offered with all those that
   // play and that they can read, before it's offered without.
-  claim if succeeds and wishes.auto_subtitles {
+  claim if succeeds and wanted.auto_subtitles {
     every tracks: Combination {
-      if is_translated(title, wishes, tracks)
-          and written.plays(device.family, device.model, release, title.mix(tracks))
-          and not is_too_slow(line_kbps, title.mix(tracks)) {
+      if is_translated(tagged, wanted, tracks)
+          and written.plays(device.family, device.model, release, tagged.mix(tracks))
+          and not is_too_slow(line_kbps, tagged.mix(tracks)) {
         every at, chosen in result.answer.choices {
-          if chosen.sound == tracks.sound and not is_subtitled(title, wishes, chosen) {
+          if chosen.sound == tracks.sound and not is_subtitled(tagged, wanted, chosen) {
             result.answer.choices[..at].has(tracks)
           }
         }
@@ -209,18 +213,18 @@ export fn choose_on_line(
       and catalog.family(device.family) is some(listed)
       and not listed.models.has(device.model) {
     every tracks in result.answer.choices {
-      title.has(tracks)
-        and listed.shared.plays(release, title.mix(tracks))
-        and every _, model in listed.models { model.plays(release, title.mix(tracks)) }
+      tagged.has(tracks)
+        and listed.shared.plays(release, tagged.mix(tracks))
+        and every _, model in listed.models { model.plays(release, tagged.mix(tracks)) }
     }
   }
 
   family = catalog.family(device.family) else fail UnknownFamily { name: device.family }
   software = versions.of_device(device.software)
-  proof profile_as_written(catalog, family, device, software, title)
+  proof profile_as_written(catalog, family, device, software, tagged)
   setup = Setup { profile: family.profile(device.model), software, line_kbps }
   Selection {
-    answer: choice.choose(setup, title, wishes, count, max_ruled_out),
+    answer: choice.choose(setup, title.standardized(), wishes.standardized(), count, max_ruled_out),
     is_model_listed: family.models.has(device.model),
     is_software_known: software is not none,
   }
@@ -261,6 +265,8 @@ export fn choose_ladders(
   spec written = catalog.written
   spec is_known = versions.is_known(device.software)
   spec release = if is_known { versions.parse(device.software) } else { none }
+  spec tagged = title.standardized()
+  spec wanted = wishes.standardized()
 
   claim terminates
   claim fails == (position(written.family_entries(), device.family) is none)
@@ -270,9 +276,9 @@ export fn choose_ladders(
   claim if succeeds {
     every ladder in result.ladders {
       ladder.rungs.size > 0 and every rung in ladder.rungs {
-        title.has(ladder.tracks(rung))
-          and written.plays(device.family, device.model, release, title.mix(ladder.tracks(rung)))
-          and not is_too_slow(line_kbps, title.mix(ladder.tracks(rung)))
+        tagged.has(ladder.tracks(rung))
+          and written.plays(device.family, device.model, release, tagged.mix(ladder.tracks(rung)))
+          and not is_too_slow(line_kbps, tagged.mix(ladder.tracks(rung)))
       }
     }
   }
@@ -282,8 +288,8 @@ export fn choose_ladders(
       every rung in ladder.rungs {
         every other in ladder.rungs {
           every switch: Switch {
-            mix = title.mix(ladder.tracks(rung))
-            if switch.separates(mix.picture, title.pictures[other]) {
+            mix = tagged.mix(ladder.tracks(rung))
+            if switch.separates(mix.picture, tagged.pictures[other]) {
               written.has_switch(device.family, device.model, switch)
                 and not written.forbids(device.family, device.model, release, mix, switch)
             }
@@ -295,32 +301,32 @@ export fn choose_ladders(
 
   // Whoever requires subtitles or description gets them on every ladder, in a language that they
   // accept.
-  claim if succeeds and wishes.subtitles == :required {
+  claim if succeeds and wanted.subtitles == :required {
     every ladder in result.ladders {
       ladder.subtitle is some(at)
-        and title.subtitles.get(at) is some(shown)
+        and tagged.subtitles.get(at) is some(shown)
         and shown.kind != :forced
-        and not languages.is_foreign(wishes.languages_read(), shown.language)
+        and not languages.is_foreign(wanted.languages_read(), shown.language)
     }
   }
 
-  claim if succeeds and wishes.description == :required {
+  claim if succeeds and wanted.description == :required {
     every ladder in result.ladders {
-      title.sounds.get(ladder.sound) is some(sound)
+      tagged.sounds.get(ladder.sound) is some(sound)
         and sound.is_described
-        and not languages.is_foreign(wishes.sound_languages, sound.language)
+        and not languages.is_foreign(wanted.sound_languages, sound.language)
     }
   }
 
   // With automatic subtitles, a sound that the viewer can't follow has ladders with all those that
   // play and that they can read, before it has one without.
-  claim if succeeds and wishes.auto_subtitles {
+  claim if succeeds and wanted.auto_subtitles {
     every tracks: Combination {
-      if is_translated(title, wishes, tracks)
-          and written.plays(device.family, device.model, release, title.mix(tracks))
-          and not is_too_slow(line_kbps, title.mix(tracks)) {
+      if is_translated(tagged, wanted, tracks)
+          and written.plays(device.family, device.model, release, tagged.mix(tracks))
+          and not is_too_slow(line_kbps, tagged.mix(tracks)) {
         every at, top in result.selection.answer.choices {
-          if top.sound == tracks.sound and not is_subtitled(title, wishes, top) {
+          if top.sound == tracks.sound and not is_subtitled(tagged, wanted, top) {
             any earlier in 0..at { result.ladders[earlier].has_rung(tracks) }
           }
         }
@@ -337,15 +343,15 @@ export fn choose_ladders(
         software: release,
         line_kbps,
       },
-      title,
-      wishes,
+      tagged,
+      wanted,
       count,
       max_ruled_out,
     )
   }
 
   claim if succeeds {
-    result.selection.has_true_reasons(written, device, release, title, line_kbps)
+    result.selection.has_true_reasons(written, device, release, tagged, line_kbps)
   }
 
   claim if succeeds and position(written.family_entries(), device.family) is some(at) {
@@ -356,9 +362,10 @@ export fn choose_ladders(
 
   family = catalog.family(device.family) else fail UnknownFamily { name: device.family }
   software = versions.of_device(device.software)
-  proof profile_as_written(catalog, family, device, software, title)
+  proof profile_as_written(catalog, family, device, software, tagged)
   setup = Setup { profile: family.profile(device.model), software, line_kbps }
-  (found, answer) = ladders.choose(setup, title, wishes, count, max_ruled_out)
+  (found, answer) =
+    ladders.choose(setup, title.standardized(), wishes.standardized(), count, max_ruled_out)
   LadderSelection {
     ladders: found,
     selection: Selection {
@@ -408,6 +415,35 @@ pub proof fn a_limit_changes_no_ladder(
         and start.lacks == whole.lacks
         and start.ruled_out == whole.ruled_out[..min(limit, whole.ruled_out.size)]
         and start.has_more_ruled_out == (whole.ruled_out.size > limit)
+    }
+  }
+}
+
+// Nothing reads a tag or a wish as it was written, so no answer depends on which code it used.
+pub proof fn spelling_changes_no_answer(
+  catalog: Catalog,
+  device: Device,
+  titles: (Title, Title),
+  wishes: (Preferences, Preferences),
+  count: Count,
+  limit: Limit?,
+  line_kbps: Speed?,
+) {
+  require titles.0.standardized() == titles.1.standardized()
+  require wishes.0.standardized() == wishes.1.standardized()
+  claim if choose_on_line(
+    catalog, device, titles.0, wishes.0, count, limit, line_kbps,
+  ) returns one {
+    if choose_on_line(catalog, device, titles.1, wishes.1, count, limit, line_kbps) returns other {
+      one == other
+    }
+  }
+
+  claim if choose_ladders(
+    catalog, device, titles.0, wishes.0, count, limit, line_kbps,
+  ) returns one {
+    if choose_ladders(catalog, device, titles.1, wishes.1, count, limit, line_kbps) returns other {
+      one == other
     }
   }
 }

@@ -1,5 +1,8 @@
 // Compares BCP 47 language tags, such as "en", "pt-BR" and "zh-Hant-TW". Case doesn't matter, and
 // an underscore does for a hyphen, since some televisions report their locale that way.
+// Each tag has to be in its `standard` form first, or "eng" and "en" would be different languages.
+
+import ./codes
 
 const separators = ascii_set("-_")
 
@@ -127,6 +130,36 @@ pub spec fn script_place(wish: Str, tag: Str) -> Int {
   } else {
     2
   }
+}
+
+// The tag in lower case, beginning with the code that its first subtag counts as.
+pub spec fn standard_form(tag: [u8]) -> [u8] {
+  opaque
+
+  first = first_subtag(tag.lower_ascii())
+  for_first = codes.usual.get(first) else return tag.lower_ascii()
+  for_first.bytes + tag.lower_ascii()[first.size..]
+}
+
+// Whether the tags are the standard forms of the wishes, in their order.
+pub spec fn are_standard_for(tags: [Text], wishes: [Text]) -> Bool {
+  tags.size == wishes.size and every at, tag in tags { tag.bytes == standard_form(wishes[at]) }
+}
+
+// Turns "GER-AT" into "de-at", so that all of a language's codes give the same tag.
+pub fn standard(tag: Str) -> Text {
+  claim result.bytes == standard_form(tag)
+
+  lower = tag.lower_ascii()
+  code = split_first(lower).0
+  usual = codes.usual.get(code) else return lower
+  usual + lower[code.size..]
+}
+
+pub fn standard_wishes(wishes: [Text]) -> List<Text> {
+  claim are_standard_for(result, wishes)
+
+  wishes.map(wish => standard(wish))
 }
 
 // Returns the first subtag, and the rest of the tag.

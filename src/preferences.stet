@@ -82,6 +82,23 @@ pub proof fn one_setting_covers_every_sound(wishes: Preferences, shown: Subtitle
     == (wishes.subtitles != :off and wishes.is_subtitled_by(shown))
 }
 
+// Returns the same preferences, with their languages ready to be compared.
+pub fn Preferences.standardized(self) -> Preferences {
+  claim languages.are_standard_for(result.sound_languages, @sound_languages)
+  claim languages.are_standard_for(result.subtitle_languages, @subtitle_languages)
+  claim self == Preferences {
+    ..result,
+    sound_languages: @sound_languages,
+    subtitle_languages: @subtitle_languages,
+  }
+
+  Preferences {
+    ..self,
+    sound_languages: languages.standard_wishes(@sound_languages),
+    subtitle_languages: languages.standard_wishes(@subtitle_languages),
+  }
+}
+
 pub fn Preferences.reading_languages(self) -> [Text] {
   claim result == @languages_read()
 

@@ -1,6 +1,7 @@
 // What a title offers. These describe the tracks, and the media stays with the server.
 
 import json { Json }
+import ./languages
 
 pub type PictureCodec = mpeg2 | h264 | hevc | vvc | vp8 | vp9 | av1
 
@@ -75,6 +76,29 @@ pub data Combination { picture: Size, sound: Size, subtitle: Size? }
 
 // The tracks of a combination.
 pub data Mix { picture: Picture, sound: read Sound, subtitle: read Subtitle? }
+
+// Returns the same tracks in the same places, with their tags ready to be compared.
+pub fn Title.standardized(self) -> Title {
+  claim result.pictures == @pictures
+  claim result.sounds.size == @sounds.size and every at, sound in result.sounds {
+    sound.language.bytes == languages.standard_form(@sounds[at].language)
+      and @sounds[at] == Sound { ..sound, language: @sounds[at].language }
+  }
+
+  claim result.subtitles.size == @subtitles.size and every at, shown in result.subtitles {
+    shown.language.bytes == languages.standard_form(@subtitles[at].language)
+      and @subtitles[at] == Subtitle { ..shown, language: @subtitles[at].language }
+  }
+
+  Title {
+    pictures: @pictures,
+    sounds: @sounds.map(sound => Sound { ..sound, language: languages.standard(sound.language) }),
+    subtitles: @subtitles.map(shown => Subtitle {
+      ..shown,
+      language: languages.standard(shown.language),
+    }),
+  }
+}
 
 pub fn Title.has(self, combination: Combination) -> Bool {
   combination.picture < @pictures.size

@@ -2,6 +2,7 @@
 
 import /playable { Device }
 import /src/choice { Answer }
+import /src/languages
 import /src/preferences { Preferences }
 import /src/samples { english, hd, stereo }
 import /src/tracks { Sound, Subtitle, Title }
@@ -19,8 +20,8 @@ fn film(subtitles: [Str], sounds: [Str] = ["ko"]) -> Title {
   }
 }
 
-fn reader_of(languages: [Text]) -> Preferences {
-  Preferences { sound_languages: languages, subtitles: :required }
+fn reader_of(wishes: [Text]) -> Preferences {
+  Preferences { sound_languages: wishes, subtitles: :required }
 }
 
 // With one picture, the ladders' tops have to be the choices.
@@ -87,4 +88,18 @@ test "automatic and forced subtitles know a sound by any code" {
   title.subtitles[1].kind = :forced
   expect ask(title, wishes).choices.map(tracks => tracks.subtitle) == [1, none]
   expect shown(film(["eng"], ["kor"]), wishes) == ["eng", "none"]
+}
+
+test "no other code of two or three letters is translated" {
+  var usual = Map<Text, Text>()
+  for names in codes.by_language {
+    for code in names { usual[code] = names[0] }
+  }
+
+  letters: List<Text> = "abcdefghijklmnopqrstuvwxyz".char_list().map(letter => "{letter}")
+  for pair in letters.flat_map(first => letters.map(second => first + second)) {
+    for code in [pair] + letters.map(third => pair + third) {
+      expect languages.standard(code) == (usual.get(code) else code)
+    }
+  }
 }
