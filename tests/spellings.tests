@@ -103,3 +103,33 @@ test "no other code of two or three letters is translated" {
     }
   }
 }
+
+test "a wish may be copied from a locale or a request" {
+  wish = each(" en", "en.UTF-8", "en ;q=0.9", "en;q=0.9", " eng_GB .UTF-8;q=1")
+  wishes = each(reader_of([wish]), Preferences { ..reader_of(["fr"]), subtitle_languages: [wish] })
+  expect shown(film(["fr", "en"]), wishes) == ["en"]
+}
+
+test "a locale keeps its region" {
+  expect shown(film(["zh-Hans", "zh-Hant"]), reader_of(["zh_TW.UTF-8"])) == ["zh-Hant", "zh-Hans"]
+}
+
+test "a wish that names no language is as if it weren't listed" {
+  title = film(["fr", "en"])
+  blank = each("", "*", " ", " * ;q=0.5", ".UTF-8")
+  expect shown(title, reader_of([blank])) == ["fr", "en"]
+  expect shown(title, Preferences { ..reader_of(["fr"]), subtitle_languages: [blank] }) == ["fr"]
+  expect ask(title, reader_of([blank, "de"])) == lacks_subtitles
+}
+
+test "weights don't reorder wishes, and each wish names one language" {
+  title = film(["fr", "en"])
+  expect shown(title, reader_of(["en;q=0.1", "fr;q=0.9"])) == ["en", "fr"]
+  expect shown(title, reader_of(["en;q=0,fr"])) == ["en"]
+  expect ask(title, reader_of(["en,fr"])) == lacks_subtitles
+}
+
+test "a track's tag isn't trimmed" {
+  tag = each(" en", "en.UTF-8", "en;q=0.9", "*", "")
+  expect ask(film([tag]), reader_of(["en"])) == lacks_subtitles
+}
