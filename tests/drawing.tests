@@ -102,6 +102,8 @@ const tag_groups: List<List<Text>> = [
   ["zh", "zh-TW", "zh-yue-HK", "ZH_mo", "zh-CN", "zh-SG", "zh-MY", "zh-US", "zh-Hans-HK"],
 ]
 
+const wish_endings: List<Text> = ["", "", ".", ";", ".UTF-8", ";q=0", "; q=0.9 ", ".utf8;q=1,en-GB"]
+
 pub fn pick<T: Copy>(edit rng: Rng, choices: [T]) -> T { choices[rng.below(choices.size)] }
 
 // Leans toward the last choice, so that a television usually manages something.
@@ -318,12 +320,14 @@ pub fn Palette.draw_title(self, edit rng: Rng) -> Title {
   }
 }
 
+// Each of these wishes names a language. `sent_wishes` adds those that don't.
 pub fn Palette.draw_wishes(self, edit rng: Rng) -> Preferences {
+  named = @tags.filter(tag => not tag.is_empty())
   Preferences {
-    sound_languages: List.filled_by(rng.below(3), _ => pick(edit rng, @tags)),
+    sound_languages: List.filled_by(rng.below(3), _ => pick(edit rng, named)),
     description: pick(edit rng, Need.all),
     subtitles: pick(edit rng, Need.all),
-    subtitle_languages: List.filled_by(rng.below(3), _ => pick(edit rng, @tags)),
+    subtitle_languages: List.filled_by(rng.below(3), _ => pick(edit rng, named)),
     prefers_captions: rng.below(2) == 0,
     priority: pick(edit rng, Priority.all),
     auto_subtitles: rng.below(2) == 0,
@@ -355,8 +359,17 @@ pub fn sent_wishes(edit rng: Rng, wishes: Preferences) -> Preferences {
   }
 }
 
+// Wishes that name no language may come anywhere in the list.
 fn sent_languages(edit rng: Rng, tags: [Text]) -> List<Text> {
-  tags.map(tag => recoded(edit rng, tag))
+  var names = tags.map(tag => recoded(edit rng, tag))
+  for _ in 0..rng.below(3) {
+    names.insert(rng.below(names.size + 1), pick(edit rng, ["", "*"]))
+  }
+
+  names.map(name => {
+    (before, after) = (" ".repeat(rng.below(3)), " ".repeat(rng.below(3)))
+    "{before}{name}{after}{pick(edit rng, wish_endings)}"
+  })
 }
 
 // Returns a position in `releases`, or none if it's unreadable or zero, and what the device
