@@ -29,6 +29,7 @@
 - If a combination triggers two different faults that have one name, that name is given once in its reasons.
 - Two tags are the same language unless they name different languages, as zh-cmn and zh-yue do, or different scripts, as zh-Hant and zh-cmn-Hans do. As in BCP 47, zh-yue is yue. A group such as zh takes in any tag that begins with it, but not a bare yue. Case doesn't matter, and `_` does for `-`.
 - A code that ISO 639-2 has withdrawn, such as "scc" for Serbian or "mol" for Moldavian, isn't translated.
+- Only plain spaces are trimmed from a wish, and not tabs or line ends.
 - A track is in a wish's dialect if it has each part that the wish names. So pt-PT is in the dialect of pt and of pt-PT, but pt and pt-BR aren't in that of pt-PT. A dialect matches in full or not at all.
 - A language ranks at its first mention, so with pt-BR, en, pt-PT, a pt-PT sound comes before English.
 - A viewer with no subtitle languages reads their sound languages, and one with no languages at all accepts any. If they ask for subtitles, a dub with subtitles in its own language comes before a dub with only others.

@@ -131,6 +131,11 @@ Each track's language, and each of the viewer's *wishes* in `sound_languages` an
 
 The rules for groups, scripts and dialects then apply, so `chi-TW` is just like `zh-TW`. **Nothing else is translated.** So `cmn` isn't `zh`, `fil` isn't `tl`, `nn` isn't `nb`, and `und` and `mul` are languages of their own. [src/codes.stet](src/codes.stet) has the whole table.
 
+A wish may be copied from a locale or a request, as `en_GB.UTF-8` and ` en;q=0.9` are. Everything from its first `.` or `;` is ignored, and then the spaces around what's left. If it's then empty or `*`, it's dropped, as if it had never been listed.
+- **Weights don't reorder a list.** With `en;q=0.1` and then `fr;q=0.9`, English comes first. Even `q=0` is ignored.
+- **Each wish names one language.** So split an Accept-Language header at its commas, and put the parts in the viewer's order.
+- Tracks' tags aren't trimmed.
+
 ## The ranking
 Subtitles and description are each `off`, `preferred` or `required`. Combinations without what's required are never considered. The rest are ordered by these, where each outweighs all that follow:
 1. The sound's language, in the viewer's order, and then the language of the title's first sound.
@@ -186,7 +191,7 @@ Languages are judged only by their tags, so the proofs don't say what a viewer r
 - Turning them on never changes which of two combinations ranks higher. But it changes which are acceptable, so the first offer may have a different sound or picture.
 
 **Languages**
-- All that's said above goes by each tag's *standard form*, which is in lower case, with its first subtag translated by the library's table. Nothing else about a track or a preference is changed.
+- All that's said above goes by each tag's *standard form*, which is in lower case, with its first subtag translated by the library's table. Wishes are first trimmed or dropped as "Languages" says, and the rest keep their order. Nothing else about a track or a preference is changed.
 - Tags with the same standard form give the same choices, ladders and reasons, whether they're in the wishes or on any track. That the table gives all of a language's codes one form is only tested.
 
 **Reading**
@@ -207,6 +212,6 @@ The claims say what these words mean in spec functions that are written apart fr
 - That reasons which aren't listed take no memory. The worst case is run with a limit of 10 in a heap of 32 MB, for choices and for ladders.
 - The C++ layer, by [tests.cpp](hosts/cpp/tests.cpp), threads included.
 
-Besides the examples, [tests/model.tests](tests/model.tests) compares whole answers, ladders included, with a plain model's, on small random catalogs that use every field of the JSON, and on random titles, viewers and lines. The library is sent each language under any of its codes.
+Besides the examples, [tests/model.tests](tests/model.tests) compares whole answers, ladders included, with a plain model's, on small random catalogs that use every field of the JSON, and on random titles, viewers and lines. The library is sent each language under any of its codes, and each wish as a locale or a request might write it.
 
 Arguments from C++ are checked on every call. Nothing can check that the catalog is true to the televisions.

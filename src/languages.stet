@@ -5,6 +5,7 @@
 import ./codes
 
 const separators = ascii_set("-_")
+const wish_ends = ascii_set(".;")
 
 // BCP 47 lets only these come before an extended language subtag. It names one language of the
 // group, and means the same without them, so "zh-yue" and "yue" are both Cantonese.
@@ -137,13 +138,22 @@ pub spec fn standard_form(tag: [u8]) -> [u8] {
   opaque
 
   first = first_subtag(tag.lower_ascii())
-  for_first = codes.usual.get(first) else return tag.lower_ascii()
-  for_first.bytes + tag.lower_ascii()[first.size..]
+  entry = codes.usual.entry_list().first_where(each => each.key.bytes == first)
+    else return tag.lower_ascii()
+  entry.value.bytes + tag.lower_ascii()[first.size..]
 }
 
-// Whether the tags are the standard forms of the wishes, in their order.
+spec fn tag_in(wish: Str) -> Str {
+  opaque
+
+  wish[..wish.bytes.find_where(c => c == '.' or c == ';') else wish.size].trim_chars(" ")
+}
+
+// Whether the tags are the standard forms of those wishes that name a language, in their order.
 pub spec fn are_standard_for(tags: [Text], wishes: [Text]) -> Bool {
-  tags.size == wishes.size and every at, tag in tags { tag.bytes == standard_form(wishes[at]) }
+  named = wishes.filter(wish => tag_in(wish) != "" and tag_in(wish) != "*")
+  tags.size == named.size
+    and every at, tag in tags { tag.bytes == standard_form(tag_in(named[at])) }
 }
 
 // Turns "GER-AT" into "de-at", so that all of a language's codes give the same tag.
@@ -156,10 +166,19 @@ pub fn standard(tag: Str) -> Text {
   usual + lower[code.size..]
 }
 
+// A wish may have been copied from a locale, as "en.UTF-8" is, or from a request, as " en;q=0.9"
+// is.
+fn trimmed(wish: Str) -> Str {
+  claim result == tag_in(wish)
+
+  wish[..wish.find_in(wish_ends) else wish.size].trim_chars(" ")
+}
+
+// A wish that names no language is dropped, so a list of only those accepts any.
 pub fn standard_wishes(wishes: [Text]) -> List<Text> {
   claim are_standard_for(result, wishes)
 
-  wishes.map(wish => standard(wish))
+  wishes.filter(wish => trimmed(wish) is not "" | "*").map(wish => standard(trimmed(wish)))
 }
 
 // Returns the first subtag, and the rest of the tag.

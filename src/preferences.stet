@@ -11,11 +11,12 @@ pub type Need = off | preferred | required
 pub type Priority = picture | sound
 
 pub data Preferences {
-  // BCP 47 tags, with the favorite first. An empty list accepts any language.
+  // BCP 47 tags, with the favorite first. An empty list accepts any language. Each is read up to
+  // its first "." or ";", without the spaces around it, and is dropped if it's then empty or "*".
   sound_languages: List<Text> = [],
   description: Need = :off,
   subtitles: Need = :off,
-  // If this is empty, the sound's languages are used.
+  // These are read in the same way. If none are left, the sound's languages are used.
   subtitle_languages: List<Text> = [],
   // Whether subtitles that include the sounds come before those with only the dialogue.
   prefers_captions: Bool = false,

@@ -122,6 +122,10 @@ int main() {
   plain.sound_languages = reader.sound_languages = borrow(english);
   reader.subtitles = any_language.subtitles = playable_Need_required;
 
+  const std::vector<playable_Text> header = {borrow("*"), borrow(" ENG;q=0.9")};
+  playable_Preferences requester = reader;
+  requester.sound_languages = borrow(header);
+
   // This viewer reads all of the title's languages, and follows none of them.
   const std::vector<playable_Text> korean = {borrow("ko")};
   std::vector<playable_Text> every_language;
@@ -145,6 +149,7 @@ int main() {
 
   run("a listed model", 100, "M7", "7.2", plain, 5, 3840);
   run("a listed model, with subtitles", 100, "M7", "7.2", reader, 5, 1280);
+  run("the same, with wishes from a request", 100, "M7", "7.2", requester, 5, 1280);
   run("an unknown model, with subtitles", 100, "new", "7.2", reader, 5, 1280);
   run("an unknown model and software, with subtitles", 20, "new", "", reader, 5, 1280);
   run("subtitles in any language", 5, "M7", "7.2", any_language, 5, 1280);
