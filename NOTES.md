@@ -1,12 +1,12 @@
 # Notes
 
 ## Open questions about the spec
-- **Should automatic subtitles ever override required ones?** Their ticket offers a sound that the viewer follows as with subtitles off, and makes no exception for a viewer who requires subtitles. That would break rule 3, and leave a deaf viewer without them. So today automatic subtitles change nothing for that viewer.
+- **Should the locales "C" and "POSIX" be dropped from a list of wishes?** They name no language, but only an empty wish and "*" are dropped. So a viewer whose one wish is "C.UTF-8", and who requires subtitles, is told that every title lacks them.
 
 ## Rules that must always hold
 1. My television is never offered a track that it can't decode, or a combination that's over one of its budgets or needs more than my line's speed.
 2. My television is never offered a combination that triggers a fault listed for its software. A switching fault is triggered only by a jump.
-3. If I require subtitles or audio description, every choice and every ladder has them, in a language that I asked for, whatever that costs in picture quality or rungs, however slow my line, and even with automatic subtitles on.
+3. If I require subtitles or audio description, every choice and every ladder has them, in a language that I asked for, whatever that costs in picture quality or rungs, however slow my line, and even with automatic subtitles on, which never override required ones.
 4. If my model is unknown, I'm offered only what its family, the families that inherit from it and all their models could play, and I'm refused nothing that they all could.
 5. I'm offered the best that plays, in order and with no repeats, and each better combination, up to the call's limit, comes with all the true reasons why it was ruled out.
 6. A guess about my script changes only the order of my offers, and never costs me subtitles that I'd have had.
@@ -34,8 +34,8 @@
 - A language ranks at its first mention, so with pt-BR, en, pt-PT, a pt-PT sound comes before English.
 - A viewer with no subtitle languages reads their sound languages, and one with no languages at all accepts any. If they ask for subtitles, a dub with subtitles in its own language comes before a dub with only others.
 - A viewer with no languages has no likely script, so over a zh-TW sound, zh-Hans and zh-Hant subtitles that they asked for tie.
-- Forced subtitles never move a sound or a picture in the ranking. But if two pictures tie in everything that's ranked, and the better forced subtitles play only with the second, that pair is offered first.
-- Unless description is required, a viewer may be offered a sound in a language that they didn't list, or a described one that they didn't want, below all those that fit.
+- Having forced subtitles can move a sound up the ranking, since it outweighs the sound's dialect and quality. How well their tags suit the sound moves no sound or picture. But if two pictures tie in everything that's ranked, and the better forced subtitles play only with the second, that pair is offered first.
+- Unless description is required, a viewer may be offered a sound in a language that they didn't list, below all those in languages that they did. They may also be offered description that they didn't want. A sound's language outweighs that, so a viewer of English and then French gets described English before plain French.
 - Where subtitles are off for a sound, only forced ones are offered, and they come before a sharper picture without them.
 - With automatic subtitles, sounds that the viewer follows rank among themselves as with subtitles off, and the others as with subtitles preferred. So of two dubs that they can't follow, both with subtitles that they can read, the better comes first, even if only the other has forced ones.
 - Subtitles with only the dialogue meet a requirement even for a viewer who prefers captions.
