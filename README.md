@@ -51,7 +51,7 @@ for (const auto &choice : selection.choices()) offer(pictures[choice.picture], s
 - `ruled_out()` has each combination that ranks above the last choice but doesn't play, with all of its reasons. If nothing plays, it has each one that the viewer would have accepted.
 - The fifth argument is the most ruled-out combinations that you want, which may be zero. You get that many from the start of the full list, and `has_more_ruled_out()` says whether any were left out. Without it you get the full list, which can take gigabytes, so a shared server should set one.
 - An optional sixth argument is the speed of the viewer's line, in kbit/s. A combination whose picture and sound together need more doesn't play. Subtitles cost nothing, and the catalog's budgets still apply. In C, this call is `playable_choose_on_line`.
-- A software version is numbers with dots between them. One that's missing or unreadable is unknown, and so is one whose numbers are all zero, such as "0.0.0". The set then has all of its model's faults, and `is_software_known()` is false.
+- A software version is numbers with dots between them, and 3.9 is before 3.10. One that's missing or unreadable, as "3.1-beta" is, is unknown, and so is one whose numbers are all zero, such as "0.0.0". The set then has all of its model's faults, and `is_software_known()` is false.
 - `lacks()` says if the title itself has no picture, no sound, or not the subtitles or description that the viewer requires.
 - A mistake in the catalog throws `CatalogError`, and a family that it doesn't list throws `UnknownFamily`. A zero measurement, count or speed, a negative limit or speed, or text that isn't UTF-8, throws `Stopped`.
 - `borrow` doesn't compile for a temporary string or list, with or without braces, nor for a named string in braces.
@@ -118,7 +118,9 @@ A **filter** on a picture may have `codecs`, `ranges`, `width`, `height`, `frame
 
 A `fixed_in` of zero, however it's spelled, or a `max` of 0 could never match, so the catalog is refused. To say that there's no fix yet, or no upper bound, leave the field out. A `since`, a `min`, a cost or a limit may be zero.
 
-A model that isn't listed gets its family's abilities, with the lowest limits and all the faults of that family's models, and of the families that inherit from it.
+**Listing a lower ability takes nothing away from an inherited one, but a fault does.** A model that inherits 4K still gets it, even if it lists only HD, and `"switches": []` leaves it all the switches that it inherits. To take an ability or a switch away, list a fault with no versions, such as `{"name": "no 4K", "picture": {"width": {"min": 1921}}}`. A model can't shed a fault that it inherits.
+
+A model that isn't listed may be a listed one under another name. So it gets its family's abilities, with the lowest limits and all the faults, switching faults included, of that family, the families that inherit from it, and all their models.
 
 ## Languages
 Each track's language, and each of the viewer's *wishes* in `sound_languages` and `subtitle_languages`, is a BCP 47 tag in upper or lower case. Its first subtag may be another code for the language:
@@ -134,6 +136,7 @@ The rules for groups, scripts and dialects then apply, so `chi-TW` is just like 
 A wish may be copied from a locale or a request, as `en_GB.UTF-8` and ` en;q=0.9` are. Everything from its first `.` or `;` is ignored, and then the spaces around what's left. If it's then empty or `*`, it's dropped, as if it had never been listed.
 - **Weights don't reorder a list.** With `en;q=0.1` and then `fr;q=0.9`, English comes first. Even `q=0` is ignored.
 - **Each wish names one language.** So split an Accept-Language header at its commas, and put the parts in the viewer's order.
+- **Leave out the locales `C` and `POSIX`.** They name no language, but they're ordinary wishes. A viewer whose one wish is `C.UTF-8`, and who requires subtitles, is told that the title lacks them.
 - Tracks' tags aren't trimmed.
 
 ## The ranking
@@ -146,6 +149,8 @@ Subtitles and description are each `off`, `preferred` or `required`. Combination
 6. The picture's bitrate, the sound's bitrate, and the sound's place in the title.
 7. Between forced subtitles for one sound, with that sound's tag as the wish: likely script, and then those in its dialect.
 8. The subtitles' place in the title, and then the picture's.
+
+So a viewer of English and then French gets described English before plain French, even with description off. Having forced subtitles outweighs a sharper picture, and can move a sound ahead of one with a closer dialect or more channels.
 
 A tag's **likely script** is the one that it names. Failing that, one that begins with the subtag `zh` has its region's, from this table. No other script is guessed.
 
