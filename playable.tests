@@ -1,6 +1,6 @@
 import ./src/choice { RuledOut }
 import ./src/profiles { Overrun }
-import ./src/samples { english, hd, stereo, surround, uhd }
+import ./src/samples { dialogue, english, hd, signs, speech, stereo, surround, uhd }
 import ./src/tracks { Combination, Picture, Sound, Subtitle }
 
 const example: Str = embed "examples/catalog.json"
@@ -135,6 +135,74 @@ test "a viewer with no languages gets subtitles in the sound's language, if they
   expect answer.choices == [at(0, 0, 0)]
   expect answer.ruled_out
     == [RuledOut { combination: at(0, 0, 1), choices_ahead: 0, reasons: [:unsupported_subtitle] }]
+}
+
+// Returns the sound and the subtitles of each choice, on a set that plays them all.
+fn offers(wishes: Preferences, sounds: [Sound], subtitles: [Subtitle] = []) -> List<(Size, Size?)> {
+  answer = ask(aurora("A90", "4"), wishes, 9, Title { pictures: [hd], sounds, subtitles })
+  answer.choices.map(tracks => (tracks.sound, tracks.subtitle))
+}
+
+test "having forced subtitles moves a sound ahead of a closer dialect" {
+  wishes = Preferences { sound_languages: ["zh-HK"] }
+  sounds = ["en", "zh-yue-HK", "zh-cmn-CN"].map(speech)
+  expect offers(wishes, sounds) == [(1, none), (2, none), (0, none)]
+  expect offers(wishes, sounds, [signs("zh-cmn-CN")]) == [(2, 0), (1, none), (2, none), (0, none)]
+}
+
+test "a sound's language outweighs description that isn't wanted" {
+  sounds = [speech("fr"), Sound { ..speech("en"), is_described: true }]
+  expect offers(Preferences { sound_languages: ["en", "fr"] }, sounds) == [(1, none), (0, none)]
+}
+
+test "a language ranks at its first mention" {
+  wishes = Preferences { sound_languages: ["pt-BR", "en", "pt-PT"] }
+  expect offers(wishes, ["en", "pt-PT"].map(speech)) == [(1, none), (0, none)]
+}
+
+test "a zh-CN viewer follows zh-yue, but not a bare yue" {
+  wishes = Preferences { sound_languages: ["zh-CN"], auto_subtitles: true }
+  expect offers(wishes, [speech("zh-yue")], [dialogue("zh-Hans")]) == [(0, none)]
+  expect offers(wishes, [speech("yue")], [dialogue("zh-Hans")]) == [(0, 0), (0, none)]
+}
+
+test "a sound tagged und is foreign to an English viewer" {
+  wishes = Preferences { sound_languages: ["en"] }
+  (sounds, subtitles) = ([speech("und")], [dialogue("en"), signs("en")])
+  expect offers(wishes, sounds, subtitles) == [(0, none)]
+  expect offers(Preferences { ..wishes, auto_subtitles: true }, sounds, subtitles)
+    == [(0, 0), (0, none)]
+}
+
+test "forced subtitles take no account of what the viewer reads" {
+  wishes = Preferences { sound_languages: ["en"], subtitle_languages: ["en"] }
+  expect offers(wishes, [speech("ko")], [signs("en"), signs("ko")]) == [(0, 1), (0, none)]
+}
+
+// Asks for the ladders of an A40, which inherits from the A50 and lists less. Its faults are JSON.
+fn ladders_of_a40(faults: Str) -> LadderSelection {
+  a40 = `
+    {
+      "name": "A40", "inherits": "A50", "faults": [FAULTS],
+      "abilities": {
+        "pictures": [{"codec": "hevc", "max_width": 1920, "max_height": 1080, "max_frame_rate": 60}],
+        "switches": []
+      }
+    },
+    `
+  a90 = `{"name": "A90"`
+  catalog = compile(example.replace(a90, a40.replace("FAULTS", faults) + a90))
+  title = Title { pictures: [hd, uhd], sounds: [stereo], subtitles: [] }
+  choose_ladders(catalog, aurora("A40", "4"), title, Preferences { sound_languages: ["en"] }, 9)
+}
+
+test "a lower ability takes nothing away from an inherited one, but a fault does" {
+  expect ladders_of_a40("").ladders.map(ladder => ladder.rungs) == [[1, 0]]
+
+  found = ladders_of_a40(`{"name": "no 4K", "picture": {"width": {"min": 1921}}}`)
+  expect found.ladders.map(ladder => ladder.rungs) == [[0]]
+  expect found.selection.answer.ruled_out
+    == [RuledOut { combination: at(1, 0), choices_ahead: 0, reasons: [:fault("no 4K")] }]
 }
 
 test "an unknown model isn't given what only some models have" {

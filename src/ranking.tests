@@ -1,4 +1,4 @@
-import ./samples { english, hd, stereo, surround, uhd }
+import ./samples { dialogue, english, hd, signs, speech, stereo, surround, uhd }
 import ./tracks { DynamicRange }
 
 // Writes each combination as its picture's, sound's and subtitles' positions, with - for none.
@@ -20,12 +20,6 @@ fn with_sounds(sounds: [Sound]) -> Title { Title { pictures: [hd], sounds, subti
 fn with_subtitles(subtitles: [Subtitle]) -> Title {
   Title { pictures: [hd], sounds: [stereo], subtitles }
 }
-
-fn dialogue(language: Str) -> Subtitle { Subtitle { ..english, language } }
-
-fn signs(language: Str) -> Subtitle { Subtitle { ..english, kind: :forced, language } }
-
-fn speech(language: Str) -> Sound { Sound { ..stereo, language } }
 
 fn reader_of(language: Str) -> Preferences {
   Preferences { sound_languages: [language], subtitles: :required }

@@ -33,3 +33,9 @@ pub const stereo = Sound {
 pub const surround = Sound { ..stereo, codec: :eac3, channels: 6, kbps: 384 }
 
 pub const english = Subtitle { format: :ttml, kind: :dialogue, language: "en" }
+
+pub fn dialogue(language: Str) -> Subtitle { Subtitle { ..english, language } }
+
+pub fn signs(language: Str) -> Subtitle { Subtitle { ..english, kind: :forced, language } }
+
+pub fn speech(language: Str) -> Sound { Sound { ..stereo, language } }

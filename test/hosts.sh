@@ -19,6 +19,20 @@ ruled out  4K, stereo, English subtitles
              known fault: subtitles freeze a 4K picture
 END
 
+dist/pick examples/catalog.json aurora A50 4 sound-first > dist/pick.txt
+diff - dist/pick.txt <<'END'
+plays      HD, surround
+plays      4K, stereo
+ruled out  4K, surround
+             costs 110 of the decoder budget's 100
+END
+
+dist/pick examples/catalog.json aurora A50 4 description > dist/pick.txt
+diff - dist/pick.txt <<'END'
+plays      4K, described stereo
+plays      HD, described stereo
+END
+
 dist/pick examples/catalog.json basic B1 1 > dist/pick.txt
 diff - dist/pick.txt <<'END'
 The model is unknown.

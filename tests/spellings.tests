@@ -133,3 +133,13 @@ test "a track's tag isn't trimmed" {
   tag = each(" en", "en.UTF-8", "en;q=0.9", "*", "")
   expect ask(film([tag]), reader_of(["en"])) == lacks_subtitles
 }
+
+test "the C locale, and a tag after a tab, are wishes like any other" {
+  title = film(["en"])
+  expect ask(title, reader_of([each("C.UTF-8", "POSIX", "\ten")])) == lacks_subtitles
+  expect shown(title, reader_of(["C.UTF-8", "en"])) == ["en"]
+}
+
+test "a withdrawn code isn't translated" {
+  expect ask(film(["scc"]), reader_of(["sr"])) == lacks_subtitles
+}

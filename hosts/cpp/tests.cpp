@@ -282,17 +282,24 @@ bool refuses_after_a_move(Owner first, Method method) {
   return refuses(second) && !refuses(first);
 }
 
+// Tries the methods that both kinds of selection have, each on a new answer from `ask`.
+void expect_no_details_after_a_move(auto ask) {
+  EXPECT(refuses_after_a_move(ask(), [](auto &answer) { answer.ruled_out(); }));
+  EXPECT(refuses_after_a_move(ask(), [](auto &answer) { answer.lacks(); }));
+  EXPECT(refuses_after_a_move(ask(), [](auto &answer) { answer.has_more_ruled_out(); }));
+  EXPECT(refuses_after_a_move(ask(), [](auto &answer) { answer.is_model_listed(); }));
+  EXPECT(refuses_after_a_move(ask(), [](auto &answer) { answer.is_software_known(); }));
+}
+
 void nothing_answers_after_a_move() {
   const auto ask = [](const auto &catalog) { return catalog.choose(aurora("A90", "4"), {}, {}, 1); };
   EXPECT(refuses_after_a_move(example(), ask));
   EXPECT(refuses_after_a_move(ask(example()), [](auto &answer) { answer.choices(); }));
-  EXPECT(refuses_after_a_move(ask(example()), [](auto &answer) { answer.ruled_out(); }));
-  EXPECT(refuses_after_a_move(ask(example()), [](auto &answer) { answer.lacks(); }));
-  EXPECT(refuses_after_a_move(ask(example()), [](auto &answer) { answer.has_more_ruled_out(); }));
-  EXPECT(refuses_after_a_move(ask(example()), [](auto &answer) { answer.is_model_listed(); }));
-  EXPECT(refuses_after_a_move(ask(example()), [](auto &answer) { answer.is_software_known(); }));
-  EXPECT(refuses_after_a_move(example().choose_ladders(aurora("A90", "4"), {}, {}, 1),
-                              [](auto &answer) { answer.ladders(); }));
+  expect_no_details_after_a_move([&] { return ask(example()); });
+
+  const auto ask_for_ladders = [] { return example().choose_ladders(aurora("A90", "4"), {}, {}, 1); };
+  EXPECT(refuses_after_a_move(ask_for_ladders(), [](auto &answer) { answer.ladders(); }));
+  expect_no_details_after_a_move(ask_for_ladders);
 }
 
 // Some of the calls stop, and that mustn't disturb the others.
