@@ -3,6 +3,8 @@
 // A stop would cost a viewer their answer, so each index and sum has to be proved.
 must only panic explicitly
 
+part src/proofs/playable
+
 import json { decode_strict }
 import ./src/catalog as catalogs { Catalog, CatalogError }
 import ./src/choice { Answer, Count, Limit }
@@ -230,27 +232,6 @@ export fn choose_on_line(
   }
 }
 
-// A limit gives just the start of the full ruled-out list, and changes no choice or lack.
-pub proof fn a_limit_only_shortens(
-  catalog: Catalog,
-  device: Device,
-  title: Title,
-  wishes: Preferences,
-  count: Count,
-  limit: Limit,
-  line_kbps: Speed?,
-) {
-  claim if choose_on_line(catalog, device, title, wishes, count, none, line_kbps) returns full {
-    if choose_on_line(catalog, device, title, wishes, count, limit, line_kbps) returns short {
-      short.answer.choices == full.answer.choices
-        and short.answer.lacks == full.answer.lacks
-        and short.answer.ruled_out
-          == full.answer.ruled_out[..min(limit, full.answer.ruled_out.size)]
-        and short.answer.has_more_ruled_out == (full.answer.ruled_out.size > limit)
-    }
-  }
-}
-
 // Returns up to `count` ladders that the device can switch through, and why better tops don't play.
 // `max_ruled_out` and `line_kbps` are as for `choose_on_line`.
 export fn choose_ladders(
@@ -373,143 +354,6 @@ export fn choose_ladders(
       is_model_listed: family.models.has(device.model),
       is_software_known: software is not none,
     },
-  }
-}
-
-// A viewer gets a ladder just when they'd get a choice, and the first top is the first choice.
-pub proof fn ladders_begin_with_the_first_choice(
-  catalog: Catalog,
-  device: Device,
-  title: Title,
-  wishes: Preferences,
-  counts: (Count, Count),
-  limits: (Limit?, Limit?),
-  line_kbps: Speed?,
-) {
-  claim if choose_on_line(
-    catalog, device, title, wishes, counts.0, limits.0, line_kbps,
-  ) returns plain {
-    if choose_ladders(catalog, device, title, wishes, counts.1, limits.1, line_kbps) returns found {
-      match plain.answer.choices.first() {
-        some(best) => found.ladders.size > 0 and found.ladders[0].has_top(best)
-        none => found.ladders.size == 0
-      }
-    }
-  }
-}
-
-// A limit gives just the start of the full ruled-out list, and changes no ladder or lack.
-pub proof fn a_limit_changes_no_ladder(
-  catalog: Catalog,
-  device: Device,
-  title: Title,
-  wishes: Preferences,
-  count: Count,
-  limit: Limit,
-  line_kbps: Speed?,
-) {
-  claim if choose_ladders(catalog, device, title, wishes, count, none, line_kbps) returns full {
-    if choose_ladders(catalog, device, title, wishes, count, limit, line_kbps) returns short {
-      (whole, start) = (full.selection.answer, short.selection.answer)
-      short.ladders == full.ladders
-        and start.lacks == whole.lacks
-        and start.ruled_out == whole.ruled_out[..min(limit, whole.ruled_out.size)]
-        and start.has_more_ruled_out == (whole.ruled_out.size > limit)
-    }
-  }
-}
-
-// Nothing reads a tag or a wish as it was written, so no answer depends on which code it used.
-pub proof fn spelling_changes_no_answer(
-  catalog: Catalog,
-  device: Device,
-  titles: (Title, Title),
-  wishes: (Preferences, Preferences),
-  count: Count,
-  limit: Limit?,
-  line_kbps: Speed?,
-) {
-  require titles.0.standardized() == titles.1.standardized()
-  require wishes.0.standardized() == wishes.1.standardized()
-  claim if choose_on_line(
-    catalog, device, titles.0, wishes.0, count, limit, line_kbps,
-  ) returns one {
-    if choose_on_line(catalog, device, titles.1, wishes.1, count, limit, line_kbps) returns other {
-      one == other
-    }
-  }
-
-  claim if choose_ladders(
-    catalog, device, titles.0, wishes.0, count, limit, line_kbps,
-  ) returns one {
-    if choose_ladders(catalog, device, titles.1, wishes.1, count, limit, line_kbps) returns other {
-      one == other
-    }
-  }
-}
-
-// What the device's profile says of a title's tracks is what the written catalog says.
-proof fn profile_as_written(
-  catalog: Catalog,
-  family: Family,
-  device: Device,
-  software: Version?,
-  title: Title,
-) {
-  spec written = catalog.written
-
-  require identical(catalog.family(device.family), family)
-
-  claim every tracks: Combination {
-    if title.has(tracks) {
-      family.profile(device.model).plays(software, title.mix(tracks))
-        == written.plays(device.family, device.model, software, title.mix(tracks))
-    }
-  } by {
-    catalogs.plays_as_written(catalog, device.family, device.model, software, title.mix(tracks))
-  }
-
-  claim every tracks: Combination {
-    every reason: Reason {
-      if title.has(tracks) {
-        is_true =
-          written.bears_out(device.family, device.model, software, title.mix(tracks), reason)
-        if family.profile(device.model).bears_out(software, title.mix(tracks), reason) {
-          is_true
-        } else {
-          not is_true or (reason is :over_budget(_) and not family.models.has(device.model))
-        }
-      }
-    }
-  } by {
-    catalogs.reasons_as_written(
-      catalog,
-      device.family,
-      device.model,
-      software,
-      title.mix(tracks),
-      reason,
-    )
-  }
-
-  claim every tracks: Combination {
-    every switch: Switch {
-      if title.has(tracks) {
-        family.profile(device.model).abilities.switches.has(switch)
-            == written.has_switch(device.family, device.model, switch)
-          and family.profile(device.model).forbids(software, title.mix(tracks), switch)
-            == written.forbids(device.family, device.model, software, title.mix(tracks), switch)
-      }
-    }
-  } by {
-    catalogs.switches_as_written(
-      catalog,
-      device.family,
-      device.model,
-      software,
-      title.mix(tracks),
-      switch,
-    )
   }
 }
 

@@ -319,3 +319,153 @@ proof fn guarantee_switches_fairly(
   own = Listing { family: at, model: none }
   switches_of_its_line(family.shared, written, written.line(own), software, mix, switch)
 }
+
+// A device's profile plays just what the written catalog says that the device does.
+pub proof fn plays_as_written(
+  catalog: Catalog,
+  family: Str,
+  model: Str,
+  software: Version?,
+  mix: Mix,
+) {
+  claim if catalog.family(family) is some(found) {
+    found.profile(model).plays(software, mix) == catalog.written.plays(family, model, software, mix)
+  }
+
+  written = catalog.written
+  if catalog.family(family) is some(found)
+      and position(written.family_entries(), family) is some(at) {
+    prove is_family(found, written, at)
+    if position(written.families[at].models, model) is some(model_at) {
+      listing = Listing { family: at, model: model_at }
+      plays_as_its_line(found.profile(model), written, written.line(listing), software, mix)
+    } else {
+      prove every listing: Listing {
+        if written.has_under(at, listing) and found.guaranteed.plays(software, mix) {
+          written.line_plays(written.line(listing), software, mix)
+        }
+      } by {
+        guarantee_is_within(catalog, found, at, listing)
+      }
+
+      guarantee_is_fair(found, written, at, software, mix)
+    }
+  }
+}
+
+// Each reason against a device's profile is true of the written catalog, and the profile has
+// every such reason. But an unknown model's has only the lowest limit for each budget.
+pub proof fn reasons_as_written(
+  catalog: Catalog,
+  family: Str,
+  model: Str,
+  software: Version?,
+  mix: Mix,
+  reason: Reason,
+) {
+  spec is_true = catalog.written.bears_out(family, model, software, mix, reason)
+
+  claim if catalog.family(family) is some(found) {
+    if found.profile(model).bears_out(software, mix, reason) {
+      is_true
+    } else {
+      not is_true or (reason is :over_budget(_) and not found.models.has(model))
+    }
+  }
+
+  written = catalog.written
+  if catalog.family(family) is some(found)
+      and position(written.family_entries(), family) is some(at) {
+    prove is_family(found, written, at)
+    if position(written.families[at].models, model) is some(model_at) {
+      listing = Listing { family: at, model: model_at }
+      prove written.may_be(family, model, listing)
+      reasons_of_its_line(
+        found.profile(model),
+        written,
+        written.line(listing),
+        software,
+        mix,
+        reason,
+      )
+    } else {
+      prove identical(found.profile(model), found.guaranteed) and not found.models.has(model)
+      guarantee_has_cause(found, written, at, software, mix, reason)
+      prove every listing: Listing {
+        if written.has_under(at, listing)
+            and reason is not :over_budget(_)
+            and written.line_bears_out(written.line(listing), software, mix, reason) {
+          found.guaranteed.bears_out(software, mix, reason)
+        }
+      } by {
+        guarantee_is_within(catalog, found, at, listing)
+        reasons_of_its_line(
+          catalog.profile_of(listing),
+          written,
+          written.line(listing),
+          software,
+          mix,
+          reason,
+        )
+      }
+    }
+  }
+}
+
+// A device's profile has just the switches and switching faults that the written catalog gives it.
+pub proof fn switches_as_written(
+  catalog: Catalog,
+  family: Str,
+  model: Str,
+  software: Version?,
+  mix: Mix,
+  switch: Switch,
+) {
+  claim if catalog.family(family) is some(found) {
+    found.profile(model).abilities.switches.has(switch)
+      == catalog.written.has_switch(family, model, switch)
+  }
+
+  claim if catalog.family(family) is some(found) {
+    found.profile(model).forbids(software, mix, switch)
+      == catalog.written.forbids(family, model, software, mix, switch)
+  }
+
+  written = catalog.written
+  if catalog.family(family) is some(found)
+      and position(written.family_entries(), family) is some(at) {
+    prove is_family(found, written, at)
+    if position(written.families[at].models, model) is some(model_at) {
+      listing = Listing { family: at, model: model_at }
+      switches_of_its_line(
+        found.profile(model),
+        written,
+        written.line(listing),
+        software,
+        mix,
+        switch,
+      )
+    } else {
+      prove identical(found.profile(model), found.guaranteed) and not found.models.has(model)
+      guarantee_switches_fairly(found, written, at, software, mix, switch)
+      prove every listing: Listing {
+        if written.has_under(at, listing) {
+          (not found.guaranteed.abilities.switches.has(switch)
+              or line_has_switch(written.line(listing), switch))
+            and (found.guaranteed.forbids(software, mix, switch)
+              or not line_forbids(written.line(listing), software, mix, switch))
+        }
+      } by {
+        guarantee_is_within(catalog, found, at, listing)
+        switches_of_its_line(
+          catalog.profile_of(listing),
+          written,
+          written.line(listing),
+          software,
+          mix,
+          switch,
+        )
+      }
+    }
+  }
+}
