@@ -123,7 +123,6 @@ export fn choose_on_line(
   spec wanted = wishes.standardized()
 
   claim terminates
-  claim fails == (catalog.family(device.family) is none)
   claim fails == (position(written.family_entries(), device.family) is none)
 
   // By the catalog as it's written, each choice can be decoded, is within every budget and triggers
@@ -207,17 +206,6 @@ export fn choose_on_line(
           }
         }
       }
-    }
-  }
-
-  // An unknown model gets nothing that would fail on its family, or on any of the family's models.
-  claim if succeeds
-      and catalog.family(device.family) is some(listed)
-      and not listed.models.has(device.model) {
-    every tracks in result.answer.choices {
-      tagged.has(tracks)
-        and listed.shared.plays(release, tagged.mix(tracks))
-        and every _, model in listed.models { model.plays(release, tagged.mix(tracks)) }
     }
   }
 

@@ -353,6 +353,24 @@ pub proof fn plays_as_written(
   }
 }
 
+// So what the written catalog lets an unknown model play, the compiled profiles of its family and
+// of all the family's models play too. The exported calls needn't claim that as well.
+pub proof fn unknown_plays_on_every_model(
+  catalog: Catalog,
+  family: Str,
+  model: Str,
+  software: Version?,
+  mix: Mix,
+) {
+  require catalog.written.plays(family, model, software, mix)
+  claim if catalog.family(family) is some(found) and not found.models.has(model) {
+    found.shared.plays(software, mix)
+      and every _, listed in found.models { listed.plays(software, mix) }
+  }
+
+  plays_as_written(catalog, family, model, software, mix)
+}
+
 // Each reason against a device's profile is true of the written catalog, and the profile has
 // every such reason. But an unknown model's has only the lowest limit for each budget.
 pub proof fn reasons_as_written(
