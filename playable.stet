@@ -3,11 +3,11 @@
 // A stop would cost a viewer their answer, so each index and sum has to be proved.
 must only panic explicitly
 
-part src/proofs/playable
+part src/promises, src/proofs/playable
 
 import json { decode_strict }
 import ./src/catalog as catalogs { Catalog, CatalogError }
-import ./src/choice { Answer, Count, Limit }
+import ./src/choice { Answer, Count, Limit, RuledOut, can_offer }
 import ./src/families { Family }
 import ./src/ladders { Ladder }
 import ./src/languages
@@ -18,7 +18,7 @@ import ./src/ranking { is_acceptable }
 import ./src/setups { Setup, Speed, blames_line, is_too_slow }
 import ./src/source { Source, position }
 import ./src/switches { Switch }
-import ./src/tracks { Combination, Title }
+import ./src/tracks { Combination, Picture, Title }
 import ./src/versions { Version }
 
 pub data Device {
@@ -44,30 +44,6 @@ pub data LadderSelection {
   ladders: List<Ladder>,
   // The rest of the answer. Its choices are the ladders' tops.
   selection: Selection,
-}
-
-// The catalog or the line bears out each reason, and all that they bear out are given. An unknown
-// model is only told of the lowest limit for each budget.
-spec fn Selection.has_true_reasons(
-  self,
-  written: Source,
-  device: Device,
-  release: Version?,
-  title: Title,
-  line_kbps: Speed?,
-) -> Bool {
-  every each in @answer.ruled_out {
-    title.has(each.combination) and every reason: Reason {
-      mix = title.mix(each.combination)
-      is_true = written.bears_out(device.family, device.model, release, mix, reason)
-        or blames_line(line_kbps, mix, reason)
-      if each.reasons.has(reason) {
-        is_true
-      } else {
-        not is_true or (reason is :over_budget(_) and not @is_model_listed)
-      }
-    }
-  }
 }
 
 // Compiles a catalog from its JSON. Nothing changes it afterward, so threads can share it.
@@ -114,110 +90,47 @@ export fn choose_on_line(
   max_ruled_out: Limit?,
   line_kbps: Speed?,
 ) -> Selection fails UnknownFamily {
-  spec written = catalog.written
-  spec is_known = versions.is_known(device.software)
-  spec release = if is_known { versions.parse(device.software) } else { none }
-
-  // The caller's tracks and wishes, with nothing changed but how their languages are written.
-  spec tagged = title.standardized()
-  spec wanted = wishes.standardized()
+  spec call = Call.new(catalog, device, title, wishes, line_kbps)
 
   claim terminates
-  claim fails == (position(written.family_entries(), device.family) is none)
-
-  // By the catalog as it's written, each choice can be decoded, is within every budget and triggers
-  // no fault, on every set that the device may be. And the line carries it.
+  claim fails == (call.family_at() is none)
+  claim if succeeds { result.is_true_of(call) }
   claim if succeeds {
-    every tracks in result.answer.choices {
-      tagged.has(tracks)
-        and written.plays(device.family, device.model, release, tagged.mix(tracks))
-        and not is_too_slow(line_kbps, tagged.mix(tracks))
-    }
+    every tracks in result.answer.choices { call.may_offer(tracks) }
   }
 
   // What the viewer would accept, and the catalog and the line allow, is left out only for better
   // choices.
   claim if succeeds {
+    choices = result.answer.choices
     every tracks: Combination {
-      if is_acceptable(tagged, wanted, tracks)
-          and written.plays(device.family, device.model, release, tagged.mix(tracks))
-          and not is_too_slow(line_kbps, tagged.mix(tracks))
-          and not result.answer.choices.has(tracks) {
-        result.answer.choices.size == count
-          and every chosen in result.answer.choices { outranks(tagged, wanted, chosen, tracks) }
+      if is_acceptable(call.title, call.wishes, tracks)
+          and call.plays(tracks)
+          and not choices.has(tracks) {
+        choices.size == count
+          and every chosen in choices { outranks(call.title, call.wishes, chosen, tracks) }
       }
     }
   }
 
+  // Automatic subtitles are offered first.
   claim if succeeds {
-    result.has_true_reasons(written, device, release, tagged, line_kbps)
-  }
-
-  // The answer is the one for this model, software and line, so all of `choice.choose`'s claims
-  // hold.
-  claim if succeeds and catalog.family(device.family) is some(listed) {
-    result.answer == choice.choose(
-      Setup {
-        profile: listed.models.get(device.model) else listed.guaranteed,
-        software: release,
-        line_kbps,
-      },
-      tagged,
-      wanted,
-      count,
-      max_ruled_out,
-    )
-  }
-
-  claim if succeeds and position(written.family_entries(), device.family) is some(at) {
-    result.is_model_listed == (position(written.families[at].models, device.model) is not none)
-  }
-
-  claim if succeeds { result.is_software_known == is_known }
-
-  // Whoever requires subtitles or description gets them, in a language that they accept.
-  claim if succeeds and wanted.subtitles == :required {
-    every tracks in result.answer.choices {
-      tracks.subtitle is some(at)
-        and tagged.subtitles.get(at) is some(shown)
-        and shown.kind != :forced
-        and not languages.is_foreign(wanted.languages_read(), shown.language)
-    }
-  }
-
-  claim if succeeds and wanted.description == :required {
-    every tracks in result.answer.choices {
-      tagged.sounds.get(tracks.sound) is some(sound)
-        and sound.is_described
-        and not languages.is_foreign(wanted.sound_languages, sound.language)
-    }
-  }
-
-  // With automatic subtitles, a sound that the viewer can't follow is offered with all those that
-  // play and that they can read, before it's offered without.
-  claim if succeeds and wanted.auto_subtitles {
     every tracks: Combination {
-      if is_translated(tagged, wanted, tracks)
-          and written.plays(device.family, device.model, release, tagged.mix(tracks))
-          and not is_too_slow(line_kbps, tagged.mix(tracks)) {
-        every at, chosen in result.answer.choices {
-          if chosen.sound == tracks.sound and not is_subtitled(tagged, wanted, chosen) {
-            result.answer.choices[..at].has(tracks)
-          }
-        }
+      every at, chosen in result.answer.choices {
+        if call.owes_before(tracks, chosen) { result.answer.choices[..at].has(tracks) }
       }
     }
   }
 
-  family = catalog.family(device.family) else fail UnknownFamily { name: device.family }
-  software = versions.of_device(device.software)
-  proof profile_as_written(catalog, family, device, software, tagged)
-  setup = Setup { profile: family.profile(device.model), software, line_kbps }
-  Selection {
-    answer: choice.choose(setup, title.standardized(), wishes.standardized(), count, max_ruled_out),
-    is_model_listed: family.models.has(device.model),
-    is_software_known: software is not none,
+  // So all of `choice.choose`'s claims hold.
+  claim if succeeds and catalog.family(device.family) is some(family) {
+    result.answer
+      == choice.choose(call.setup(family), call.title, call.wishes, count, max_ruled_out)
   }
+
+  request = Request(catalog, device, title, wishes, line_kbps)
+  answer = choice.choose(request.setup, request.title, request.wishes, count, max_ruled_out)
+  request.selection(answer)
 }
 
 // Returns up to `count` ladders that the device can switch through, and why better tops don't play.
@@ -231,119 +144,67 @@ export fn choose_ladders(
   max_ruled_out: Limit? = none,
   line_kbps: Speed? = none,
 ) -> LadderSelection fails UnknownFamily {
-  spec written = catalog.written
-  spec is_known = versions.is_known(device.software)
-  spec release = if is_known { versions.parse(device.software) } else { none }
-  spec tagged = title.standardized()
-  spec wanted = wishes.standardized()
+  spec call = Call.new(catalog, device, title, wishes, line_kbps)
 
   claim terminates
-  claim fails == (position(written.family_entries(), device.family) is none)
-
-  // By the catalog as it's written, whichever two rungs the player jumps between, both play and so
-  // does the jump, on every set that the device may be.
+  claim fails == (call.family_at() is none)
+  claim if succeeds { result.selection.is_true_of(call) }
   claim if succeeds {
-    every ladder in result.ladders {
-      ladder.rungs.size > 0 and every rung in ladder.rungs {
-        tagged.has(ladder.tracks(rung))
-          and written.plays(device.family, device.model, release, tagged.mix(ladder.tracks(rung)))
-          and not is_too_slow(line_kbps, tagged.mix(ladder.tracks(rung)))
-      }
-    }
+    every ladder in result.ladders { ladder.rungs.size > 0 and call.may_offer_ladder(ladder) }
   }
 
+  // Automatic subtitles are offered first.
   claim if succeeds {
-    every ladder in result.ladders {
-      every rung in ladder.rungs {
-        every other in ladder.rungs {
-          every switch: Switch {
-            mix = tagged.mix(ladder.tracks(rung))
-            if switch.separates(mix.picture, tagged.pictures[other]) {
-              written.has_switch(device.family, device.model, switch)
-                and not written.forbids(device.family, device.model, release, mix, switch)
-            }
-          }
-        }
-      }
-    }
-  }
-
-  // Whoever requires subtitles or description gets them on every ladder, in a language that they
-  // accept.
-  claim if succeeds and wanted.subtitles == :required {
-    every ladder in result.ladders {
-      ladder.subtitle is some(at)
-        and tagged.subtitles.get(at) is some(shown)
-        and shown.kind != :forced
-        and not languages.is_foreign(wanted.languages_read(), shown.language)
-    }
-  }
-
-  claim if succeeds and wanted.description == :required {
-    every ladder in result.ladders {
-      tagged.sounds.get(ladder.sound) is some(sound)
-        and sound.is_described
-        and not languages.is_foreign(wanted.sound_languages, sound.language)
-    }
-  }
-
-  // With automatic subtitles, a sound that the viewer can't follow has ladders with all those that
-  // play and that they can read, before it has one without.
-  claim if succeeds and wanted.auto_subtitles {
     every tracks: Combination {
-      if is_translated(tagged, wanted, tracks)
-          and written.plays(device.family, device.model, release, tagged.mix(tracks))
-          and not is_too_slow(line_kbps, tagged.mix(tracks)) {
-        every at, top in result.selection.answer.choices {
-          if top.sound == tracks.sound and not is_subtitled(tagged, wanted, top) {
-            any earlier in 0..at { result.ladders[earlier].has_rung(tracks) }
-          }
+      every at, top in result.selection.answer.choices {
+        if call.owes_before(tracks, top) {
+          any earlier in 0..at { result.ladders[earlier].has_rung(tracks) }
         }
       }
     }
   }
 
-  // The answer is the one for this model, software and line, so all of `ladders.choose`'s claims
-  // hold.
-  claim if succeeds and catalog.family(device.family) is some(listed) {
-    (result.ladders, result.selection.answer) == ladders.choose(
-      Setup {
-        profile: listed.models.get(device.model) else listed.guaranteed,
-        software: release,
-        line_kbps,
-      },
-      tagged,
-      wanted,
-      count,
-      max_ruled_out,
-    )
+  // So all of `ladders.choose`'s claims hold.
+  claim if succeeds and catalog.family(device.family) is some(family) {
+    (result.ladders, result.selection.answer)
+      == ladders.choose(call.setup(family), call.title, call.wishes, count, max_ruled_out)
   }
 
-  claim if succeeds {
-    result.selection.has_true_reasons(written, device, release, tagged, line_kbps)
-  }
-
-  claim if succeeds and position(written.family_entries(), device.family) is some(at) {
-    result.selection.is_model_listed
-        == (position(written.families[at].models, device.model) is not none)
-      and result.selection.is_software_known == is_known
-  }
-
-  family = catalog.family(device.family) else fail UnknownFamily { name: device.family }
-  software = versions.of_device(device.software)
-  proof profile_as_written(catalog, family, device, software, tagged)
-  setup = Setup { profile: family.profile(device.model), software, line_kbps }
+  request = Request(catalog, device, title, wishes, line_kbps)
   (found, answer) =
-    ladders.choose(setup, title.standardized(), wishes.standardized(), count, max_ruled_out)
-  LadderSelection {
-    ladders: found,
-    selection: Selection {
-      answer,
-      is_model_listed: family.models.has(device.model),
-      is_software_known: software is not none,
-    },
-  }
+    ladders.choose(request.setup, request.title, request.wishes, count, max_ruled_out)
+  LadderSelection { ladders: found, selection: request.selection(answer) }
 }
 
 // Words a reason for a log or a support page.
 export fn explain(reason: Reason) -> Text { "{reason}" }
+
+// A call's arguments, with the device looked up, and the languages ready to be compared.
+data Request { setup: Setup, is_model_listed: Bool, title: Title, wishes: Preferences }
+
+// This is inline so that its callers' proofs have its lemma.
+inline fn Request.new(
+  catalog: Catalog,
+  device: Device,
+  title: Title,
+  wishes: Preferences,
+  line_kbps: Speed?,
+) -> Request fails UnknownFamily {
+  family = catalog.family(device.family) else fail UnknownFamily { name: device.family }
+  proof setup_as_written(catalog, family, Call.new(catalog, device, title, wishes, line_kbps))
+  software = versions.of_device(device.software)
+  Request {
+    setup: Setup { profile: family.profile(device.model), software, line_kbps },
+    is_model_listed: family.models.has(device.model),
+    title: title.standardized(),
+    wishes: wishes.standardized(),
+  }
+}
+
+fn Request.selection(self, take answer: Answer) -> Selection {
+  Selection {
+    answer,
+    is_model_listed: @is_model_listed,
+    is_software_known: @setup.software is not none,
+  }
+}

@@ -43,7 +43,7 @@ pub spec fn can_offer(
 }
 
 // Whether it has all the reasons that are true, and no others.
-spec fn RuledOut.is_justified(self, setup: Setup, title: Title) -> Bool {
+pub spec fn RuledOut.is_justified(self, setup: Setup, title: Title) -> Bool {
   title.has(@combination) and not @reasons.is_empty() and every reason: Reason {
     @reasons.has(reason) == setup.bears_out(title.mix(@combination), reason)
   }

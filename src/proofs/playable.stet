@@ -95,33 +95,31 @@ pub proof fn spelling_changes_no_answer(
   }
 }
 
-// What the device's profile says of a title's tracks is what the written catalog says.
-proof fn profile_as_written(
-  catalog: Catalog,
-  family: Family,
-  device: Device,
-  software: Version?,
-  title: Title,
-) {
-  spec written = catalog.written
+// What a call's setup says of the title's tracks is what the written catalog and the line say.
+proof fn setup_as_written(catalog: Catalog, family: Family, call: Call) {
+  spec setup = call.setup(family)
+  spec device = call.device
+  spec title = call.title
 
-  require identical(catalog.family(device.family), family)
+  require identical(call.written, catalog.written), identical(catalog.family(device.family), family)
 
   claim every tracks: Combination {
-    if title.has(tracks) {
-      family.profile(device.model).plays(software, title.mix(tracks))
-        == written.plays(device.family, device.model, software, title.mix(tracks))
-    }
+    if title.has(tracks) { setup.plays(title.mix(tracks)) == call.plays(tracks) }
   } by {
-    catalogs.plays_as_written(catalog, device.family, device.model, software, title.mix(tracks))
+    catalogs.plays_as_written(
+      catalog,
+      device.family,
+      device.model,
+      setup.software,
+      title.mix(tracks),
+    )
   }
 
   claim every tracks: Combination {
     every reason: Reason {
       if title.has(tracks) {
-        is_true =
-          written.bears_out(device.family, device.model, software, title.mix(tracks), reason)
-        if family.profile(device.model).bears_out(software, title.mix(tracks), reason) {
+        is_true = call.bears_out(tracks, reason)
+        if setup.bears_out(title.mix(tracks), reason) {
           is_true
         } else {
           not is_true or (reason is :over_budget(_) and not family.models.has(device.model))
@@ -133,29 +131,69 @@ proof fn profile_as_written(
       catalog,
       device.family,
       device.model,
-      software,
+      setup.software,
       title.mix(tracks),
       reason,
     )
   }
 
-  claim every tracks: Combination {
-    every switch: Switch {
-      if title.has(tracks) {
-        family.profile(device.model).abilities.switches.has(switch)
-            == written.has_switch(device.family, device.model, switch)
-          and family.profile(device.model).forbids(software, title.mix(tracks), switch)
-            == written.forbids(device.family, device.model, software, title.mix(tracks), switch)
+  claim call.is_model_listed() == family.models.has(device.model)
+  claim every each: RuledOut {
+    if each.is_justified(setup, title) { call.justifies(each) }
+  }
+
+  claim every subtitled: Combination {
+    every bare: Combination {
+      if call.owes_before(subtitled, bare) and can_offer(setup, title, call.wishes, bare) {
+        can_offer(setup, title, call.wishes, subtitled)
+          and is_subtitled(title, call.wishes, subtitled)
+          and bare.sound == subtitled.sound
+          and not is_subtitled(title, call.wishes, bare)
       }
     }
+  }
+
+  claim every tracks: Combination {
+    if can_offer(setup, title, call.wishes, tracks) { call.may_offer(tracks) }
+  }
+
+  claim every ladder: Ladder {
+    if ladder.is_safe(setup, title, call.wishes) { call.may_offer_ladder(ladder) }
   } by {
-    catalogs.switches_as_written(
-      catalog,
-      device.family,
-      device.model,
-      software,
-      title.mix(tracks),
-      switch,
-    )
+    prove every from in ladder.rungs {
+      every to in ladder.rungs { call.may_jump(ladder.tracks(from), title.pictures[to]) }
+    } by {
+      jump_as_written(catalog, family, call, ladder.tracks(from), title.pictures[to])
+    }
+  }
+}
+
+proof fn jump_as_written(
+  catalog: Catalog,
+  family: Family,
+  call: Call,
+  from: Combination,
+  to: Picture,
+) {
+  spec profile = call.setup(family).profile
+
+  require identical(call.written, catalog.written),
+    identical(catalog.family(call.device.family), family)
+  require call.title.has(from)
+
+  claim call.may_jump(from, to) or any switch: Switch {
+    switch.separates(call.title.pictures[from.picture], to)
+      and (not profile.abilities.switches.has(switch)
+        or profile.forbids(call.software(), call.title.mix(from), switch))
+  }
+
+  (device, software, mix) = (call.device, call.software(), call.title.mix(from))
+  prove every switch: Switch {
+    profile.abilities.switches.has(switch)
+        == call.written.has_switch(device.family, device.model, switch)
+      and profile.forbids(software, mix, switch)
+        == call.written.forbids(device.family, device.model, software, mix, switch)
+  } by {
+    catalogs.switches_as_written(catalog, device.family, device.model, software, mix, switch)
   }
 }
