@@ -8,7 +8,7 @@ import ./families { Family }
 import ./faults { Fault }
 import ./profiles { Profile, Reason }
 import ./source {
-  Entry, Listing, Source, limit_in, line_forbids, line_has_switch, lineage, parent_of, position,
+  Entry, Listing, Source, limit_in, chain_forbids, chain_has_switch, chain_of, parent_of, position,
 }
 import ./switches { Switch }
 import ./tracks { Mix }
@@ -94,7 +94,7 @@ fn compile_family(
     shared = parent.shared.extended(shared)
   }
 
-  prove says(shared, written.family_line(at), written.budgets)
+  prove says(shared, written.family_chain(at), written.budgets)
 
   spec models = written.families[at].models
   proof fair_at_first(shared, written, at)
@@ -123,14 +123,14 @@ fn compile_model(
   family_place: Str,
 ) -> Profile fails CatalogError {
   require family_at < written.families.size, at < written.families[family_at].models.size
-  proved require says(family.shared, written.family_line(family_at), written.budgets)
+  proved require says(family.shared, written.family_chain(family_at), written.budgets)
   proved require has_models(family.models, written, family_at, at),
     indexes(budgets, written.budgets)
   claim succeeds == written.allows(written.families[family_at].models, at)
   claim if succeeds {
     says(
       result,
-      lineage(written.family_line(family_at), written.families[family_at].models, at),
+      chain_of(written.family_chain(family_at), written.families[family_at].models, at),
       written.budgets,
     )
   }

@@ -40,13 +40,13 @@ pub spec fn parent_of(entries: [Entry], at: Int) -> Int? {
   position(entries[..at], try entry.inherits)
 }
 
-// A line is an entry and all that it inherits, with the furthest first. It begins with `base`.
-pub spec fn lineage(base: [Entry], entries: [Entry], at: Int) -> [Entry] {
+// A chain is an entry and all that it inherits, with the furthest first. It begins with `base`.
+pub spec fn chain_of(base: [Entry], entries: [Entry], at: Int) -> [Entry] {
   decreases at
 
   entry = entries.get(at) else return base
   inherited = if parent_of(entries, at) is some(found) {
-    lineage(base, entries, found)
+    chain_of(base, entries, found)
   } else {
     base
   }
@@ -54,8 +54,8 @@ pub spec fn lineage(base: [Entry], entries: [Entry], at: Int) -> [Entry] {
   inherited + [entry]
 }
 
-pub spec fn Source.family_line(self, family: Int) -> [Entry] {
-  lineage([], @family_entries(), family)
+pub spec fn Source.family_chain(self, family: Int) -> [Entry] {
+  chain_of([], @family_entries(), family)
 }
 
 // Whether a family is the ancestor, or inherits from it at any remove.
@@ -69,11 +69,11 @@ pub spec fn Source.descends(self, family: Int, ancestor: Int) -> Bool {
 // A family, or one of its models, by their positions.
 pub spec data Listing { family: Int, model: Int? }
 
-pub spec fn Source.line(self, listing: Listing) -> [Entry] {
-  inherited = @family_line(listing.family)
+pub spec fn Source.chain(self, listing: Listing) -> [Entry] {
+  inherited = @family_chain(listing.family)
   family = @families.get(listing.family) else return []
   model = listing.model else return inherited
-  lineage(inherited, family.models, model)
+  chain_of(inherited, family.models, model)
 }
 
 // Whether the catalog has the listing, in the family or in one that inherits from it.
@@ -84,9 +84,9 @@ pub spec fn Source.has_under(self, ancestor: Int, listing: Listing) -> Bool {
 }
 
 // The nearest limit replaces those that it inherits.
-pub spec fn limit_in(line: [Entry], budget: Str) -> u32? {
-  last = try line.last()
-  last.limits.get(budget) else limit_in(line[..line.size - 1], budget)
+pub spec fn limit_in(chain: [Entry], budget: Str) -> u32? {
+  last = try chain.last()
+  last.limits.get(budget) else limit_in(chain[..chain.size - 1], budget)
 }
 
 // Whether a device may be the listing. A listed model is only itself. An unknown one may be its
@@ -97,40 +97,41 @@ pub spec fn Source.may_be(self, family: Str, model: Str, listing: Listing) -> Bo
   listing.family == family_at and listing.model == model_at
 }
 
-// Whether the tracks are within a line's abilities and budgets, and trigger none of its faults.
-pub spec fn Source.line_plays(self, line: [Entry], software: Version?, mix: Mix) -> Bool {
-  (any entry in line { not entry.abilities.lacks_picture(mix.picture) })
-    and (any entry in line { not entry.abilities.lacks_sound(mix.sound) })
+// Whether the tracks are within a chain's abilities and budgets, and trigger none of its faults.
+pub spec fn Source.chain_plays(self, chain: [Entry], software: Version?, mix: Mix) -> Bool {
+  (any entry in chain { not entry.abilities.lacks_picture(mix.picture) })
+    and (any entry in chain { not entry.abilities.lacks_sound(mix.sound) })
     and (mix.subtitle is not some(shown)
-      or any entry in line { not entry.abilities.lacks_subtitle(shown) })
+      or any entry in chain { not entry.abilities.lacks_subtitle(shown) })
     and (every budget in @budgets {
-      limit_in(line, budget.name) is not some(limit) or budget.total(mix) <= limit
+      limit_in(chain, budget.name) is not some(limit) or budget.total(mix) <= limit
     })
-    and (every entry in line {
+    and (every entry in chain {
       every fault in entry.faults { not fault.strikes(software, mix) }
     })
 }
 
-pub spec fn Source.line_bears_out(
+pub spec fn Source.chain_bears_out(
   self,
-  line: [Entry],
+  chain: [Entry],
   software: Version?,
   mix: Mix,
   reason: Reason,
 ) -> Bool {
   match reason {
-    :unsupported_picture => every entry in line { entry.abilities.lacks_picture(mix.picture) }
-    :unsupported_sound => every entry in line { entry.abilities.lacks_sound(mix.sound) }
+    :unsupported_picture => every entry in chain { entry.abilities.lacks_picture(mix.picture) }
+    :unsupported_sound => every entry in chain { entry.abilities.lacks_sound(mix.sound) }
     :unsupported_subtitle => mix.subtitle is some(shown)
-      and every entry in line { entry.abilities.lacks_subtitle(shown) }
+      and every entry in chain { entry.abilities.lacks_subtitle(shown) }
     :over_budget(over) => over.cost > over.limit
-      and limit_in(line, over.budget) == over.limit
+      and limit_in(chain, over.budget) == over.limit
       and any budget in @budgets {
         budget.name == over.budget and budget.total(mix) == over.cost
       }
-    :fault(name) => any entry in line {
+    :fault(name) => any entry in chain {
       any fault in entry.faults { fault.name == name and fault.strikes(software, mix) }
     }
+    // The catalog says nothing of the viewer's line.
     :over_line(_) => false
   }
 }
@@ -140,7 +141,7 @@ pub spec fn Source.plays(self, family: Str, model: Str, software: Version?, mix:
   opaque
 
   every listing: Listing {
-    if @may_be(family, model, listing) { @line_plays(@line(listing), software, mix) }
+    if @may_be(family, model, listing) { @chain_plays(@chain(listing), software, mix) }
   }
 }
 
@@ -156,7 +157,7 @@ pub spec fn Source.bears_out(
   opaque
 
   any listing: Listing {
-    @may_be(family, model, listing) and @line_bears_out(@line(listing), software, mix, reason)
+    @may_be(family, model, listing) and @chain_bears_out(@chain(listing), software, mix, reason)
   }
 }
 
@@ -165,12 +166,12 @@ pub spec fn Source.has_switch(self, family: Str, model: Str, switch: Switch) -> 
   opaque
 
   every listing: Listing {
-    if @may_be(family, model, listing) { line_has_switch(@line(listing), switch) }
+    if @may_be(family, model, listing) { chain_has_switch(@chain(listing), switch) }
   }
 }
 
-pub spec fn line_has_switch(line: [Entry], switch: Switch) -> Bool {
-  any entry in line { entry.abilities.switches.has(switch) }
+pub spec fn chain_has_switch(chain: [Entry], switch: Switch) -> Bool {
+  any entry in chain { entry.abilities.switches.has(switch) }
 }
 
 // Whether some set that the device may be has a fault in the switch, to or from these tracks.
@@ -185,12 +186,12 @@ pub spec fn Source.forbids(
   opaque
 
   any listing: Listing {
-    @may_be(family, model, listing) and line_forbids(@line(listing), software, mix, switch)
+    @may_be(family, model, listing) and chain_forbids(@chain(listing), software, mix, switch)
   }
 }
 
-pub spec fn line_forbids(line: [Entry], software: Version?, mix: Mix, switch: Switch) -> Bool {
-  any entry in line {
+pub spec fn chain_forbids(chain: [Entry], software: Version?, mix: Mix, switch: Switch) -> Bool {
+  any entry in chain {
     any fault in entry.faults { fault.forbids(software, mix, switch) }
   }
 }

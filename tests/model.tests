@@ -77,18 +77,18 @@ fn fits(bug: Bug, seen: Facts, heard: Facts, subtitle: Facts?) -> Bool {
   passes(seen, bug.picture) and passes(heard, bug.sound)
 }
 
-// Returns a node's position and then those of its ancestors, nearest first.
-fn lineage(nodes: [Node], at: Size) -> List<Size> {
-  var line: List<Size> = [at]
-  while nodes[line[line.size - 1]].parent is some(parent) { line.push(parent) }
-  line
+// A chain is a node and all that it inherits from, nearest first. This returns their positions.
+fn chain_of(nodes: [Node], at: Size) -> List<Size> {
+  var chain: List<Size> = [at]
+  while nodes[chain[chain.size - 1]].parent is some(parent) { chain.push(parent) }
+  chain
 }
 
-// Returns why the tracks would fail on any of some sets, each given by its lineage. A budget is
+// Returns why the tracks would fail on any of some sets, each given by its chain. A budget is
 // reported once, with the lowest limit.
 fn complaints(
   pools: [Pool],
-  lines: [List<Node>],
+  chains: [List<Node>],
   version: Size?,
   speed: Int?,
   title: Title,
@@ -101,23 +101,23 @@ fn complaints(
   subtitle = tracks.subtitle.map(at => subtitle_facts(title.subtitles[at]))
 
   var found = Set<Text>()
-  for line in lines {
-    if not line.any(node => node.screens.any(screen => shows(screen, picture))) {
+  for chain in chains {
+    if not chain.any(node => node.screens.any(screen => shows(screen, picture))) {
       found.add("unsupported_picture")
     }
 
-    speakers = line.flat_map(node => node.speakers)
+    speakers = chain.flat_map(node => node.speakers)
     if not speakers.any(
       each => each.codec == sound.codec.name and each.channels >= sound.channels
     ) {
       found.add("unsupported_sound")
     }
 
-    if subtitle is some(shown) and not line.any(node => node.formats.has(shown.names["formats"])) {
+    if subtitle is some(shown) and not chain.any(node => node.formats.has(shown.names["formats"])) {
       found.add("unsupported_subtitle")
     }
 
-    for bug in line.flat_map(node => node.bugs) {
+    for bug in chain.flat_map(node => node.bugs) {
       if bug.switches.is_empty() and has_bug(version, bug) and fits(bug, seen, heard, subtitle) {
         found.add(bug.name)
       }
@@ -128,7 +128,8 @@ fn complaints(
     var cost = points(seen, pool.pictures) + points(heard, pool.sounds)
     if subtitle is some(shown) { cost += points(shown, pool.subtitles) }
     if pool.counts_kbps { cost += picture.kbps + sound.kbps }
-    if lines.filter_map(line => nearest_limit(line, pool)).min() is some(limit) and cost > limit {
+    if chains.filter_map(chain => nearest_limit(chain, pool)).min() is some(limit)
+        and cost > limit {
       found.add("{pool.name}: {cost} of {limit}")
     }
   }
@@ -140,8 +141,8 @@ fn complaints(
   found
 }
 
-fn nearest_limit(line: [Node], pool: Pool) -> Int? {
-  for node in line {
+fn nearest_limit(chain: [Node], pool: Pool) -> Int? {
+  for node in chain {
     if node.limits.has(pool.name) { return node.limits[pool.name] }
   }
 
@@ -160,7 +161,7 @@ fn switches_between(a: Picture, b: Picture) -> List<Text> {
 
 // Returns why a picture that plays can't go below the rungs, on any of some sets.
 fn obstacle(
-  lines: [List<Node>],
+  chains: [List<Node>],
   version: Size?,
   title: Title,
   ladder: Ladder,
@@ -171,12 +172,14 @@ fn obstacle(
   if not (picture.kbps < rungs[rungs.size - 1].kbps) { return :saves_no_bits }
 
   for name in rungs.flat_map(rung => switches_between(rung, picture)) {
-    if not lines.all(line => line.any(node => node.switches.has(name))) { return :missing_switch }
+    if not chains.all(chain => chain.any(node => node.switches.has(name))) {
+      return :missing_switch
+    }
   }
 
   heard = sound_facts(title.sounds[ladder.sound])
   subtitle = ladder.subtitle.map(shown => subtitle_facts(title.subtitles[shown]))
-  for bug in lines.flat_map(line => line.flat_map(node => node.bugs)) {
+  for bug in chains.flat_map(chain => chain.flat_map(node => node.bugs)) {
     for rung in rungs {
       if has_bug(version, bug)
           and switches_between(rung, picture).any(name => bug.switches.has(name))
@@ -381,11 +384,11 @@ fn compare(seed: u64, wants_ladders: Bool, edit tally: Map<Text, Int>) {
 
     // No model has a family's name, so that stands for an unknown one, which may be anything below.
     is_listed = node.family != at
-    var lines = List<List<Node>>()
+    var chains = List<List<Node>>()
     for other in 0..nodes.size {
-      line = lineage(nodes, other)
-      if other == at or (not is_listed and line.has(at)) {
-        lines.push(line.map(each => nodes[each]))
+      chain = chain_of(nodes, other)
+      if other == at or (not is_listed and chain.has(at)) {
+        chains.push(chain.map(each => nodes[each]))
       }
     }
 
@@ -400,7 +403,7 @@ fn compare(seed: u64, wants_ladders: Bool, edit tally: Map<Text, Int>) {
       alike = ladders.filter(ladder => ladder.sound == sound and ladder.subtitle == subtitle)
       if alike.any(ladder => ladder.rungs.has(tracks.picture)) { continue }
 
-      found = complaints(pools, lines, version, speed, title, tracks)
+      found = complaints(pools, chains, version, speed, title, tracks)
       if found.is_empty() {
         choices.push(tracks)
         better = passed_over.size
@@ -412,10 +415,10 @@ fn compare(seed: u64, wants_ladders: Bool, edit tally: Map<Text, Int>) {
       var ladder = Ladder { sound, subtitle, rungs: [tracks.picture], left_off: [] }
       for lower in ranked[place + 1..] {
         if lower.sound != sound or lower.subtitle != subtitle { continue }
-        plays = complaints(pools, lines, version, speed, title, lower).is_empty()
+        plays = complaints(pools, chains, version, speed, title, lower).is_empty()
         picture = lower.picture
         why: Obstacle? = if plays {
-          obstacle(lines, version, title, ladder, picture)
+          obstacle(chains, version, title, ladder, picture)
         } else {
           :does_not_play
         }

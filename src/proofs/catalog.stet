@@ -17,20 +17,20 @@ spec fn is_own(profile: Profile, entry: Entry, budgets: Map<Text, Budget>) -> Bo
     }
 }
 
-// The same, for a line of entries.
-spec fn says(profile: Profile, line: [Entry], budgets: [Budget]) -> Bool {
+// The same, for a chain of entries.
+spec fn says(profile: Profile, chain: [Entry], budgets: [Budget]) -> Bool {
   opaque
 
-  profile.abilities.pictures == line.flat_map(entry => entry.abilities.pictures)
-    and profile.abilities.sounds == line.flat_map(entry => entry.abilities.sounds)
-    and profile.abilities.subtitles == line.flat_map(entry => entry.abilities.subtitles)
-    and profile.abilities.switches == line.flat_map(entry => entry.abilities.switches)
+  profile.abilities.pictures == chain.flat_map(entry => entry.abilities.pictures)
+    and profile.abilities.sounds == chain.flat_map(entry => entry.abilities.sounds)
+    and profile.abilities.subtitles == chain.flat_map(entry => entry.abilities.subtitles)
+    and profile.abilities.switches == chain.flat_map(entry => entry.abilities.switches)
     and (every fault: Fault {
-      profile.faults.has(fault) == any entry in line { entry.faults.has(fault) }
+      profile.faults.has(fault) == any entry in chain { entry.faults.has(fault) }
     })
     and every budget: Budget {
       profile.limits.get(budget)
-        == if budgets.has(budget) { limit_in(line, budget.name) } else { none }
+        == if budgets.has(budget) { limit_in(chain, budget.name) } else { none }
     }
 }
 
@@ -43,7 +43,7 @@ spec fn has_models(models: Map<Text, Profile>, written: Source, family: Int, cou
     })
     and every at in 0..count {
       models.get(listed.models[at].name) is some(model)
-        and says(model, lineage(written.family_line(family), listed.models, at), written.budgets)
+        and says(model, chain_of(written.family_chain(family), listed.models, at), written.budgets)
     }
 }
 
@@ -55,20 +55,21 @@ spec fn is_fair(guaranteed: Profile, shared: Profile, written: Source, family: I
   shared.abilities.is_within(guaranteed.abilities)
     and (every budget, limit in guaranteed.limits {
       written.budgets.has(budget) and any listing: Listing {
-        written.has_under(family, listing) and limit_in(written.line(listing), budget.name) == limit
+        written.has_under(family, listing)
+          and limit_in(written.chain(listing), budget.name) == limit
       }
     })
     and every fault in guaranteed.faults {
       any listing: Listing {
         written.has_under(family, listing)
-          and any entry in written.line(listing) { entry.faults.has(fault) }
+          and any entry in written.chain(listing) { entry.faults.has(fault) }
       }
     }
 }
 
 spec fn is_family(family: Family, written: Source, at: Int) -> Bool {
   written.families.get(at) is some(listed)
-    and says(family.shared, written.family_line(at), written.budgets)
+    and says(family.shared, written.family_chain(at), written.budgets)
     and has_models(family.models, written, at, listed.models.size)
     and is_fair(family.guaranteed, family.shared, written, at)
 }
@@ -103,11 +104,12 @@ proof fn under_the_parent(written: Source, family: Int, heir: Int, above: Int) {
 
 proof fn fair_at_first(shared: Profile, written: Source, family: Int) {
   require 0 <= family < written.families.size,
-    says(shared, written.family_line(family), written.budgets)
+    says(shared, written.family_chain(family), written.budgets)
   claim is_fair(shared, shared, written, family)
 
   listing = Listing { family, model: none }
-  prove written.has_under(family, listing) and written.line(listing) == written.family_line(family)
+  prove written.has_under(family, listing)
+    and written.chain(listing) == written.family_chain(family)
 }
 
 proof fn fair_with_model(
@@ -122,10 +124,10 @@ proof fn fair_with_model(
   require 0 <= family < written.families.size, 0 <= at < written.families[family].models.size
   require says(
     model,
-    lineage(written.family_line(family), written.families[family].models, at),
+    chain_of(written.family_chain(family), written.families[family].models, at),
     written.budgets,
   )
-  require says(shared, written.family_line(family), written.budgets)
+  require says(shared, written.family_chain(family), written.budgets)
   require is_fair(before, shared, written, family),
     before.is_within(shared),
     after.is_common_to(before, model)
@@ -133,13 +135,13 @@ proof fn fair_with_model(
 
   listing = Listing { family, model: at }
   prove written.has_under(family, listing)
-  prove says(model, written.line(listing), written.budgets)
-  begins_with_base(written.family_line(family), written.families[family].models, at)
+  prove says(model, written.chain(listing), written.budgets)
+  begins_with_base(written.family_chain(family), written.families[family].models, at)
   abilities_are_inherited(
     shared,
-    written.family_line(family),
+    written.family_chain(family),
     model,
-    written.line(listing),
+    written.chain(listing),
     written.budgets,
   )
 }
@@ -159,9 +161,9 @@ proof fn fair_with_heir(
 
   abilities_are_inherited(
     family.shared,
-    written.family_line(at),
+    written.family_chain(at),
     heir.shared,
-    written.family_line(heir_at),
+    written.family_chain(heir_at),
     written.budgets,
   )
   prove every listing: Listing {
@@ -172,55 +174,55 @@ proof fn fair_with_heir(
 }
 
 proof fn begins_with_base(base: [Entry], entries: [Entry], at: Int) {
-  claim base.is_prefix_of(lineage(base, entries, at))
+  claim base.is_prefix_of(chain_of(base, entries, at))
 }
 
 proof fn abilities_are_inherited(
   above: Profile,
   start: [Entry],
   below: Profile,
-  line: [Entry],
+  chain: [Entry],
   budgets: [Budget],
 ) {
-  require says(above, start, budgets), says(below, line, budgets), start.is_prefix_of(line)
+  require says(above, start, budgets), says(below, chain, budgets), start.is_prefix_of(chain)
   claim above.abilities.is_within(below.abilities)
 }
 
-proof fn plays_as_its_line(
+proof fn plays_as_its_chain(
   profile: Profile,
   written: Source,
-  line: [Entry],
+  chain: [Entry],
   software: Version?,
   mix: Mix,
 ) {
-  require says(profile, line, written.budgets)
-  claim profile.plays(software, mix) == written.line_plays(line, software, mix)
+  require says(profile, chain, written.budgets)
+  claim profile.plays(software, mix) == written.chain_plays(chain, software, mix)
 }
 
-proof fn reasons_of_its_line(
+proof fn reasons_of_its_chain(
   profile: Profile,
   written: Source,
-  line: [Entry],
+  chain: [Entry],
   software: Version?,
   mix: Mix,
   reason: Reason,
 ) {
-  require says(profile, line, written.budgets)
+  require says(profile, chain, written.budgets)
   claim profile.bears_out(software, mix, reason)
-    == written.line_bears_out(line, software, mix, reason)
+    == written.chain_bears_out(chain, software, mix, reason)
 }
 
-proof fn switches_of_its_line(
+proof fn switches_of_its_chain(
   profile: Profile,
   written: Source,
-  line: [Entry],
+  chain: [Entry],
   software: Version?,
   mix: Mix,
   switch: Switch,
 ) {
-  require says(profile, line, written.budgets)
-  claim profile.abilities.switches.has(switch) == line_has_switch(line, switch)
-  claim profile.forbids(software, mix, switch) == line_forbids(line, software, mix, switch)
+  require says(profile, chain, written.budgets)
+  claim profile.abilities.switches.has(switch) == chain_has_switch(chain, switch)
+  claim profile.forbids(software, mix, switch) == chain_forbids(chain, software, mix, switch)
 }
 
 proof fn within_descendants(catalog: Catalog, family: Family, at: Int, heir: Family, heir_at: Int) {
@@ -257,7 +259,7 @@ spec fn Catalog.profile_of(self, listing: Listing) -> Profile {
 proof fn guarantee_is_within(catalog: Catalog, family: Family, at: Int, listing: Listing) {
   require 0 <= at < catalog.written.families.size, catalog.written.has_under(at, listing)
   require identical(catalog.families.get(catalog.written.families[at].entry.value.name), family)
-  claim says(catalog.profile_of(listing), catalog.written.line(listing), catalog.written.budgets)
+  claim says(catalog.profile_of(listing), catalog.written.chain(listing), catalog.written.budgets)
   claim family.guaranteed.is_within(catalog.profile_of(listing))
 
   heir = catalog.families[catalog.written.families[listing.family].entry.value.name]
@@ -268,12 +270,13 @@ proof fn guarantee_is_within(catalog: Catalog, family: Family, at: Int, listing:
 proof fn guarantee_is_fair(family: Family, written: Source, at: Int, software: Version?, mix: Mix) {
   require is_family(family, written, at)
   claim family.guaranteed.plays(software, mix) or any listing: Listing {
-    written.has_under(at, listing) and not written.line_plays(written.line(listing), software, mix)
+    written.has_under(at, listing)
+      and not written.chain_plays(written.chain(listing), software, mix)
   }
 
   own = Listing { family: at, model: none }
   prove written.has_under(at, own)
-  plays_as_its_line(family.shared, written, written.line(own), software, mix)
+  plays_as_its_chain(family.shared, written, written.chain(own), software, mix)
 }
 
 proof fn guarantee_has_cause(
@@ -288,13 +291,13 @@ proof fn guarantee_has_cause(
   claim if family.guaranteed.bears_out(software, mix, reason) {
     any listing: Listing {
       written.has_under(at, listing)
-        and written.line_bears_out(written.line(listing), software, mix, reason)
+        and written.chain_bears_out(written.chain(listing), software, mix, reason)
     }
   }
 
   own = Listing { family: at, model: none }
   prove written.has_under(at, own)
-  reasons_of_its_line(family.shared, written, written.line(own), software, mix, reason)
+  reasons_of_its_chain(family.shared, written, written.chain(own), software, mix, reason)
 }
 
 proof fn guarantee_switches_fairly(
@@ -307,17 +310,18 @@ proof fn guarantee_switches_fairly(
 ) {
   require is_family(family, written, at)
   claim family.guaranteed.abilities.switches.has(switch) or any listing: Listing {
-    written.has_under(at, listing) and not line_has_switch(written.line(listing), switch)
+    written.has_under(at, listing) and not chain_has_switch(written.chain(listing), switch)
   }
 
   claim if family.guaranteed.forbids(software, mix, switch) {
     any listing: Listing {
-      written.has_under(at, listing) and line_forbids(written.line(listing), software, mix, switch)
+      written.has_under(at, listing)
+        and chain_forbids(written.chain(listing), software, mix, switch)
     }
   }
 
   own = Listing { family: at, model: none }
-  switches_of_its_line(family.shared, written, written.line(own), software, mix, switch)
+  switches_of_its_chain(family.shared, written, written.chain(own), software, mix, switch)
 }
 
 // A device's profile plays just what the written catalog says that the device does.
@@ -338,11 +342,11 @@ pub proof fn plays_as_written(
     prove is_family(found, written, at)
     if position(written.families[at].models, model) is some(model_at) {
       listing = Listing { family: at, model: model_at }
-      plays_as_its_line(found.profile(model), written, written.line(listing), software, mix)
+      plays_as_its_chain(found.profile(model), written, written.chain(listing), software, mix)
     } else {
       prove every listing: Listing {
         if written.has_under(at, listing) and found.guaranteed.plays(software, mix) {
-          written.line_plays(written.line(listing), software, mix)
+          written.chain_plays(written.chain(listing), software, mix)
         }
       } by {
         guarantee_is_within(catalog, found, at, listing)
@@ -398,10 +402,10 @@ pub proof fn reasons_as_written(
     if position(written.families[at].models, model) is some(model_at) {
       listing = Listing { family: at, model: model_at }
       prove written.may_be(family, model, listing)
-      reasons_of_its_line(
+      reasons_of_its_chain(
         found.profile(model),
         written,
-        written.line(listing),
+        written.chain(listing),
         software,
         mix,
         reason,
@@ -412,15 +416,15 @@ pub proof fn reasons_as_written(
       prove every listing: Listing {
         if written.has_under(at, listing)
             and reason is not :over_budget(_)
-            and written.line_bears_out(written.line(listing), software, mix, reason) {
+            and written.chain_bears_out(written.chain(listing), software, mix, reason) {
           found.guaranteed.bears_out(software, mix, reason)
         }
       } by {
         guarantee_is_within(catalog, found, at, listing)
-        reasons_of_its_line(
+        reasons_of_its_chain(
           catalog.profile_of(listing),
           written,
-          written.line(listing),
+          written.chain(listing),
           software,
           mix,
           reason,
@@ -455,10 +459,10 @@ pub proof fn switches_as_written(
     prove is_family(found, written, at)
     if position(written.families[at].models, model) is some(model_at) {
       listing = Listing { family: at, model: model_at }
-      switches_of_its_line(
+      switches_of_its_chain(
         found.profile(model),
         written,
-        written.line(listing),
+        written.chain(listing),
         software,
         mix,
         switch,
@@ -469,16 +473,16 @@ pub proof fn switches_as_written(
       prove every listing: Listing {
         if written.has_under(at, listing) {
           (not found.guaranteed.abilities.switches.has(switch)
-              or line_has_switch(written.line(listing), switch))
+              or chain_has_switch(written.chain(listing), switch))
             and (found.guaranteed.forbids(software, mix, switch)
-              or not line_forbids(written.line(listing), software, mix, switch))
+              or not chain_forbids(written.chain(listing), software, mix, switch))
         }
       } by {
         guarantee_is_within(catalog, found, at, listing)
-        switches_of_its_line(
+        switches_of_its_chain(
           catalog.profile_of(listing),
           written,
-          written.line(listing),
+          written.chain(listing),
           software,
           mix,
           switch,
