@@ -1,5 +1,6 @@
 // Draws small random catalogs, titles and viewers. A catalog is held in plain records of its own,
-// and written as JSON that uses each field that the README lists, or leaves it out.
+// and written as JSON that uses each field that the README lists, or leaves it out. Most of the
+// records are named differently from the library's, so that neither is mistaken for the other.
 
 import random { Rng }
 import /src/preferences { Need, Preferences, Priority }
@@ -16,6 +17,7 @@ pub data Between { field: Text, min: Int?, max: Int? }
 
 pub data Cost { when: Filter?, points: Int }
 
+// One of the catalog's budgets.
 pub data Pool {
   name: Text,
   pictures: List<Cost>,
@@ -24,7 +26,7 @@ pub data Pool {
   counts_kbps: Bool,
 }
 
-// The versions are positions in `releases`.
+// A fault. Its versions are positions in `releases`.
 pub data Bug {
   name: Text,
   since: Size?,
@@ -36,6 +38,7 @@ pub data Bug {
   switches: List<Text> = [],
 }
 
+// An ability to decode pictures. Its numbers are the most that it manages.
 pub data Screen {
   codec: Text,
   width: Int,
@@ -45,6 +48,7 @@ pub data Screen {
   ranges: List<Text>?,
 }
 
+// An ability to decode sounds, of up to this many channels.
 pub data Speaker { codec: Text, channels: Int }
 
 // A family, if `family` is its own position, or else a model.

@@ -68,7 +68,9 @@ fn shows(screen: Screen, picture: Picture) -> Bool {
 }
 
 fn has_bug(version: Size?, bug: Bug) -> Bool {
-  version is not some(known) or (bug.since else 0) <= known < (bug.fixed_in else 99)
+  known = version else return true
+  (bug.since is not some(since) or since <= known)
+    and (bug.fixed_in is not some(fix) or known < fix)
 }
 
 fn fits(bug: Bug, seen: Facts, heard: Facts, subtitle: Facts?) -> Bool {
@@ -207,15 +209,20 @@ fn is_same_language(a: Str, b: Str) -> Bool {
     and scripts.count(script => both.has(script)) <= 1
 }
 
+fn suits(wishes: [Text], tag: Str) -> Bool {
+  wishes.is_empty() or wishes.any(wish => is_same_language(wish, tag))
+}
+
+// A tag that meets no wish is placed after them all.
 fn language_place(wishes: [Text], tag: Str) -> Int {
-  wishes.find_where(wish => is_same_language(wish, tag)) else 9
+  wishes.find_where(wish => is_same_language(wish, tag)) else wishes.size
 }
 
 fn dialect_place(wishes: [Text], tag: Str) -> Int {
   has = subtags(tag)
   wishes.find_where(wish => {
     is_same_language(wish, tag) and subtags(wish)[1..].all(subtag => has[1..].has(subtag))
-  }) else 9
+  }) else wishes.size
 }
 
 const usual_scripts: Map<Text, Text> = Map.of_pairs([
@@ -244,7 +251,7 @@ fn sort_key(title: Title, wishes: Preferences, tracks: Combination) -> List<Int>
   picture = title.pictures[tracks.picture]
   sound = title.sounds[tracks.sound]
   heard = wishes.sound_languages
-  is_understood = heard.is_empty() or language_place(heard, sound.language) < 9
+  is_understood = suits(heard, sound.language)
   if wishes.description == :required and not (sound.is_described and is_understood) { return none }
 
   var subtitle_key: List<Int> = [2, 0, 0, 0, 0]
@@ -261,9 +268,9 @@ fn sort_key(title: Title, wishes: Preferences, tracks: Combination) -> List<Int>
         dialect_place([sound.language], shown.language),
       ]
     } else {
-      if wishes.subtitles == :off or (place == 9 and not reads.is_empty()) { return none }
+      if wishes.subtitles == :off or not suits(reads, shown.language) { return none }
       wanted: SubtitleKind = if wishes.prefers_captions { :captions } else { :dialogue }
-      script = if place < 9 { script_place(reads[place], shown.language) } else { 0 }
+      script = if reads.is_empty() { 0 } else { script_place(reads[place], shown.language) }
       subtitle_key = [
         0,
         if reads.is_empty() { language_place([sound.language], shown.language) } else { place },
@@ -300,8 +307,7 @@ fn sort_key(title: Title, wishes: Preferences, tracks: Combination) -> List<Int>
 fn settled_for(sound: Sound, wishes: Preferences) -> Preferences {
   if not wishes.auto_subtitles or wishes.subtitles == :required { return wishes }
 
-  heard = wishes.sound_languages
-  follows = heard.is_empty() or heard.any(wish => is_same_language(wish, sound.language))
+  follows = suits(wishes.sound_languages, sound.language)
   Preferences {
     ..wishes,
     auto_subtitles: false,
@@ -345,9 +351,7 @@ fn missing(title: Title, wishes: Preferences) -> List<Text> {
   found
 }
 
-fn has_one_for(wishes: [Text], tags: [Text]) -> Bool {
-  tags.any(tag => wishes.is_empty() or language_place(wishes, tag) < 9)
-}
+fn has_one_for(wishes: [Text], tags: [Text]) -> Bool { tags.any(tag => suits(wishes, tag)) }
 
 fn label(reason: Reason) -> Text {
   match reason {
