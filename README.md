@@ -217,6 +217,6 @@ The claims say what these words mean in spec functions that are written apart fr
 - That reasons which aren't listed take no memory. The worst case is run with a limit of 10 in a heap of 32 MB, for choices and for ladders.
 - The C++ layer, by [tests.cpp](hosts/cpp/tests.cpp), threads included.
 
-Besides the examples, [tests/model.tests](tests/model.tests) compares whole answers, ladders included, with a plain model's, on small random catalogs that use every field of the JSON, and on random titles, viewers and lines. The library is sent each language under any of its codes, and each wish as a locale or a request might write it.
+Besides the examples, [tests/comparison.tests](tests/comparison.tests) compares whole answers, ladders included, with those of a [plain model](tests/model.tests), on small random catalogs that use every field of the JSON, and on random titles, viewers and lines. The library is sent each language under any of its codes, and each wish as a locale or a request might write it.
 
 Arguments from C++ are checked on every call. Nothing can check that the catalog is true to the televisions.

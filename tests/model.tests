@@ -1,17 +1,83 @@
-// Compares the library with a plain model, on small random catalogs, titles and viewers. The model
-// is written from the README, and calls nothing of the library's.
+// A plain model of the library, which comparison.tests compares it with. The model is written from
+// the README, and calls nothing of the library's.
 
-import random
-import /playable { Device }
-import /src/catalog { CatalogError }
-import /src/choice { Answer }
+import /src/choice { Count }
 import /src/ladders { Ladder, LeftOff, Obstacle }
-import /src/preferences { Need, Preferences }
-import /src/profiles { Reason }
-import /src/ranking
+import /src/preferences { Preferences }
 import /src/setups { Speed }
 import /src/tracks { Combination, Picture, Sound, Subtitle, SubtitleKind, Title }
 import ./drawing { Bug, Cost, Filter, Node, Pool, Screen }
+
+pub data Question {
+  pools: List<Pool>,
+  // One for each set that the device may be.
+  chains: List<List<Node>>,
+  version: Size?,
+  speed: Speed?,
+  title: Title,
+  wishes: Preferences,
+  count: Count,
+}
+
+// A combination that's ruled out. Its complaints are sorted.
+pub data Rejection { tracks: Combination, choices_ahead: Int, complaints: List<Text> }
+
+pub data Expected { choices: List<Combination>, ruled_out: List<Rejection>, lacks: List<Text> }
+
+pub fn Question.choose(self) -> Expected {
+  var choices = List<Combination>()
+  for tracks in acceptable_in_order(@title, @wishes) {
+    if choices.size < @count and @plays(tracks) { choices.push(tracks) }
+  }
+
+  @answer_with(choices)
+}
+
+// The answer's choices are the ladders' tops.
+pub fn Question.choose_ladders(self) -> (List<Ladder>, Expected) {
+  var ladders = List<Ladder>(), tops = List<Combination>()
+  ranked = acceptable_in_order(@title, @wishes)
+  for place, tracks in ranked {
+    alike = ladders.filter(each => each.sound == tracks.sound and each.subtitle == tracks.subtitle)
+    is_rung = alike.any(ladder => ladder.rungs.has(tracks.picture))
+    if tops.size < @count and not is_rung and @plays(tracks) {
+      tops.push(tracks)
+      ladders.push(@ladder(tracks, ranked[place + 1..]))
+    }
+  }
+
+  (ladders, @answer_with(tops))
+}
+
+fn Question.ladder(self, top: Combination, below: [Combination]) -> Ladder {
+  (sound, subtitle) = (top.sound, top.subtitle)
+  var ladder = Ladder { sound, subtitle, rungs: [top.picture], left_off: [] }
+  for lower in below.filter(each => each.sound == sound and each.subtitle == subtitle) {
+    match @obstacle(ladder, lower) {
+      some(obstacle) => ladder.left_off.push(LeftOff { picture: lower.picture, obstacle })
+      none => ladder.rungs.push(lower.picture)
+    }
+  }
+
+  ladder
+}
+
+fn Question.answer_with(self, choices: [Combination]) -> Expected {
+  var ruled_out = List<Rejection>(), choices_ahead = 0
+  for tracks in acceptable_in_order(@title, @wishes) {
+    if choices.last() == tracks { break }
+    if choices.has(tracks) { choices_ahead += 1 }
+
+    complaints = @complaints(tracks).keys().sorted()
+    if not complaints.is_empty() {
+      ruled_out.push(Rejection { tracks, choices_ahead, complaints })
+    }
+  }
+
+  Expected { choices, ruled_out, lacks: missing(@title, @wishes) }
+}
+
+fn Question.plays(self, tracks: Combination) -> Bool { @complaints(tracks).is_empty() }
 
 // What a filter can ask about a track, by the filter's names.
 data Facts { names: Map<Text, Text>, numbers: Map<Text, u32> = Map() }
@@ -53,7 +119,7 @@ fn points(facts: Facts, costs: [Cost]) -> Int {
   costs.sum(cost => if passes(facts, cost.when) { cost.points } else { 0 })
 }
 
-fn is_free(pool: Pool) -> Bool {
+pub fn is_free(pool: Pool) -> Bool {
   not pool.counts_kbps
     and (pool.pictures + pool.sounds + pool.subtitles).all(cost => cost.points == 0)
 }
@@ -86,24 +152,31 @@ fn chain_of(nodes: [Node], at: Size) -> List<Size> {
   chain
 }
 
-// Returns why the tracks would fail on any of some sets, each given by its chain. A budget is
-// reported once, with the lowest limit.
-fn complaints(
-  pools: [Pool],
-  chains: [List<Node>],
-  version: Size?,
-  speed: Int?,
-  title: Title,
-  tracks: Combination,
-) -> Set<Text> {
-  picture = title.pictures[tracks.picture]
-  sound = title.sounds[tracks.sound]
+// Returns the chain of each set that a device may be. A family's position stands for an unknown
+// model of that family, which may be anything below it.
+pub fn possible_chains(nodes: [Node], at: Size) -> List<List<Node>> {
+  var chains = List<List<Node>>()
+  for other in 0..nodes.size {
+    chain = chain_of(nodes, other)
+    if other == at or (nodes[at].family == at and chain.has(at)) {
+      chains.push(chain.map(each => nodes[each]))
+    }
+  }
+
+  chains
+}
+
+// Returns why the tracks would fail on any set that the device may be. A budget is reported once,
+// with the lowest limit.
+fn Question.complaints(self, tracks: Combination) -> Set<Text> {
+  picture = @title.pictures[tracks.picture]
+  sound = @title.sounds[tracks.sound]
   seen = picture_facts(picture)
   heard = sound_facts(sound)
-  subtitle = tracks.subtitle.map(at => subtitle_facts(title.subtitles[at]))
+  subtitle = tracks.subtitle.map(at => subtitle_facts(@title.subtitles[at]))
 
   var found = Set<Text>()
-  for chain in chains {
+  for chain in @chains {
     if not chain.any(node => node.screens.any(screen => shows(screen, picture))) {
       found.add("unsupported_picture")
     }
@@ -120,23 +193,23 @@ fn complaints(
     }
 
     for bug in chain.flat_map(node => node.bugs) {
-      if bug.switches.is_empty() and has_bug(version, bug) and fits(bug, seen, heard, subtitle) {
+      if bug.switches.is_empty() and has_bug(@version, bug) and fits(bug, seen, heard, subtitle) {
         found.add(bug.name)
       }
     }
   }
 
-  for pool in pools {
+  for pool in @pools {
     var cost = points(seen, pool.pictures) + points(heard, pool.sounds)
     if subtitle is some(shown) { cost += points(shown, pool.subtitles) }
     if pool.counts_kbps { cost += picture.kbps + sound.kbps }
-    if chains.filter_map(chain => nearest_limit(chain, pool)).min() is some(limit)
+    if @chains.filter_map(chain => nearest_limit(chain, pool)).min() is some(limit)
         and cost > limit {
       found.add("{pool.name}: {cost} of {limit}")
     }
   }
 
-  if speed is some(kbps) and picture.kbps + sound.kbps > kbps {
+  if @speed is some(kbps) and picture.kbps + sound.kbps > kbps {
     found.add("line {picture.kbps + sound.kbps} of {kbps}")
   }
 
@@ -161,29 +234,25 @@ fn switches_between(a: Picture, b: Picture) -> List<Text> {
   needed
 }
 
-// Returns why a picture that plays can't go below the rungs, on any of some sets.
-fn obstacle(
-  chains: [List<Node>],
-  version: Size?,
-  title: Title,
-  ladder: Ladder,
-  at: Size,
-) -> Obstacle? {
-  picture = title.pictures[at]
-  rungs = ladder.rungs.map(rung => title.pictures[rung])
+// Returns why the tracks can't go below the rungs, on any set that the device may be.
+fn Question.obstacle(self, ladder: Ladder, tracks: Combination) -> Obstacle? {
+  if not @plays(tracks) { return :does_not_play }
+
+  picture = @title.pictures[tracks.picture]
+  rungs = ladder.rungs.map(rung => @title.pictures[rung])
   if not (picture.kbps < rungs[rungs.size - 1].kbps) { return :saves_no_bits }
 
   for name in rungs.flat_map(rung => switches_between(rung, picture)) {
-    if not chains.all(chain => chain.any(node => node.switches.has(name))) {
+    if not @chains.all(chain => chain.any(node => node.switches.has(name))) {
       return :missing_switch
     }
   }
 
-  heard = sound_facts(title.sounds[ladder.sound])
-  subtitle = ladder.subtitle.map(shown => subtitle_facts(title.subtitles[shown]))
-  for bug in chains.flat_map(chain => chain.flat_map(node => node.bugs)) {
+  heard = sound_facts(@title.sounds[ladder.sound])
+  subtitle = ladder.subtitle.map(shown => subtitle_facts(@title.subtitles[shown]))
+  for bug in @chains.flat_map(chain => chain.flat_map(node => node.bugs)) {
     for rung in rungs {
-      if has_bug(version, bug)
+      if has_bug(@version, bug)
           and switches_between(rung, picture).any(name => bug.switches.has(name))
           and [rung, picture].any(end => fits(bug, picture_facts(end), heard, subtitle)) {
         return :switching_fault
@@ -315,7 +384,7 @@ fn settled_for(sound: Sound, wishes: Preferences) -> Preferences {
   }
 }
 
-fn acceptable_in_order(title: Title, wishes: Preferences) -> List<Combination> {
+pub fn acceptable_in_order(title: Title, wishes: Preferences) -> List<Combination> {
   var keyed = List<(List<Int>, Combination)>()
   for picture in 0..title.pictures.size {
     for sound in 0..title.sounds.size {
@@ -352,194 +421,3 @@ fn missing(title: Title, wishes: Preferences) -> List<Text> {
 }
 
 fn has_one_for(wishes: [Text], tags: [Text]) -> Bool { tags.any(tag => suits(wishes, tag)) }
-
-fn label(reason: Reason) -> Text {
-  match reason {
-    :unsupported_picture => "unsupported_picture"
-    :unsupported_sound => "unsupported_sound"
-    :unsupported_subtitle => "unsupported_subtitle"
-    :over_budget(over) => "{over.budget}: {over.cost} of {over.limit}"
-    :fault(name) => name
-    :over_line(short) => "line {short.needed_kbps} of {short.line_kbps}"
-  }
-}
-
-// Asks about each family and model of one catalog, and counts the kinds of answer in `tally`. If it
-// asks for ladders, their tops are the choices.
-fn compare(seed: u64, wants_ladders: Bool, edit tally: Map<Text, Int>) {
-  var rng = random.new(seed)
-  palette = drawing.draw_palette(edit rng)
-  pools = palette.draw_pools(edit rng)
-  nodes = palette.draw_nodes(edit rng, pools)
-  json = drawing.catalog_json(pools, nodes)
-  if pools.first_where(is_free) is some(pool) {
-    expect playable.compile(json) fails CatalogError { message } and message.contains(pool.name)
-    return
-  }
-
-  catalog = playable.compile(json)
-  for at, node in nodes {
-    var title = palette.draw_title(edit rng)
-    if wants_ladders { palette.add_variants(edit rng, edit title.pictures) }
-    wishes = palette.draw_wishes(edit rng)
-    (version, software) = drawing.draw_software(edit rng)
-    count = drawing.pick(edit rng, [1, 2, 3, 4, 999])
-    speed: Speed? = if rng.below(3) == 0 { 1 + rng.below(6) } else { none }
-
-    // No model has a family's name, so that stands for an unknown one, which may be anything below.
-    is_listed = node.family != at
-    var chains = List<List<Node>>()
-    for other in 0..nodes.size {
-      chain = chain_of(nodes, other)
-      if other == at or (not is_listed and chain.has(at)) {
-        chains.push(chain.map(each => nodes[each]))
-      }
-    }
-
-    var choices = List<Combination>()
-    var passed_over = List<(Combination, Int, List<Text>)>()
-    var better = 0
-    var ladders = List<Ladder>()
-    ranked = acceptable_in_order(title, wishes)
-    for place, tracks in ranked {
-      if choices.size == count { break }
-      (sound, subtitle) = (tracks.sound, tracks.subtitle)
-      alike = ladders.filter(ladder => ladder.sound == sound and ladder.subtitle == subtitle)
-      if alike.any(ladder => ladder.rungs.has(tracks.picture)) { continue }
-
-      found = complaints(pools, chains, version, speed, title, tracks)
-      if found.is_empty() {
-        choices.push(tracks)
-        better = passed_over.size
-      } else {
-        passed_over.push((tracks, choices.size, found.keys().sorted()))
-      }
-
-      if not (wants_ladders and found.is_empty()) { continue }
-      var ladder = Ladder { sound, subtitle, rungs: [tracks.picture], left_off: [] }
-      for lower in ranked[place + 1..] {
-        if lower.sound != sound or lower.subtitle != subtitle { continue }
-        plays = complaints(pools, chains, version, speed, title, lower).is_empty()
-        picture = lower.picture
-        why: Obstacle? = if plays {
-          obstacle(chains, version, title, ladder, picture)
-        } else {
-          :does_not_play
-        }
-
-        match why {
-          some(first) => ladder.left_off.push(LeftOff { picture, obstacle: first })
-          none => ladder.rungs.push(picture)
-        }
-      }
-
-      ladders.push(ladder)
-    }
-
-    if not choices.is_empty() { passed_over.truncate(better) }
-
-    // The model has seen each language written one way, and the library is sent it in any.
-    (sent, asked) = (drawing.sent_title(edit rng, title), drawing.sent_wishes(edit rng, wishes))
-    device = Device { family: nodes[node.family].name, model: node.name, software }
-    var selection = playable.choose_on_line(catalog, device, sent, asked, count, none, speed)
-    expect speed is not none or playable.choose(catalog, device, sent, asked, count) == selection
-    if wants_ladders {
-      laddered = playable.choose_ladders(catalog, device, sent, asked, count, none, speed)
-      expect laddered.ladders == ladders
-      expect choices.first() == selection.answer.choices.first()
-      selection = laddered.selection
-    }
-
-    answer = selection.answer
-    expect answer.choices == choices
-    expect answer.ruled_out.map(
-      each => (each.combination, Int(each.choices_ahead), each.reasons.map(label).sorted())
-    ) == passed_over
-    expect answer.lacks.map(lack => copy lack.name) == missing(title, wishes)
-    expect answer.lacks.is_empty() == (choices.size + passed_over.size > 0)
-    expect selection.is_model_listed == is_listed
-    expect selection.is_software_known == (version is not none)
-    expect not answer.has_more_ruled_out
-
-    limit = rng.below(passed_over.size + 2)
-    short = if wants_ladders {
-      laddered = playable.choose_ladders(catalog, device, sent, asked, count, limit, speed)
-      expect laddered.ladders == ladders
-      laddered.selection
-    } else {
-      playable.choose_on_line(catalog, device, sent, asked, count, limit, speed)
-    }
-
-    expect short.answer == Answer {
-      ..answer,
-      ruled_out: answer.ruled_out.first_items(limit),
-      has_more_ruled_out: passed_over.size > limit,
-    }
-
-    if choices.size > 1 {
-      tally.increment(if is_listed { "listed" } else { "unknown" })
-    }
-
-    if ladders.any(ladder => ladder.rungs.size >= 3) { tally.increment("three rungs") }
-    for kind in Set.of(ladders.flat_map(ladder => ladder.left_off.map(each => each.obstacle))) {
-      tally.increment(kind.name)
-    }
-
-    for lack in answer.lacks { tally.increment(lack.name) }
-    for kind in Set.of(passed_over.flat_map(each => each.2.map(text => text.cut(' ').0))) {
-      tally.increment(kind)
-    }
-  }
-}
-
-// Returns the combinations that were ranked.
-fn compare_ranking(title: Title, wishes: Preferences) -> Set<Combination> {
-  ranked = ranking.ranked(title, wishes).map(each => each.combination)
-  expect ranked == acceptable_in_order(title, wishes)
-  Set.of(ranked)
-}
-
-test "the library agrees with a plain model" (seed: u64) {
-  var tally = Map<Text, Int>()
-  compare(seed, false, edit tally)
-}
-
-test "the library's ladders agree with a plain model's" (seed: u64) {
-  var tally = Map<Text, Int>()
-  compare(seed, true, edit tally)
-}
-
-// Random televisions that played nothing, or everything, would agree with almost any model.
-test "the comparison meets every kind of answer often" {
-  var tally = Map<Text, Int>()
-  for seed in 0..400 { compare(u64(seed), false, edit tally) }
-  expect tally.size == 12
-  expect tally.all((_, times) => times >= 40)
-}
-
-test "the comparison meets long ladders and every obstacle often" {
-  var tally = Map<Text, Int>()
-  for seed in 0..400 { compare(u64(seed), true, edit tally) }
-  expect tally.size == 17
-  expect tally.all((_, times) => times >= 40)
-}
-
-// Few drawn viewers have both the settings and the languages to gain subtitles, so this gives each
-// viewer every setting.
-test "the ranking agrees with the model's, as automatic subtitles add to it and take from it" {
-  var added = 0, taken = 0
-  for seed in 0..2000 {
-    var rng = random.new(u64(seed))
-    palette = drawing.draw_palette(edit rng)
-    title = palette.draw_title(edit rng)
-    drawn = palette.draw_wishes(edit rng)
-    for subtitles in Need.all {
-      manual = compare_ranking(title, Preferences { ..drawn, subtitles, auto_subtitles: false })
-      automatic = compare_ranking(title, Preferences { ..drawn, subtitles, auto_subtitles: true })
-      if not manual.has_all(automatic) { added += 1 }
-      if not automatic.has_all(manual) { taken += 1 }
-    }
-  }
-
-  expect added >= 40 and taken >= 40
-}
