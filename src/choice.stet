@@ -49,6 +49,10 @@ pub spec fn RuledOut.is_justified(self, setup: Setup, title: Title) -> Bool {
   }
 }
 
+spec fn RuledOut.without_reasons(self) -> PassedOver {
+  PassedOver { combination: @combination, choices_ahead: @choices_ahead }
+}
+
 spec fn is_lacking(title: Title, wishes: Preferences, lack: Lack) -> Bool {
   match lack {
     :picture => title.pictures.size == 0
@@ -69,15 +73,15 @@ pub spec fn are_in_order(choices: [Combination], title: Title, wishes: Preferenc
 // Whether these are combinations that the viewer would accept, in order, and each says how many of
 // the choices outrank it.
 pub spec fn are_placed(
-  ruled_out: [RuledOut],
+  passed_over: [PassedOver],
   choices: [Combination],
   title: Title,
   wishes: Preferences,
 ) -> Bool {
-  every j, each in ruled_out {
+  every j, each in passed_over {
     is_acceptable(title, wishes, each.combination)
       and (every i in 0..j {
-        outranks(title, wishes, ruled_out[i].combination, each.combination)
+        outranks(title, wishes, passed_over[i].combination, each.combination)
       })
       and each.choices_ahead <= choices.size
       and every at, chosen in choices {
@@ -113,7 +117,7 @@ pub spec fn Answer.explains_choices(
   max_ruled_out: Limit?,
 ) -> Bool {
   (every each in @ruled_out { each.is_justified(setup, title) })
-    and are_placed(@ruled_out, @choices, title, wishes)
+    and are_placed(@ruled_out.map(each => each.without_reasons()), @choices, title, wishes)
     // Nothing is reported that's worse than every choice.
     and (@choices.is_empty() or every each in @ruled_out { each.choices_ahead < @choices.size })
     // Nothing better goes unexplained, unless the limit has been reached and the answer says so.
@@ -199,8 +203,11 @@ pub fn choose(
   sift(setup, title, wishes, count).answer(setup, title, wishes, max_ruled_out)
 }
 
-// What was met on the way down the ranking. The reasons in `passed_over` are left empty.
-pub data Sifted { choices: List<Combination>, passed_over: List<RuledOut> }
+// A combination that doesn't play, before its reasons have been found.
+pub data PassedOver { combination: Combination, choices_ahead: Size }
+
+// What was met on the way down the ranking.
+pub data Sifted { choices: List<Combination>, passed_over: List<PassedOver> }
 
 // Whether the choices play, and all that's better and doesn't play was passed over, in its place.
 pub spec fn Sifted.is_thorough(self, setup: Setup, title: Title, wishes: Preferences) -> Bool {
@@ -253,8 +260,11 @@ pub fn Sifted.answer(
   listed = better.first_items(max_ruled_out else better.size)
 
   // A combination can have hundreds of reasons, so they're only found for those that are listed.
-  ruled_out =
-    listed.map(each => RuledOut { ..each, reasons: setup.objections(title.mix(each.combination)) })
+  ruled_out = listed.map(each => RuledOut {
+    combination: each.combination,
+    choices_ahead: each.choices_ahead,
+    reasons: setup.objections(title.mix(each.combination)),
+  })
 
   spec first_left_out = better.get(listed.size)
   has_more_ruled_out = listed.size < better.size
@@ -276,13 +286,13 @@ fn sift(setup: Setup, title: Title, wishes: Preferences, count: Count) -> Sifted
     }
   }
 
-  var choices = List<Combination>(), ruled_out = List<RuledOut>()
+  var choices = List<Combination>(), passed_over = List<PassedOver>()
   candidates = ranking.ranked(title, wishes)
   for at, candidate in candidates {
     invariant every later in at..candidates.size {
       tracks = candidates[later].combination
       (every chosen in choices { outranks(title, wishes, chosen, tracks) })
-        and every each in ruled_out { outranks(title, wishes, each.combination, tracks) }
+        and every each in passed_over { outranks(title, wishes, each.combination, tracks) }
     }
 
     invariant every earlier in 0..at {
@@ -290,7 +300,7 @@ fn sift(setup: Setup, title: Title, wishes: Preferences, count: Count) -> Sifted
       if setup.plays(title.mix(tracks)) {
         choices.has(tracks)
       } else {
-        any each in ruled_out { each.combination == tracks }
+        any each in passed_over { each.combination == tracks }
       }
     }
 
@@ -300,11 +310,11 @@ fn sift(setup: Setup, title: Title, wishes: Preferences, count: Count) -> Sifted
     if setup.can_play(title.mix(combination)) {
       choices.push(combination)
     } else {
-      ruled_out.push(RuledOut { combination, choices_ahead: choices.size, reasons: [] })
+      passed_over.push(PassedOver { combination, choices_ahead: choices.size })
     }
   }
 
-  Sifted { choices, passed_over: ruled_out }
+  Sifted { choices, passed_over }
 }
 
 fn lacks(title: Title, wishes: Preferences) -> List<Lack> {

@@ -1,6 +1,6 @@
 // Ladders: the pictures that a player may jump between, under one sound and subtitles.
 
-import ./choice { Answer, Count, Limit, RuledOut, Sifted, are_in_order, are_placed, can_offer }
+import ./choice { Answer, Count, Limit, PassedOver, Sifted, are_in_order, are_placed, can_offer }
 import ./order { is_subtitled, outranks }
 import ./preferences { Preferences }
 import ./ranking
@@ -227,7 +227,7 @@ fn sift(setup: Setup, title: Title, wishes: Preferences, count: Count) -> (List<
   claim are_best(result.0, result.1.choices, setup, title, wishes, count)
   claim result.1.is_thorough(setup, title, wishes)
 
-  var found = List<Ladder>(), tops = List<Combination>(), passed_over = List<RuledOut>()
+  var found = List<Ladder>(), tops = List<Combination>(), passed_over = List<PassedOver>()
   var rungs = Set<Combination>()
   candidates = ranking.ranked(title, wishes)
   for at, candidate in candidates {
@@ -275,7 +275,7 @@ fn sift(setup: Setup, title: Title, wishes: Preferences, count: Count) -> (List<
       found.push(ladder)
       tops.push(combination)
     } else {
-      passed_over.push(RuledOut { combination, choices_ahead: tops.size, reasons: [] })
+      passed_over.push(PassedOver { combination, choices_ahead: tops.size })
     }
   }
 
