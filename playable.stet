@@ -7,7 +7,7 @@ part src/promises, src/proofs/playable
 
 import json { decode_strict }
 import ./src/catalog as catalogs { Catalog, CatalogError }
-import ./src/choice { Answer, Count, Limit, RuledOut, can_offer }
+import ./src/choice { Answer, Count, Limit, RuledOut }
 import ./src/families { Family }
 import ./src/ladders { Ladder }
 import ./src/languages
@@ -20,6 +20,7 @@ import ./src/source { Source, position }
 import ./src/switches { Switch }
 import ./src/tracks { Combination, Picture, Title }
 import ./src/versions { Version }
+import ./src/walks { can_offer }
 
 pub data Device {
   family: Text,

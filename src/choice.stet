@@ -1,4 +1,4 @@
-// Goes down a viewer's ranking, and sorts what plays from what doesn't.
+// The best combinations that play, and the reasons why better ones don't.
 
 import ./order { is_subtitled, outranks }
 import ./preferences { Preferences }
@@ -6,6 +6,7 @@ import ./profiles { Reason }
 import ./ranking { is_acceptable }
 import ./setups { Setup }
 import ./tracks { Combination, Title }
+import ./walks { PassedOver, Sifted, Walk, are_in_order, are_placed, can_offer }
 
 pub type Count = Int where it >= 1
 pub type Limit = Int where it >= 0
@@ -33,15 +34,6 @@ pub data Answer {
   has_more_ruled_out: Bool = false,
 }
 
-pub spec fn can_offer(
-  setup: Setup,
-  title: Title,
-  wishes: Preferences,
-  tracks: Combination,
-) -> Bool {
-  is_acceptable(title, wishes, tracks) and setup.plays(title.mix(tracks))
-}
-
 // Whether it has all the reasons that are true, and no others.
 pub spec fn RuledOut.is_justified(self, setup: Setup, title: Title) -> Bool {
   title.has(@combination) and not @reasons.is_empty() and every reason: Reason {
@@ -61,36 +53,6 @@ spec fn is_lacking(title: Title, wishes: Preferences, lack: Lack) -> Bool {
       and every sound in title.sounds { not wishes.is_described_by(sound) }
     :required_subtitles => wishes.subtitles == :required
       and every shown in title.subtitles { not wishes.is_subtitled_by(shown) }
-  }
-}
-
-pub spec fn are_in_order(choices: [Combination], title: Title, wishes: Preferences) -> Bool {
-  every j in 0..choices.size {
-    every i in 0..j { outranks(title, wishes, choices[i], choices[j]) }
-  }
-}
-
-// Whether these are combinations that the viewer would accept, in order, and each says how many of
-// the choices outrank it.
-pub spec fn are_placed(
-  passed_over: [PassedOver],
-  choices: [Combination],
-  title: Title,
-  wishes: Preferences,
-) -> Bool {
-  every j, each in passed_over {
-    is_acceptable(title, wishes, each.combination)
-      and (every i in 0..j {
-        outranks(title, wishes, passed_over[i].combination, each.combination)
-      })
-      and each.choices_ahead <= choices.size
-      and every at, chosen in choices {
-        if at < each.choices_ahead {
-          outranks(title, wishes, chosen, each.combination)
-        } else {
-          outranks(title, wishes, each.combination, chosen)
-        }
-      }
   }
 }
 
@@ -200,43 +162,23 @@ pub fn choose(
     }
   }
 
-  sift(setup, title, wishes, count).answer(setup, title, wishes, max_ruled_out)
+  Answer(sift(setup, title, wishes, count), setup, title, wishes, max_ruled_out)
 }
 
-// A combination that doesn't play, before its reasons have been found.
-pub data PassedOver { combination: Combination, choices_ahead: Size }
-
-// What was met on the way down the ranking.
-pub data Sifted { choices: List<Combination>, passed_over: List<PassedOver> }
-
-// Whether the choices play, and all that's better and doesn't play was passed over, in its place.
-pub spec fn Sifted.is_thorough(self, setup: Setup, title: Title, wishes: Preferences) -> Bool {
-  (every tracks in @choices { can_offer(setup, title, wishes, tracks) })
-    and are_placed(@passed_over, @choices, title, wishes)
-    and (every each in @passed_over { not can_offer(setup, title, wishes, each.combination) })
-    and every tracks: Combination {
-      if is_acceptable(title, wishes, tracks)
-          and (@choices.is_empty()
-            or (not setup.plays(title.mix(tracks))
-              and any chosen in @choices { outranks(title, wishes, tracks, chosen) })) {
-        any each in @passed_over { each.combination == tracks }
-      }
-    }
-}
-
-pub fn Sifted.answer(
-  take self,
+// Adds the reasons and the lacks to what a walk found.
+pub fn Answer.new(
+  take sifted: Sifted,
   setup: Setup,
   title: Title,
   wishes: Preferences,
   max_ruled_out: Limit?,
 ) -> Answer {
-  proved require @is_thorough(setup, title, wishes)
-  claim result.choices == old @choices
+  proved require sifted.is_thorough(setup, title, wishes)
+  claim result.choices == old sifted.choices
   claim result.explains_choices(setup, title, wishes, max_ruled_out)
 
-  choices = take @choices
-  var better = take @passed_over
+  choices = take sifted.choices
+  var better = take sifted.passed_over
 
   // What ranks below the last choice wasn't better than anything.
   if not choices.is_empty() { better.retain(each => each.choices_ahead < choices.size) }
@@ -286,35 +228,21 @@ fn sift(setup: Setup, title: Title, wishes: Preferences, count: Count) -> Sifted
     }
   }
 
-  var choices = List<Combination>(), passed_over = List<PassedOver>()
-  candidates = ranking.ranked(title, wishes)
-  for at, candidate in candidates {
-    invariant every later in at..candidates.size {
-      tracks = candidates[later].combination
-      (every chosen in choices { outranks(title, wishes, chosen, tracks) })
-        and every each in passed_over { outranks(title, wishes, each.combination, tracks) }
-    }
-
-    invariant every earlier in 0..at {
-      tracks = candidates[earlier].combination
-      if setup.plays(title.mix(tracks)) {
-        choices.has(tracks)
-      } else {
-        any each in passed_over { each.combination == tracks }
+  var walk = Walk(title, wishes)
+  nothing = Set<Combination>()
+  while walk.choices.size < count {
+    decreases count - walk.choices.size
+    invariant walk.is_on_course(setup, title, wishes) and walk.choices.size <= count
+    invariant every tracks: Combination {
+      if can_offer(setup, title, wishes, tracks) and not walk.has_ahead(tracks) {
+        walk.choices.has(tracks)
       }
     }
 
-    if choices.size == count { break }
-
-    combination = candidate.combination
-    if setup.can_play(title.mix(combination)) {
-      choices.push(combination)
-    } else {
-      passed_over.push(PassedOver { combination, choices_ahead: choices.size })
-    }
+    if walk.choose_next(setup, title, wishes, nothing) is none { break }
   }
 
-  Sifted { choices, passed_over }
+  walk.finish()
 }
 
 fn lacks(title: Title, wishes: Preferences) -> List<Lack> {

@@ -1,12 +1,13 @@
 // Ladders: the pictures that a player may jump between, under one sound and subtitles.
 
-import ./choice { Answer, Count, Limit, PassedOver, Sifted, are_in_order, are_placed, can_offer }
+import ./choice { Answer, Count, Limit }
 import ./order { is_subtitled, outranks }
 import ./preferences { Preferences }
 import ./ranking
 import ./setups { Setup }
 import ./switches { Switch }
 import ./tracks { Combination, Mix, Picture, Title }
+import ./walks { Sifted, Walk, are_in_order, can_offer }
 
 // Why a picture isn't the next rung. It's given the first of these that's true.
 pub type Obstacle = does_not_play | saves_no_bits | missing_switch | switching_fault
@@ -219,22 +220,23 @@ pub fn choose(
     rules_are_safe(ladder, setup, title, wishes)
   }
 
-  (found, sifted.answer(setup, title, wishes, max_ruled_out))
+  (found, Answer(sifted, setup, title, wishes, max_ruled_out))
 }
 
-// Goes down the ranking as `choice.sift` does, but skips what's already a rung.
+// Each top is the next combination that plays, and isn't already a rung.
 fn sift(setup: Setup, title: Title, wishes: Preferences, count: Count) -> (List<Ladder>, Sifted) {
   claim are_best(result.0, result.1.choices, setup, title, wishes, count)
   claim result.1.is_thorough(setup, title, wishes)
 
-  var found = List<Ladder>(), tops = List<Combination>(), passed_over = List<PassedOver>()
-  var rungs = Set<Combination>()
-  candidates = ranking.ranked(title, wishes)
-  for at, candidate in candidates {
-    invariant found.size == tops.size and tops.size <= count and are_in_order(tops, title, wishes)
+  var walk = Walk(title, wishes)
+  var found = List<Ladder>(), rungs = Set<Combination>()
+  while found.size < count {
+    spec tops = walk.choices
+
+    decreases count - found.size
+    invariant walk.is_on_course(setup, title, wishes) and found.size == tops.size <= count
     invariant every place, top in tops {
-      can_offer(setup, title, wishes, top)
-        and found[place].has_top(top)
+      found[place].has_top(top)
         and found[place].follows_rules(setup, title, wishes)
         and every earlier in 0..place { not found[earlier].has_rung(top) }
     }
@@ -244,42 +246,22 @@ fn sift(setup: Setup, title: Title, wishes: Preferences, count: Count) -> (List<
     }
 
     invariant every tracks in rungs { can_offer(setup, title, wishes, tracks) }
-    invariant are_placed(passed_over, tops, title, wishes)
-    invariant every each in passed_over { not can_offer(setup, title, wishes, each.combination) }
-    invariant every later in at..candidates.size {
-      tracks = candidates[later].combination
-      (every top in tops { outranks(title, wishes, top, tracks) })
-        and every each in passed_over { outranks(title, wishes, each.combination, tracks) }
-    }
-
-    invariant every earlier in 0..at {
-      tracks = candidates[earlier].combination
-      if setup.plays(title.mix(tracks)) {
+    invariant every tracks: Combination {
+      if can_offer(setup, title, wishes, tracks) and not walk.has_ahead(tracks) {
         any place, top in tops {
           found[place].has_rung(tracks) and not outranks(title, wishes, tracks, top)
         }
-      } else {
-        any each in passed_over { each.combination == tracks }
       }
     }
 
-    if tops.size == count { break }
-
-    combination = candidate.combination
-    if rungs.has(combination) { continue }
-
-    if setup.can_play(title.mix(combination)) {
-      ladder = build(setup, title, wishes, combination)
-      proof rules_are_safe(ladder, setup, title, wishes)
-      add_rungs(edit rungs, ladder)
-      found.push(ladder)
-      tops.push(combination)
-    } else {
-      passed_over.push(PassedOver { combination, choices_ahead: tops.size })
-    }
+    top = walk.choose_next(setup, title, wishes, rungs) else break
+    ladder = build(setup, title, wishes, top)
+    proof rules_are_safe(ladder, setup, title, wishes)
+    add_rungs(edit rungs, ladder)
+    found.push(ladder)
   }
 
-  (found, Sifted { choices: tops, passed_over })
+  (found, walk.finish())
 }
 
 fn add_rungs(edit rungs: Set<Combination>, ladder: Ladder) {
