@@ -112,53 +112,59 @@ inline playable_IntOrNone int_or_none(std::optional<int64_t> number) {
   return {.is_some = number.has_value(), .value = number.value_or(0)};
 }
 
+inline const playable_Selection &selection_in(const playable_Selection &value) { return value; }
+inline const playable_Selection &selection_in(const playable_LadderSelection &value) {
+  return value.selection;
+}
+
+// All that a Selection and a LadderSelection both have.
+template <class Value>
+class SelectionBase {
+ public:
+  std::span<const playable_RuledOut> ruled_out() const & { return items(selection().answer.ruled_out); }
+  std::span<const playable_Lack> lacks() const & { return items(selection().answer.lacks); }
+  bool has_more_ruled_out() const { return selection().answer.has_more_ruled_out; }
+  bool is_model_listed() const { return selection().is_model_listed; }
+  bool is_software_known() const { return selection().is_software_known; }
+
+  // A loop over `catalog.choose(...).ruled_out()` would read freed memory, so it doesn't compile.
+  void ruled_out() const && = delete;
+  void lacks() const && = delete;
+
+ protected:
+  SelectionBase(Heap heap, const Value &value) : value_(std::move(heap), value) {}
+
+  Owned<Value> value_;
+
+ private:
+  const playable_Selection &selection() const { return selection_in(*value_.get()); }
+};
+
 }  // namespace detail
 
 // The answer for one viewer. It refers to neither the catalog nor the arguments, and its spans last
-// as long as it does.
-class Selection {
+// as long as it does. Its other methods are in SelectionBase, above.
+class Selection : public detail::SelectionBase<playable_Selection> {
  public:
   std::span<const playable_Combination> choices() const & { return items(value_->answer.choices); }
-  std::span<const playable_RuledOut> ruled_out() const & { return items(value_->answer.ruled_out); }
-  std::span<const playable_Lack> lacks() const & { return items(value_->answer.lacks); }
-  bool has_more_ruled_out() const { return value_->answer.has_more_ruled_out; }
-  bool is_model_listed() const { return value_->is_model_listed; }
-  bool is_software_known() const { return value_->is_software_known; }
-
-  // A loop over `catalog.choose(...).choices()` would read freed memory, so it doesn't compile.
   void choices() const && = delete;
-  void ruled_out() const && = delete;
-  void lacks() const && = delete;
 
  private:
   friend class Catalog;
-  Selection(detail::Heap heap, const playable_Selection &value) : value_(std::move(heap), value) {}
-
-  detail::Owned<playable_Selection> value_;
+  Selection(detail::Heap heap, const playable_Selection &value)
+      : SelectionBase(std::move(heap), value) {}
 };
 
 // An answer with ladders, which lasts as a Selection does. Their tops take the place of its choices.
-class LadderSelection {
+class LadderSelection : public detail::SelectionBase<playable_LadderSelection> {
  public:
   std::span<const playable_Ladder> ladders() const & { return items(value_->ladders); }
-  std::span<const playable_RuledOut> ruled_out() const & { return items(answer().ruled_out); }
-  std::span<const playable_Lack> lacks() const & { return items(answer().lacks); }
-  bool has_more_ruled_out() const { return answer().has_more_ruled_out; }
-  bool is_model_listed() const { return value_->selection.is_model_listed; }
-  bool is_software_known() const { return value_->selection.is_software_known; }
-
   void ladders() const && = delete;
-  void ruled_out() const && = delete;
-  void lacks() const && = delete;
 
  private:
   friend class Catalog;
   LadderSelection(detail::Heap heap, const playable_LadderSelection &value)
-      : value_(std::move(heap), value) {}
-
-  const playable_Answer &answer() const { return value_->selection.answer; }
-
-  detail::Owned<playable_LadderSelection> value_;
+      : SelectionBase(std::move(heap), value) {}
 };
 
 // A compiled catalog. Any number of threads may call it at once.

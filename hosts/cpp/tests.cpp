@@ -121,6 +121,16 @@ template <class Owner>
 constexpr bool lends_choices = requires { std::declval<Owner>().choices(); };
 static_assert(lends_choices<playable::Selection &> && !lends_choices<playable::Selection>);
 
+template <class Owner>
+constexpr bool lends_ruled_out = requires { std::declval<Owner>().ruled_out(); };
+template <class Owner>
+constexpr bool lends_lacks = requires { std::declval<Owner>().lacks(); };
+template <class Owner>
+constexpr bool lends_only_if_named = lends_ruled_out<Owner &> && !lends_ruled_out<Owner> &&
+                                     lends_lacks<Owner &> && !lends_lacks<Owner>;
+static_assert(lends_only_if_named<playable::Selection>);
+static_assert(lends_only_if_named<playable::LadderSelection>);
+
 // `borrow({item, item})` would point into a vector that's freed at the end of the statement.
 template <class Item>
 constexpr bool borrows_braces = requires(Item item) { borrow({item, item}); };
