@@ -20,15 +20,14 @@ const std::vector<playable_Picture> pictures = {
      .bit_depth = 10, .range = playable_DynamicRange_hlg, .kbps = 20000},
     {.codec = playable_PictureCodec_h264, .width = 1920, .height = 1080, .frame_rate = 25,
      .bit_depth = 8, .range = playable_DynamicRange_sdr, .kbps = 6000},
-};
-
-// When it's asked for ladders, the film has these too, to step down to.
-const std::vector<playable_Picture> lower_pictures = {
     {.codec = playable_PictureCodec_h264, .width = 1280, .height = 720, .frame_rate = 25,
      .bit_depth = 8, .range = playable_DynamicRange_sdr, .kbps = 3000},
     {.codec = playable_PictureCodec_h264, .width = 640, .height = 360, .frame_rate = 25,
      .bit_depth = 8, .range = playable_DynamicRange_sdr, .kbps = 800},
 };
+
+// Choices are made from the first two pictures. The rest are only for a ladder to step down to.
+constexpr size_t pictures_for_choices = 2;
 
 const char *const sound_names[] = {"surround", "stereo", "described stereo"};
 const std::vector<playable_Sound> sounds = {
@@ -145,7 +144,7 @@ int main(int argc, char **argv) try {
   const playable_Device device = {
       .family = borrow(argv[2]), .model = borrow(argv[3]), .software = borrow(argv[4])};
   std::vector<playable_Picture> offered = pictures;
-  if (wants_ladders) offered.insert(offered.end(), lower_pictures.begin(), lower_pictures.end());
+  if (!wants_ladders) offered.resize(pictures_for_choices);
   const playable_Title title = {
       .pictures = borrow(offered), .sounds = borrow(sounds), .subtitles = borrow(subtitles)};
   if (wants_ladders) {
