@@ -59,9 +59,3 @@ test "a tag ranks by the first wish that it meets" {
   expect (language_rank(wishes, "fr"), dialect_rank(wishes, "fr")) == (3, 3)
   expect accepts(wishes, "en-US") and not accepts(wishes, "fr") and accepts([], "fr")
 }
-
-test "only the first subtag is translated" {
-  expect standard("GER_at") == "de_at" and standard("nor-x-nor") == "nb-x-nor"
-  tag = each("", "x-eng", "sgn-ger", "en-in", "engl", " eng", "eng ", "eng.utf-8")
-  expect standard(tag) == tag
-}

@@ -1,6 +1,7 @@
 // What a viewer wants, and which tracks they'd accept.
 
 import ./languages
+import ./spelling
 import ./tracks { Mix, Sound, Subtitle }
 
 // What's `preferred` comes before quality, but is given up if nothing with it plays. What's
@@ -85,8 +86,8 @@ pub proof fn one_setting_covers_every_sound(wishes: Preferences, shown: Subtitle
 
 // Returns the same preferences, with their languages ready to be compared.
 pub fn Preferences.standardized(self) -> Preferences {
-  claim languages.are_standard_for(result.sound_languages, @sound_languages)
-  claim languages.are_standard_for(result.subtitle_languages, @subtitle_languages)
+  claim spelling.are_standard_for(result.sound_languages, @sound_languages)
+  claim spelling.are_standard_for(result.subtitle_languages, @subtitle_languages)
   claim self == Preferences {
     ..result,
     sound_languages: @sound_languages,
@@ -95,8 +96,8 @@ pub fn Preferences.standardized(self) -> Preferences {
 
   Preferences {
     ..self,
-    sound_languages: languages.standard_wishes(@sound_languages),
-    subtitle_languages: languages.standard_wishes(@subtitle_languages),
+    sound_languages: spelling.standard_wishes(@sound_languages),
+    subtitle_languages: spelling.standard_wishes(@subtitle_languages),
   }
 }
 

@@ -1,7 +1,7 @@
 // What a title offers. These describe the tracks, and the media stays with the server.
 
 import json { Json }
-import ./languages
+import ./spelling
 
 pub type PictureCodec = mpeg2 | h264 | hevc | vvc | vp8 | vp9 | av1
 
@@ -81,21 +81,21 @@ pub data Mix { picture: Picture, sound: read Sound, subtitle: read Subtitle? }
 pub fn Title.standardized(self) -> Title {
   claim result.pictures == @pictures
   claim result.sounds.size == @sounds.size and every at, sound in result.sounds {
-    sound.language.bytes == languages.standard_form(@sounds[at].language)
+    sound.language.bytes == spelling.standard_form(@sounds[at].language)
       and @sounds[at] == Sound { ..sound, language: @sounds[at].language }
   }
 
   claim result.subtitles.size == @subtitles.size and every at, shown in result.subtitles {
-    shown.language.bytes == languages.standard_form(@subtitles[at].language)
+    shown.language.bytes == spelling.standard_form(@subtitles[at].language)
       and @subtitles[at] == Subtitle { ..shown, language: @subtitles[at].language }
   }
 
   Title {
     pictures: @pictures,
-    sounds: @sounds.map(sound => Sound { ..sound, language: languages.standard(sound.language) }),
+    sounds: @sounds.map(sound => Sound { ..sound, language: spelling.standard(sound.language) }),
     subtitles: @subtitles.map(shown => Subtitle {
       ..shown,
-      language: languages.standard(shown.language),
+      language: spelling.standard(shown.language),
     }),
   }
 }

@@ -2,9 +2,9 @@
 
 import /playable { Device }
 import /src/choice { Answer }
-import /src/languages
 import /src/preferences { Preferences }
 import /src/samples { english, hd, stereo }
+import /src/spelling
 import /src/tracks { Sound, Subtitle, Title }
 import ./codes
 
@@ -99,7 +99,7 @@ test "no other code of two or three letters is translated" {
   letters: List<Text> = "abcdefghijklmnopqrstuvwxyz".char_list().map(letter => "{letter}")
   for pair in letters.flat_map(first => letters.map(second => first + second)) {
     for code in [pair] + letters.map(third => pair + third) {
-      expect languages.standard(code) == (usual.get(code) else code)
+      expect spelling.standard(code) == (usual.get(code) else code)
     }
   }
 }
