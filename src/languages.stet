@@ -1,6 +1,8 @@
-// Compares BCP 47 language tags, such as "en", "pt-BR" and "zh-Hant-TW". Case doesn't matter, and
-// an underscore does for a hyphen, since some televisions report their locale that way.
-// Each tag has to have been through `spelling.standard`, or "eng" and "en" would differ.
+// Compares BCP 47 language tags, such as "en", "pt-br" and "zh-hant-tw". An underscore does for a
+// hyphen, since some televisions report their locale that way.
+//
+// Each tag has to have been through `spelling.standard`, which puts it in lower case and gives its
+// language the usual code. Here "EN", "eng" and "en" would be three different languages.
 
 const separators = ascii_set("-_")
 
@@ -17,7 +19,7 @@ pub spec fn first_subtag(tag: [u8]) -> [u8] {
 spec fn after_first_subtag(tag: [u8]) -> [u8] { tag[min(first_subtag(tag).size + 1, tag.size)..] }
 
 spec fn has_letters(subtag: [u8], count: Int) -> Bool {
-  subtag.size == count and every c in subtag { 'a' <= c <= 'z' or 'A' <= c <= 'Z' }
+  subtag.size == count and every c in subtag { 'a' <= c <= 'z' }
 }
 
 // The script that the subtags after a language name, which is empty if they name none.
@@ -33,15 +35,14 @@ spec fn second_subtag(tag: [u8]) -> [u8] { first_subtag(after_first_subtag(tag))
 // The tag from the narrowest name that it gives its language.
 spec fn from_language(tag: Str) -> Str {
   first = first_subtag(tag)
-  is_group = any group in groups { first.equals_no_case_ascii(group) }
+  is_group = any group in groups { first == group }
   if is_group and has_letters(second_subtag(tag), 3) { tag[first.size + 1..] } else { tag }
 }
 
 // Whether the first tag's language is the second's, or is the group that the second begins with.
 spec fn takes_in(wide: Str, tag: Str) -> Bool {
   language = first_subtag(from_language(wide))
-  language.equals_no_case_ascii(first_subtag(from_language(tag)))
-    or language.equals_no_case_ascii(first_subtag(tag))
+  language == first_subtag(from_language(tag)) or language == first_subtag(tag)
 }
 
 // Whether two tags name different languages or scripts. A first subtag of one letter, as in
@@ -52,8 +53,8 @@ pub spec fn differ(a: Str, b: Str) -> Bool {
   a_script = script_in(after_first_subtag(a))
   b_script = script_in(after_first_subtag(b))
   not (takes_in(a, b) or takes_in(b, a))
-    or (first_subtag(a).size == 1 and not second_subtag(a).equals_no_case_ascii(second_subtag(b)))
-    or (a_script.size > 0 and b_script.size > 0 and not a_script.equals_no_case_ascii(b_script))
+    or (first_subtag(a).size == 1 and second_subtag(a) != second_subtag(b))
+    or (a_script.size > 0 and b_script.size > 0 and a_script != b_script)
 }
 
 // Whether the viewer listed some languages, and the tag is none of them.
@@ -61,7 +62,7 @@ pub spec fn is_foreign(wishes: [Text], tag: Str) -> Bool {
   wishes.size > 0 and every wish in wishes { differ(wish, tag) }
 }
 
-// Whether a subtag is a single letter, or comes after one, as in "fr-FR-u-ca-gregory".
+// Whether a subtag is a single letter, or comes after one, as in "fr-fr-u-ca-gregory".
 spec fn is_in_extension(subtags: [Str], at: Int) -> Bool {
   any earlier, subtag in subtags { earlier <= at and subtag.size == 1 }
 }
@@ -74,8 +75,7 @@ pub spec fn meets_in_full(tag: Str, wish: Str) -> Bool {
   wants = from_language(wish).split_in(separators)
   not differ(tag, wish) and takes_in(wish, tag) and every wanted in 1..wants.size {
     any at in 1..has.size {
-      has[at].equals_no_case_ascii(wants[wanted])
-        and is_in_extension(has, at) == is_in_extension(wants, wanted)
+      has[at] == wants[wanted] and is_in_extension(has, at) == is_in_extension(wants, wanted)
     }
   }
 }
@@ -98,8 +98,7 @@ spec fn region_in(rest: [u8]) -> [u8] {
 }
 
 spec fn is_chinese_of(tag: Str, region: Str) -> Bool {
-  first_subtag(tag).equals_no_case_ascii("zh")
-    and region_in(after_first_subtag(tag)).equals_no_case_ascii(region)
+  first_subtag(tag) == "zh" and region_in(after_first_subtag(tag)) == region
 }
 
 // The tag's likely script, which is empty if it has none.
@@ -108,12 +107,12 @@ spec fn script_for(tag: Str) -> [u8] {
 
   named = script_in(after_first_subtag(tag))
   if named.size > 0 { return named }
-  if is_chinese_of(tag, "TW") or is_chinese_of(tag, "HK") or is_chinese_of(tag, "MO") {
-    return "Hant".bytes
+  if is_chinese_of(tag, "tw") or is_chinese_of(tag, "hk") or is_chinese_of(tag, "mo") {
+    return "hant".bytes
   }
 
-  if is_chinese_of(tag, "CN") or is_chinese_of(tag, "SG") or is_chinese_of(tag, "MY") {
-    return "Hans".bytes
+  if is_chinese_of(tag, "cn") or is_chinese_of(tag, "sg") or is_chinese_of(tag, "my") {
+    return "hans".bytes
   }
 
   []
@@ -121,13 +120,7 @@ spec fn script_for(tag: Str) -> [u8] {
 
 pub spec fn script_place(wish: Str, tag: Str) -> Int {
   (wanted, has) = (script_for(wish), script_for(tag))
-  if wanted.size == 0 or has.equals_no_case_ascii(wanted) {
-    0
-  } else if has.size == 0 {
-    1
-  } else {
-    2
-  }
+  if wanted.size == 0 or has == wanted { 0 } else if has.size == 0 { 1 } else { 2 }
 }
 
 // Returns the first subtag, and the rest of the tag.
@@ -138,15 +131,18 @@ pub fn split_first(tag: Str) -> (Str, Str) {
   (tag[..at], tag[at + 1..])
 }
 
-// Turns "zh-yue-HK" into "yue-HK", and leaves a tag with no extended language subtag as it is.
+fn is_letters(subtag: Str, count: Size) -> Bool {
+  claim result == has_letters(subtag, count)
+
+  subtag.size == count and subtag.bytes.all(c => c is 'a'..='z')
+}
+
+// Turns "zh-yue-hk" into "yue-hk", and leaves a tag with no extended language subtag as it is.
 fn without_group(tag: Str) -> Str {
   claim result == from_language(tag)
 
   (first, rest) = split_first(tag)
-  second = split_first(rest).0
-  is_extended = second.size == 3
-    and second.bytes.all(c => c.is_letter())
-    and groups.any(group => first.equals_no_case_ascii(group))
+  is_extended = is_letters(split_first(rest).0, 3) and groups.any(group => first == group)
   if is_extended { rest } else { tag }
 }
 
@@ -155,8 +151,7 @@ fn covers(wide: Str, tag: Str) -> Bool {
   claim result == takes_in(wide, tag)
 
   language = split_first(without_group(wide)).0
-  language.equals_no_case_ascii(split_first(tag).0)
-    or language.equals_no_case_ascii(split_first(without_group(tag)).0)
+  language == split_first(tag).0 or language == split_first(without_group(tag)).0
 }
 
 // Whether someone who knows one could follow the other. The region doesn't matter, but the script
@@ -168,17 +163,15 @@ pub fn is_same(a: Str, b: Str) -> Bool {
 
   (a_first, a_rest) = split_first(a)
   b_rest = split_first(b).1
-  if a_first.size == 1 and not split_first(a_rest).0.equals_no_case_ascii(split_first(b_rest).0) {
-    return false
-  }
+  if a_first.size == 1 and split_first(a_rest).0 != split_first(b_rest).0 { return false }
 
   a_script = script(a_rest) else return true
   b_script = script(b_rest) else return true
-  a_script.equals_no_case_ascii(b_script)
+  a_script == b_script
 }
 
 // Returns the script, or failing that the region. Only extended language subtags, which have three
-// letters, can come between those and the language, as in "zh-cmn-Hans".
+// letters, can come between those and the language, as in "zh-cmn-hans".
 fn script_or_region(rest: Str) -> Str {
   claim result.bytes == region_in(rest)
   claim script_in(rest) == if has_letters(result, 4) { result.bytes } else { [] }
@@ -188,7 +181,7 @@ fn script_or_region(rest: Str) -> Str {
     decreases left.size
 
     (subtag, after) = split_first(left)
-    if subtag.size != 3 or not subtag.bytes.all(c => c.is_letter()) { return subtag }
+    if not is_letters(subtag, 3) { return subtag }
     left = after
   }
 }
@@ -198,7 +191,7 @@ fn script(rest: Str) -> Str? {
   claim (result else "").bytes == script_in(rest) and result != ""
 
   subtag = script_or_region(rest)
-  if subtag.size == 4 and subtag.bytes.all(c => c.is_letter()) { subtag } else { none }
+  if is_letters(subtag, 4) { subtag } else { none }
 }
 
 // This may be a guess, so it's only for ranking, and `is_same` doesn't use it.
@@ -207,11 +200,11 @@ fn likely_script(tag: Str) -> Str? {
 
   (first, rest) = split_first(tag)
   if script(rest) is some(named) { return named }
-  if not first.equals_no_case_ascii("zh") { return none }
+  if first != "zh" { return none }
 
   region = script_or_region(rest)
-  if ["TW", "HK", "MO"].any(each => region.equals_no_case_ascii(each)) { return "Hant" }
-  if ["CN", "SG", "MY"].any(each => region.equals_no_case_ascii(each)) { return "Hans" }
+  if region is "tw" | "hk" | "mo" { return "hant" }
+  if region is "cn" | "sg" | "my" { return "hans" }
   none
 }
 
@@ -222,16 +215,16 @@ pub fn script_rank(wish: Str, tag: Str) -> u8 {
 
   wanted = likely_script(wish) else return 0
   has = likely_script(tag) else return 1
-  if has.equals_no_case_ascii(wanted) { 0 } else { 2 }
+  if has == wanted { 0 } else { 2 }
 }
 
-// Whether a tag has all that the wish asks for, as "en-GB" has for "en" but not for "en-US".
+// Whether a tag has all that the wish asks for, as "en-gb" has for "en" but not for "en-us".
 pub fn is_dialect_of(tag: Str, wish: Str) -> Bool {
   claim result == meets_in_full(tag, wish)
 
   if not is_same(tag, wish) or not covers(wish, tag) { return false }
 
-  // The language is left out, or the "pt" of "pt-BR" would do for the region of "pt-PT".
+  // The language is left out, or the "pt" of "pt-br" would do for the region of "pt-pt".
   has = without_group(tag).split_in(separators)
   wants = without_group(wish).split_in(separators)
   (has_end, wants_end) = (extensions_start(has), extensions_start(wants))
@@ -248,7 +241,7 @@ fn extensions_start(subtags: [Str]) -> Size {
 }
 
 fn has_all(subtags: [Str], wanted: [Str]) -> Bool {
-  wanted.all(each => subtags.any(subtag => subtag.equals_no_case_ascii(each)))
+  wanted.all(each => subtags.any(subtag => subtag == each))
 }
 
 // An empty list of wishes accepts any language.

@@ -3,7 +3,7 @@ import ./tracks { DynamicRange }
 
 // Writes each combination as its picture's, sound's and subtitles' positions, with - for none.
 fn order(title: Title, wishes: Preferences) -> Text {
-  ranked(title, wishes)
+  ranked(title.standardized(), wishes.standardized())
     .map(candidate => {
       Combination { picture, sound, subtitle } = candidate.combination
       "{picture}{sound}{subtitle.map(at => "{at}") else "-"}"
@@ -12,7 +12,8 @@ fn order(title: Title, wishes: Preferences) -> Text {
 }
 
 fn sounds_and_pictures(title: Title) -> List<(Size, Size)> {
-  ranked(title, Preferences {}).map(each => (each.combination.sound, each.combination.picture))
+  ranked(title.standardized(), Preferences {})
+    .map(each => (each.combination.sound, each.combination.picture))
 }
 
 fn with_sounds(sounds: [Sound]) -> Title { Title { pictures: [hd], sounds, subtitles: [] } }

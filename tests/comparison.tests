@@ -226,7 +226,7 @@ test "the comparison meets long ladders and every obstacle often" {
 
 // Returns the combinations that were ranked.
 fn compare_ranking(title: Title, wishes: Preferences) -> Set<Combination> {
-  ranked = ranking.ranked(title, wishes).map(each => each.combination)
+  ranked = ranking.ranked(title.standardized(), wishes.standardized()).map(each => each.combination)
   expect ranked == model.acceptable_in_order(title, wishes)
   Set.of(ranked)
 }

@@ -3,6 +3,7 @@
 
 import random { Rng }
 import /src/languages
+import /src/spelling
 import ./drawing { pick }
 
 // A part that the tag leaves out is empty. It has a language, or a group of them, or both.
@@ -76,7 +77,8 @@ test "each part of a tag is compared only with the same part of a wish" (seed: u
     for _ in 0..200 {
       (has, wants) = (draw_parts(edit rng, names), draw_parts(edit rng, names))
       (tag, wish) = (has.spell(edit rng), wants.spell(edit rng))
-      expect (tag, wish, languages.is_same(tag, wish), languages.is_dialect_of(tag, wish))
+      (a, b) = (spelling.standard(tag), spelling.standard(wish))
+      expect (tag, wish, languages.is_same(a, b), languages.is_dialect_of(a, b))
         == (tag, wish, has.is_same(wants), has.is_dialect_of(wants))
     }
   }
