@@ -1,13 +1,5 @@
 import json
-import ./samples { english, hd, stereo, surround, uhd }
-
-const basic = Abilities {
-  pictures: [
-    PictureAbility { codec: :h264, max_width: 1920, max_height: 1080, max_frame_rate: 25 },
-  ],
-  sounds: [SoundAbility { codec: :aac, max_channels: 2 }],
-  subtitles: [:ttml],
-}
+import ./samples { basic, english, hd, stereo, surround, uhd }
 
 test "a picture is decoded up to each limit, and not beyond any" {
   expect basic.decodes_picture(hd)

@@ -1,20 +1,13 @@
-import ./abilities { Abilities, PictureAbility, SoundAbility }
+import ./abilities { Abilities }
 import ./faults { Fault }
 import ./filters { Bounds, PictureFilter, SoundFilter }
 import ./profiles { Profile }
-import ./samples { hd, stereo }
+import ./samples { basic, hd, stereo }
 
 fn television(switches: List<Switch>, faults: List<Fault> = []) -> Profile {
-  Profile {
-    abilities: Abilities {
-      pictures: [
-        PictureAbility { codec: :h264, max_width: 1920, max_height: 1080, max_frame_rate: 50 },
-      ],
-      sounds: [SoundAbility { codec: :aac, max_channels: 2 }],
-      switches,
-    },
-    faults: Set.of(faults),
-  }
+  var abilities = Abilities { ..basic, switches }
+  abilities.pictures[0].max_frame_rate = 50
+  Profile { abilities, faults: Set.of(faults) }
 }
 
 fn ladder(profile: Profile, pictures: List<Picture>, top: Size = 0) -> Ladder {

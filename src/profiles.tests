@@ -1,6 +1,5 @@
-import ./abilities { PictureAbility, SoundAbility }
 import ./filters { SoundFilter }
-import ./samples { english, hd, stereo, surround, uhd }
+import ./samples { basic, english, hd, stereo, surround, uhd }
 import ./tracks { Picture }
 import ./versions
 
@@ -12,39 +11,34 @@ const silence = Fault {
   sound: SoundFilter { codecs: [:eac3] },
 }
 
-const basic = Profile {
-  abilities: Abilities {
-    pictures: [
-      PictureAbility { codec: :h264, max_width: 1920, max_height: 1080, max_frame_rate: 25 },
-    ],
-    sounds: [SoundAbility { codec: :aac, max_channels: 2 }],
-  },
+const television = Profile {
+  abilities: Abilities { ..basic, subtitles: [] },
   limits: Map.of_pairs([(network, 6128)]),
   faults: Set.of([silence]),
 }
 
 test "a budget may be spent to the last point, and no further" {
-  expect basic.objections(none, Mix { picture: hd, sound: stereo, subtitle: none }).is_empty()
+  expect television.objections(none, Mix { picture: hd, sound: stereo, subtitle: none }).is_empty()
 
   mix = Mix { picture: Picture { ..hd, kbps: 6001 }, sound: stereo, subtitle: none }
-  expect basic.objections(none, mix)
+  expect television.objections(none, mix)
     == [:over_budget(Overrun { budget: "network", cost: 6129, limit: 6128 })]
 }
 
 test "every reason is given" {
   mix = Mix { picture: uhd, sound: surround, subtitle: english }
-  expect basic.objections(versions.parse("1"), mix).map(reason => "{reason}") == [
+  expect television.objections(versions.parse("1"), mix).map(reason => "{reason}") == [
     "can't decode the picture",
     "can't decode the sound",
     "can't show the subtitles",
     "costs 20384 of the network budget's 6128",
     "known fault: silence",
   ]
-  expect not basic.objections(versions.parse("2"), mix).has(:fault("silence"))
+  expect not television.objections(versions.parse("2"), mix).has(:fault("silence"))
 }
 
 test "a switching fault forbids its switches, and rules nothing out" {
-  var profile = copy basic
+  var profile = copy television
   profile.faults.add(Fault { name: "blank", fixed_in: versions.parse("2"), switches: [:size] })
   profile.faults.add(Fault { ..silence, switches: [:codec, :size] })
   mix = Mix { picture: hd, sound: stereo, subtitle: none }

@@ -1,4 +1,4 @@
-import ./samples { dialogue, english, hd, signs, speech, stereo, surround, uhd }
+import ./samples { dialogue, english, hd, reader_of, signs, speech, stereo, surround, uhd }
 import ./tracks { DynamicRange }
 
 // Writes each combination as its picture's, sound's and subtitles' positions, with - for none.
@@ -20,10 +20,6 @@ fn with_sounds(sounds: [Sound]) -> Title { Title { pictures: [hd], sounds, subti
 
 fn with_subtitles(subtitles: [Subtitle]) -> Title {
   Title { pictures: [hd], sounds: [stereo], subtitles }
-}
-
-fn reader_of(language: Str) -> Preferences {
-  Preferences { sound_languages: [language], subtitles: :required }
 }
 
 test "the viewer says whether picture or sound comes first" {
@@ -167,14 +163,14 @@ test "subtitles rank by language, and then by kind" {
 test "subtitles in the viewer's likely script come first, whatever their kind" {
   captions = Subtitle { ..dialogue("zh-Hant"), kind: :captions }
   title = with_subtitles([dialogue("zh-Hans"), dialogue("zh"), captions])
-  expect order(title, reader_of("zh-TW")) == "002 001 000"
-  expect order(title, reader_of("zh")) == "000 001 002"
+  expect order(title, reader_of(["zh-TW"])) == "002 001 000"
+  expect order(title, reader_of(["zh"])) == "000 001 002"
 }
 
 test "a script that's named outweighs the region's" {
   title = with_subtitles(["zh-CN", "zh-HK", "zh-Hant"].map(dialogue))
-  expect order(title, reader_of("zh-Hant-TW")) == "001 002 000"
-  expect order(title, reader_of("zh-Hans-HK")) == "000 001"
+  expect order(title, reader_of(["zh-Hant-TW"])) == "001 002 000"
+  expect order(title, reader_of(["zh-Hans-HK"])) == "000 001"
 }
 
 test "a script comes after the language, and from the wish that ranks that" {

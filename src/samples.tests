@@ -1,5 +1,7 @@
-// Tracks that the tests share.
+// Tracks, a television and a viewer that the tests share.
 
+import ./abilities { Abilities, PictureAbility, SoundAbility }
+import ./preferences { Preferences }
 import ./tracks { Picture, Sound, Subtitle }
 
 pub const hd = Picture {
@@ -39,3 +41,16 @@ pub fn dialogue(language: Str) -> Subtitle { Subtitle { ..english, language } }
 pub fn signs(language: Str) -> Subtitle { Subtitle { ..english, kind: :forced, language } }
 
 pub fn speech(language: Str) -> Sound { Sound { ..stereo, language } }
+
+// It can just decode `hd`, `stereo` and `english`.
+pub const basic = Abilities {
+  pictures: [
+    PictureAbility { codec: :h264, max_width: 1920, max_height: 1080, max_frame_rate: 25 },
+  ],
+  sounds: [SoundAbility { codec: :aac, max_channels: 2 }],
+  subtitles: [:ttml],
+}
+
+pub fn reader_of(wishes: [Text]) -> Preferences {
+  Preferences { sound_languages: wishes, subtitles: :required }
+}

@@ -1,19 +1,10 @@
-import ./abilities { Abilities, PictureAbility, SoundAbility }
-import ./samples { english, hd, stereo }
+import ./samples { basic, english, hd, stereo }
 import ./tracks { Picture, Sound }
 
-const basic = Profile {
-  abilities: Abilities {
-    pictures: [
-      PictureAbility { codec: :h264, max_width: 1920, max_height: 1080, max_frame_rate: 25 },
-    ],
-    sounds: [SoundAbility { codec: :aac, max_channels: 2 }],
-    subtitles: [:ttml],
-  },
-}
+const television = Profile { abilities: basic }
 
 fn reasons(line_kbps: Speed?, mix: Mix) -> List<Text> {
-  Setup { profile: basic, software: none, line_kbps }.objections(mix).map(reason => "{reason}")
+  Setup { profile: television, software: none, line_kbps }.objections(mix).map(reason => "{reason}")
 }
 
 test "a line may be filled to the last kbit/s, and subtitles cost nothing" {

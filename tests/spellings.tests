@@ -3,7 +3,7 @@
 import /playable { Device }
 import /src/choice { Answer }
 import /src/preferences { Preferences }
-import /src/samples { english, hd, stereo }
+import /src/samples { english, hd, reader_of, stereo }
 import /src/spelling
 import /src/tracks { Sound, Subtitle, Title }
 import ./codes
@@ -18,10 +18,6 @@ fn film(subtitles: [Str], sounds: [Str] = ["ko"]) -> Title {
     sounds: sounds.map(language => Sound { ..stereo, language }),
     subtitles: subtitles.map(language => Subtitle { ..english, language }),
   }
-}
-
-fn reader_of(wishes: [Text]) -> Preferences {
-  Preferences { sound_languages: wishes, subtitles: :required }
 }
 
 // With one picture, the ladders' tops have to be the choices.
