@@ -1,87 +1,26 @@
 // Whole answers with ladders, for a title whose six pictures are named A to F in their rank order.
 
 import /playable { Device, LadderSelection, Selection, UnknownFamily }
-import /src/choice { Count, Limit }
 import /src/preferences { Preferences }
-import /src/samples { english, hd, stereo, surround, uhd }
-import /src/setups { Speed }
-import /src/tracks { Picture, Sound, Title }
+import /src/samples { hd, stereo, surround, uhd }
+import /src/tracks { Picture, Sound }
+import ./requests { Request }
 
 const letters: List<Text> = ["A", "B", "C", "D", "E", "F"]
 const hdr = Picture { ..uhd, range: :hdr10 }
 
-const film = Title {
-  pictures: [
-    hdr,
-    Picture { ..hdr, kbps: 12_000 },
-    Picture { ..hdr, width: 1920, height: 1080, kbps: 4500 },
-    Picture { ..hd, frame_rate: 50 },
-    Picture { ..hd, width: 1280, height: 720, frame_rate: 50, kbps: 3000 },
-    Picture { ..hd, width: 640, height: 360, kbps: 800 },
-  ],
-  sounds: [stereo],
-  subtitles: [english],
-}
+const pictures: List<Picture> = [
+  hdr,
+  Picture { ..hdr, kbps: 12_000 },
+  Picture { ..hdr, width: 1920, height: 1080, kbps: 4500 },
+  Picture { ..hd, frame_rate: 50 },
+  Picture { ..hd, width: 1280, height: 720, frame_rate: 50, kbps: 3000 },
+  Picture { ..hd, width: 640, height: 360, kbps: 800 },
+]
 
 const all_switches = `"size", "codec", "range", "frame_rate", "bit_depth"`
 
-const template = `
-  {
-    "budgets": [{
-      "name": "decoder",
-      "pictures": [{"when": {"width": {"min": 1921}}, "points": 80}],
-      "sounds": [{"when": {"channels": {"min": 3}}, "points": 30}]
-    }],
-    "families": [{
-      "name": "family",
-      "abilities": {
-        "pictures": [
-          {"codec": "h264", "max_width": 1920, "max_height": 1080, "max_frame_rate": 50},
-          {
-            "codec": "hevc", "max_width": 3840, "max_height": 2160, "max_frame_rate": 50,
-            "max_bit_depth": 10, "ranges": ["hdr10"]
-          }
-        ],
-        "sounds": [{"codec": "aac", "max_channels": 2}, {"codec": "eac3", "max_channels": 6}],
-        "subtitles": ["ttml"],
-        "switches": [SWITCHES]
-      },
-      "models": [{MEMBERS "name": "listed"}]
-    }]
-  }
-  `
-
-data Request {
-  // The family's, as JSON.
-  switches: Text = `"size", "frame_rate"`,
-  // The listed model's members, each followed by a comma.
-  members: Text = "",
-  model: Text = "listed",
-  software: Text = "3.9",
-  title: Title = film,
-  wishes: Preferences = Preferences {},
-  count: Count = 9,
-  limit: Limit? = none,
-  line: Speed? = none,
-}
-
-fn Request.json(self) -> Text {
-  template.replace("SWITCHES", @switches).replace("MEMBERS", @members)
-}
-
-fn Request.device(self) -> Device {
-  Device { family: "family", model: @model, software: @software }
-}
-
-fn Request.ask(self) -> LadderSelection {
-  catalog = playable.compile(@json())
-  playable.choose_ladders(catalog, @device(), @title, @wishes, @count, @limit, @line)
-}
-
-fn Request.ask_for_choices(self) -> Selection {
-  catalog = playable.compile(@json())
-  playable.choose_on_line(catalog, @device(), @title, @wishes, @count, @limit, @line)
-}
+const usual = Request { pictures }
 
 fn rungs(found: LadderSelection) -> Text {
   found.ladders.map(ladder => ladder.rungs.map(at => letters[at]).join("")).join(" ")
@@ -108,41 +47,48 @@ fn last_reasons(selection: Selection) -> Text {
 }
 
 test "a ladder has only pictures that the set can switch between" {
-  found = Request {}.ask()
+  found = usual.ask_for_ladders()
   expect rungs(found) == "ABC DEF" and ruled_out(found.selection) == ""
   expect left_off(found, 0) == "D saves_no_bits, E missing_switch, F missing_switch"
   expect left_off(found, 1) == ""
   expect found.selection.answer.choices.map(top => letters[top.picture]).join("") == "AD"
 
-  expect rungs(Request { switches: all_switches }.ask()) == "ABCEF DEF"
-  expect rungs(Request { switches: "" }.ask()) == "AB C D E F"
+  expect rungs(Request { ..usual, switches: all_switches }.ask_for_ladders()) == "ABCEF DEF"
+  expect rungs(Request { ..usual, switches: "" }.ask_for_ladders()) == "AB C D E F"
 }
 
 test "a model adds to its family's switches, and an unknown one doesn't" {
-  listed = Request { switches: `"size"`, members: `"abilities": {"switches": ["frame_rate"]},` }
-  expect rungs(listed.ask()) == "ABC DEF" and listed.ask().selection.is_model_listed
+  listed = Request {
+    ..usual,
+    switches: `"size"`,
+    members: `"abilities": {"switches": ["frame_rate"]},`,
+  }
 
-  unknown = Request { ..listed, model: "new" }.ask()
+  expect rungs(listed.ask_for_ladders()) == "ABC DEF"
+    and listed.ask_for_ladders().selection.is_model_listed
+
+  unknown = Request { ..listed, model: "new" }.ask_for_ladders()
   expect rungs(unknown) == "ABC DE F" and not unknown.selection.is_model_listed
 }
 
 test "ladders of different sounds are ranked by their tops" {
   request = Request {
+    ..usual,
     members: `"limits": {"decoder": 100},`,
-    title: Title { ..film, sounds: [stereo, surround] },
+    sounds: [stereo, surround],
     count: 3,
   }
 
-  full = request.ask()
+  full = request.ask_for_ladders()
   expect rungs(full) == "ABC C DEF" and full.ladders.map(ladder => ladder.sound) == [0, 1, 1]
   expect ruled_out(full.selection) == "A1 after 0, B1 after 0"
   expect not full.selection.answer.has_more_ruled_out
 
-  short = Request { ..request, limit: 1 }.ask()
+  short = Request { ..request, limit: 1 }.ask_for_ladders()
   expect ruled_out(short.selection) == "A1 after 0" and short.selection.answer.has_more_ruled_out
   expect short.ladders == full.ladders
 
-  heard = Request { ..request, wishes: Preferences { priority: :sound } }.ask()
+  heard = Request { ..request, wishes: Preferences { priority: :sound } }.ask_for_ladders()
   expect rungs(heard) == "C DEF ABC" and heard.ladders.map(ladder => ladder.sound) == [1, 1, 0]
 }
 
@@ -150,6 +96,7 @@ fn fault(members: Str) -> Text { `"faults": [{"name": "blank", ` + members + "}]
 
 test "a switching fault shortens ladders in its versions, and rules nothing out" {
   request = Request {
+    ..usual,
     members: fault(
       `"switches": ["frame_rate"], "subtitle": {}, "since": "3.2", "fixed_in": "3.10"`
     ),
@@ -157,13 +104,13 @@ test "a switching fault shortens ladders in its versions, and rules nothing out"
   }
 
   (model, software) = each(("listed", "3.9"), ("listed", "beta"), ("new", "3.9"), ("new", "beta"))
-  found = Request { ..request, model, software }.ask()
+  found = Request { ..request, model, software }.ask_for_ladders()
   expect rungs(found) == "ABC DE F" and found.ladders.all(ladder => ladder.subtitle == 0)
   expect left_off(found, 1) == "F switching_fault"
   expect found.selection.is_software_known == (software == "3.9")
 
-  expect rungs(Request { ..request, software: "3.10" }.ask()) == "ABC DEF"
-  expect rungs(Request { ..request, wishes: Preferences {} }.ask()) == "ABC DEF"
+  expect rungs(Request { ..request, software: "3.10" }.ask_for_ladders()) == "ABC DEF"
+  expect rungs(Request { ..request, wishes: Preferences {} }.ask_for_ladders()) == "ABC DEF"
 
   answer = request.ask_for_choices().answer
   expect answer.choices.map(each => letters[each.picture]).join("") == "ABCDEF"
@@ -172,15 +119,16 @@ test "a switching fault shortens ladders in its versions, and rules nothing out"
 
 test "a switching fault covers a jump between any two rungs, if either matches it" {
   members = fault(`"switches": ["frame_rate"], "picture": {"codecs": ["hevc"]}`)
-  expect rungs(Request { switches: all_switches, members }.ask()) == "ABCE DEF"
+  expect rungs(Request { ..usual, switches: all_switches, members }.ask_for_ladders()) == "ABCE DEF"
 
   narrow = fault(`"switches": ["size"], "picture": {"width": {"max": 640}}`)
-  expect rungs(Request { switches: all_switches, members: narrow }.ask()) == "ABCE DE F"
+  expect rungs(Request { ..usual, switches: all_switches, members: narrow }.ask_for_ladders())
+    == "ABCE DE F"
 }
 
 test "what the line can't carry is neither a top nor a rung" {
-  request = Request { line: 4628 }
-  found = request.ask()
+  request = Request { ..usual, line: 4628 }
+  found = request.ask_for_ladders()
   expect rungs(found) == "C EF"
   expect left_off(found, 0) == "D does_not_play, E missing_switch, F missing_switch"
 
@@ -191,25 +139,30 @@ test "what the line can't carry is neither a top nor a rung" {
     expect last_reasons(selection) == "needs 6128 of the line's 4628 kbit/s"
   }
 
-  expect rungs(Request { line: 4627 }.ask()) == "EF"
+  expect rungs(Request { ..usual, line: 4627 }.ask_for_ladders()) == "EF"
 }
 
 test "required description isn't given up for a slow line" {
   described = Sound { ..stereo, kbps: 256, is_described: true }
-  request = Request { title: Title { ..film, sounds: [stereo, described] }, line: 1000 }
-  required = Request { ..request, wishes: Preferences { description: :required } }.ask()
+  request = Request { ..usual, sounds: [stereo, described], line: 1000 }
+  required = Request { ..request, wishes: Preferences { description: :required } }.ask_for_ladders()
   expect required.ladders.is_empty() and required.selection.answer.lacks.is_empty()
   expect ruled_out(required.selection) == letters.map(letter => "{letter}1 after 0").join(", ")
   expect last_reasons(required.selection) == "needs 1056 of the line's 1000 kbit/s"
 
-  preferred = Request { ..request, wishes: Preferences { description: :preferred } }.ask()
+  preferred =
+    Request { ..request, wishes: Preferences { description: :preferred } }.ask_for_ladders()
   expect rungs(preferred) == "F" and preferred.ladders[0].sound == 0
 }
 
 test "an unknown family gets no ladders" {
-  catalog = playable.compile(Request {}.json())
+  catalog = playable.compile(usual.json())
   device = Device { family: "other", model: "listed", software: "1" }
-  expect playable.choose_ladders(catalog, device, film, Preferences {}, 1) fails UnknownFamily {
-    name: "other",
-  }
+  expect playable.choose_ladders(
+    catalog,
+    device,
+    usual.title(),
+    Preferences {},
+    1,
+  ) fails UnknownFamily { name: "other" }
 }
