@@ -38,9 +38,14 @@ std::string catalog_json(int faulty_width, const std::string &faulty_switch = ""
   return json + "]}]}";
 }
 
-// 24 pictures, 60 sounds and 40 subtitles, in 20 languages.
+// English is far from the first, so the English viewers below have to find it.
+const std::vector<playable_Text> languages = {
+    borrow("bg"), borrow("cs"), borrow("da"), borrow("de"), borrow("el"), borrow("es"), borrow("fi"),
+    borrow("fr"), borrow("hu"), borrow("it"), borrow("ja"), borrow("nl"), borrow("pl"), borrow("en"),
+    borrow("pt"), borrow("ro"), borrow("sv"), borrow("th"), borrow("tr"), borrow("uk")};
+
+// 24 pictures, 60 sounds and 40 subtitles, in those 20 languages.
 struct LargeTitle {
-  std::vector<std::string> languages;
   std::vector<playable_Picture> pictures;
   std::vector<playable_Sound> sounds;
   std::vector<playable_Subtitle> subtitles;
@@ -51,13 +56,12 @@ struct LargeTitle {
                           .height = 90 * step, .frame_rate = 25, .bit_depth = 8,
                           .range = playable_DynamicRange_sdr, .kbps = 500 * step});
     }
-    for (char letter = 'a'; letter < 'a' + 20; letter++) languages.push_back({'e', letter});
     for (const auto &language : languages) {
-      sounds.push_back({playable_SoundCodec_aac, 6, 384, borrow(language), false});
-      sounds.push_back({playable_SoundCodec_aac, 2, 128, borrow(language), false});
-      sounds.push_back({playable_SoundCodec_aac, 2, 128, borrow(language), true});
+      sounds.push_back({playable_SoundCodec_aac, 6, 384, language, false});
+      sounds.push_back({playable_SoundCodec_aac, 2, 128, language, false});
+      sounds.push_back({playable_SoundCodec_aac, 2, 128, language, true});
       for (playable_SubtitleKind kind : {playable_SubtitleKind_dialogue, playable_SubtitleKind_captions}) {
-        subtitles.push_back({playable_SubtitleFormat_ttml, kind, borrow(language)});
+        subtitles.push_back({playable_SubtitleFormat_ttml, kind, language});
       }
     }
   }
@@ -108,38 +112,45 @@ void time_calls(const char *name, int calls, Call call) {
   std::printf("%9.3f ms  %s\n", spent.count() / calls, name);
 }
 
-}  // namespace
+const playable_Device listed = {borrow("all"), borrow("M7"), borrow("7.2")};
+const playable_Device unknown_model = {borrow("all"), borrow("new"), borrow("7.2")};
+const playable_Device unknown_both = {borrow("all"), borrow("new"), borrow("")};
 
-int main() {
+playable_Preferences viewer(playable_TextList sound_languages, playable_Need subtitles) {
+  playable_Preferences wishes{};
+  wishes.sound_languages = sound_languages;
+  wishes.subtitles = subtitles;
+  return wishes;
+}
+
+const std::vector<playable_Text> english = {borrow("en")};
+const std::vector<playable_Text> header = {borrow("*"), borrow(" ENG;q=0.9")};
+const std::vector<playable_Text> korean = {borrow("ko")};
+
+const playable_Preferences plain = viewer(borrow(english), playable_Need_off);
+const playable_Preferences reader = viewer(borrow(english), playable_Need_required);
+const playable_Preferences requester = viewer(borrow(header), playable_Need_required);
+const playable_Preferences any_language = viewer({}, playable_Need_required);
+
+// This viewer reads all of the title's languages, and follows none of them.
+const playable_Preferences automatic = [] {
+  playable_Preferences wishes = viewer(borrow(korean), playable_Need_off);
+  wishes.subtitle_languages = borrow(languages);
+  wishes.auto_subtitles = true;
+  return wishes;
+}();
+
+void time_compiling() {
   const std::string json = catalog_json(1281);
   time_calls("compiling the catalog", 5, [&] { playable::Catalog compiled(json); });
+}
 
-  const playable::Catalog catalog(json);
-  const LargeTitle large;
-  const playable_Title title = large.title();
-  const std::vector<playable_Text> english = {borrow("en")};
-  playable_Preferences plain{}, reader{}, any_language{};
-  plain.sound_languages = reader.sound_languages = borrow(english);
-  reader.subtitles = any_language.subtitles = playable_Need_required;
-
-  const std::vector<playable_Text> header = {borrow("*"), borrow(" ENG;q=0.9")};
-  playable_Preferences requester = reader;
-  requester.sound_languages = borrow(header);
-
-  // This viewer reads all of the title's languages, and follows none of them.
-  const std::vector<playable_Text> korean = {borrow("ko")};
-  std::vector<playable_Text> every_language;
-  for (const auto &language : large.languages) every_language.push_back(borrow(language));
-  playable_Preferences automatic{};
-  automatic.sound_languages = borrow(korean);
-  automatic.subtitle_languages = borrow(every_language);
-  automatic.auto_subtitles = true;
-
-  const auto run = [&](const char *name, int calls, const char *model, const char *software,
+void time_choices(const LargeTitle &large) {
+  const playable::Catalog catalog(catalog_json(1281));
+  const auto run = [&](const char *name, int calls, const playable_Device &device,
                        const playable_Preferences &wishes, int64_t count, uint32_t best_width) {
     time_calls(name, calls, [&] {
-      const auto selection =
-          catalog.choose({borrow("all"), borrow(model), borrow(software)}, title, wishes, count);
+      const auto selection = catalog.choose(device, large.title(), wishes, count);
       if (!selection.choices().empty() &&
           large.pictures[selection.choices()[0].picture].width == best_width) return;
       std::fprintf(stderr, "%s: the best choice isn't %u wide\n", name, best_width);
@@ -147,21 +158,22 @@ int main() {
     });
   };
 
-  run("a listed model", 100, "M7", "7.2", plain, 5, 3840);
-  run("a listed model, with subtitles", 100, "M7", "7.2", reader, 5, 1280);
-  run("the same, with wishes from a request", 100, "M7", "7.2", requester, 5, 1280);
-  run("an unknown model, with subtitles", 100, "new", "7.2", reader, 5, 1280);
-  run("an unknown model and software, with subtitles", 20, "new", "", reader, 5, 1280);
-  run("subtitles in any language", 5, "M7", "7.2", any_language, 5, 1280);
-  run("automatic subtitles in 20 languages", 5, "M7", "7.2", automatic, 5, 1280);
-  run("all 57,600 combinations", 2, "M7", "7.2", any_language, INT64_MAX, 1280);
-  run("all of them, for an unknown model", 1, "new", "7.2", any_language, INT64_MAX, 1280);
+  run("a listed model", 100, listed, plain, 5, 3840);
+  run("a listed model, with subtitles", 100, listed, reader, 5, 1280);
+  run("the same, with wishes from a request", 100, listed, requester, 5, 1280);
+  run("an unknown model, with subtitles", 100, unknown_model, reader, 5, 1280);
+  run("an unknown model and software, with subtitles", 20, unknown_both, reader, 5, 1280);
+  run("subtitles in any language", 5, listed, any_language, 5, 1280);
+  run("automatic subtitles in 20 languages", 5, listed, automatic, 5, 1280);
+  run("all 57,600 combinations", 2, listed, any_language, INT64_MAX, 1280);
+  run("all of them, for an unknown model", 1, unknown_model, any_language, INT64_MAX, 1280);
+}
 
-  // The README's worst case, in which each combination triggers every fault.
+// The README's worst case, in which each combination triggers every fault.
+void time_the_worst_case(const LargeTitle &large) {
   const playable::Catalog hopeless(catalog_json(1));
-  const playable_Device unknown = {borrow("all"), borrow("new"), borrow("")};
   time_calls("nothing plays, with a limit of 10", 1, [&] {
-    const auto selection = hopeless.choose(unknown, title, any_language, 5, 10);
+    const auto selection = hopeless.choose(unknown_both, large.title(), any_language, 5, 10);
     expect(selection.choices().empty() && selection.lacks().empty(), "no choices and no lacks");
     expect(selection.ruled_out().size() == 10 && selection.has_more_ruled_out(), "10 of more");
     for (const auto &each : selection.ruled_out()) {
@@ -170,30 +182,35 @@ int main() {
              "every fault among the reasons");
     }
   });
+}
 
-  const auto climb = [&](const char *name, const std::string &text, const playable_Device &device,
+void time_ladders(const LargeTitle &large) {
+  const auto climb = [&](const char *name, const std::string &json, const playable_Device &device,
                          const playable_Preferences &wishes, size_t ladders, size_t first_rungs) {
-    const playable::Catalog compiled(text);
+    const playable::Catalog compiled(json);
     time_calls(name, 5, [&] {
-      const auto found = compiled.choose_ladders(device, title, wishes, 3, 10);
+      const auto found = compiled.choose_ladders(device, large.title(), wishes, 3, 10);
       expect(found.ladders().size() == ladders, name);
       expect(ladders == 0 || found.ladders()[0].rungs.size == first_rungs, name);
     });
-    expect(is_small(text, device, title, wishes, {.is_some = true, .value = 10}), name);
+    expect(is_small(json, device, large.title(), wishes, {.is_some = true, .value = 10}), name);
   };
 
-  const playable_Device listed = {borrow("all"), borrow("M7"), borrow("7.2")};
-  climb("3 ladders, for a listed model", json, listed, plain, 3, 24);
-  climb("3 ladders, for an unknown model and software", json, unknown, reader, 3, 8);
-  climb("3 ladders, with 900 faults in a switch that they need", catalog_json(1281, "size"), unknown,
-        reader, 3, 1);
-  climb("3 ladders, with 900 faults in another switch", catalog_json(1, "codec"), unknown, reader, 3, 24);
-  climb("the same, with subtitles in any language", catalog_json(1, "codec"), unknown, any_language, 3, 24);
-  climb("the same, with automatic subtitles", catalog_json(1, "codec"), unknown, automatic, 3, 24);
-  climb("no ladders, since nothing plays", catalog_json(1), unknown, any_language, 0, 0);
+  const std::string usual = catalog_json(1281), other_switch = catalog_json(1, "codec");
+  climb("3 ladders, for a listed model", usual, listed, plain, 3, 24);
+  climb("3 ladders, for an unknown model and software", usual, unknown_both, reader, 3, 8);
+  climb("3 ladders, with 900 faults in a switch that they need", catalog_json(1281, "size"),
+        unknown_both, reader, 3, 1);
+  climb("3 ladders, with 900 faults in another switch", other_switch, unknown_both, reader, 3, 24);
+  climb("the same, with subtitles in any language", other_switch, unknown_both, any_language, 3, 24);
+  climb("the same, with automatic subtitles", other_switch, unknown_both, automatic, 3, 24);
+  climb("no ladders, since nothing plays", catalog_json(1), unknown_both, any_language, 0, 0);
+}
 
-  // A reason that isn't in the answer takes no memory, even for a while.
-  expect(is_small(catalog_json(1), unknown, title, any_language, {.is_some = true, .value = 10}),
+// A reason that isn't in the answer takes no memory, even for a while.
+void unlisted_reasons_take_no_memory(const LargeTitle &large) {
+  expect(is_small(catalog_json(1), unknown_both, large.title(), any_language,
+                  {.is_some = true, .value = 10}),
          "no memory for reasons past the limit");
 
   // The tall picture is the only choice, and 2,000 faulty ones rank below it.
@@ -203,6 +220,17 @@ int main() {
   lopsided.pictures[0].height = 2160;
   lopsided.sounds.resize(1);
   lopsided.subtitles.resize(1);
-  expect(is_small(catalog_json(161), unknown, lopsided.title(), any_language, {}),
+  expect(is_small(catalog_json(161), unknown_both, lopsided.title(), any_language, {}),
          "no memory for reasons below the last choice");
+}
+
+}  // namespace
+
+int main() {
+  const LargeTitle large;
+  time_compiling();
+  time_choices(large);
+  time_the_worst_case(large);
+  time_ladders(large);
+  unlisted_reasons_take_no_memory(large);
 }
