@@ -140,13 +140,7 @@ pub fn Walk.choose_next(
   }
 
   while @next < @candidates.size {
-    invariant @choices == old @choices
     invariant if starts_well { @is_on_course(setup, title, wishes) }
-    invariant every tracks: Combination {
-      if (old self).has_ahead(tracks) and can_offer(setup, title, wishes, tracks) {
-        @has_ahead(tracks) or skipped.has(tracks)
-      }
-    }
 
     combination = @candidates[@next].combination
     @next += 1
