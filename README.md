@@ -32,21 +32,71 @@ ruled out  4K, surround, English subtitles
 The word `auto-subtitles` turns on [automatic subtitles](#automatic-subtitles). This film's sounds are all in its viewer's language, so it gets no subtitles unless `subtitles` requires them.
 
 ## Call it from C++
-Include [hosts/cpp/playable.hpp](hosts/cpp/playable.hpp), which needs C++20, and link as the [Makefile](hosts/cpp/Makefile) beside it does. [pick.cpp](hosts/cpp/pick.cpp) is a whole caller, and the generated dist/c/playable.h documents each struct.
+Include [hosts/cpp/playable.hpp](hosts/cpp/playable.hpp), which needs C++20. This whole program asks what a viewer who requires subtitles can watch on an aurora A50.
 ```cpp
-using playable::borrow;
-const playable::Catalog catalog(json);  // Compile it once, and share it between threads.
+#include <fstream>
+#include <iostream>
+#include <sstream>
 
-const std::vector<playable_Text> languages = {borrow("en-GB")};
-playable_Preferences wishes{};
-wishes.sound_languages = borrow(languages);
-wishes.subtitles = playable_Need_required;
+#include "playable.hpp"
 
-const playable_Device device = {borrow("aurora"), borrow("A50"), borrow("3.9")};
-const playable_Title title = {borrow(pictures), borrow(sounds), borrow(subtitles)};
-const auto selection = catalog.choose(device, title, wishes, 3, 10);  // At most 3 choices, and 10 ruled out.
-for (const auto &choice : selection.choices()) offer(pictures[choice.picture], sounds[choice.sound]);
+int main() {
+  using playable::borrow;  // This lends your text or list to the library, and doesn't copy it.
+
+  std::ostringstream json;
+  json << std::ifstream("examples/catalog.json").rdbuf();
+  const playable::Catalog catalog(json.str());  // Compile it once, and share it between threads.
+
+  const std::vector<playable_Picture> pictures = {
+      {.codec = playable_PictureCodec_hevc, .width = 3840, .height = 2160, .frame_rate = 50,
+       .bit_depth = 10, .range = playable_DynamicRange_hlg, .kbps = 20000},
+      {.codec = playable_PictureCodec_h264, .width = 1920, .height = 1080, .frame_rate = 25,
+       .bit_depth = 8, .range = playable_DynamicRange_sdr, .kbps = 6000},
+      {.codec = playable_PictureCodec_h264, .width = 1280, .height = 720, .frame_rate = 25,
+       .bit_depth = 8, .range = playable_DynamicRange_sdr, .kbps = 3000}};
+  const std::vector<playable_Sound> sounds = {
+      {.codec = playable_SoundCodec_aac, .channels = 2, .kbps = 128, .language = borrow("en"),
+       .is_described = false}};
+  const std::vector<playable_Subtitle> subtitles = {
+      {.format = playable_SubtitleFormat_ttml, .kind = playable_SubtitleKind_dialogue,
+       .language = borrow("en")}};
+  const playable_Title title = {borrow(pictures), borrow(sounds), borrow(subtitles)};
+
+  const playable_Device device = {
+      .family = borrow("aurora"), .model = borrow("A50"), .software = borrow("3.9")};
+
+  const std::vector<playable_Text> languages = {borrow("en-GB")};
+  playable_Preferences wishes{};  // The braces zero it.
+  wishes.sound_languages = borrow(languages);
+  wishes.subtitles = playable_Need_required;
+
+  // Ask for at most 3 choices, and at most 10 combinations that were ruled out.
+  const auto selection = catalog.choose(device, title, wishes, 3, 10);
+  for (const auto &choice : selection.choices()) {
+    std::cout << pictures[choice.picture].height << "p plays\n";
+  }
+  for (const auto &better : selection.ruled_out()) {
+    std::cout << pictures[better.combination.picture].height << "p is ruled out\n";
+    for (const auto &reason : playable::items(better.reasons)) {
+      std::cout << "  " << playable::explain(reason) << '\n';
+    }
+  }
+}
 ```
+Build the library as above, and save the program as dist/example.cpp. Then compile it and run it from this folder.
+```sh
+g++ -std=c++20 -Wall -Wextra -Werror -Ihosts/cpp -Idist/c dist/example.cpp \
+  dist/playable_rt.o dist/playable_try.o dist/c/libplayable.a -pthread -o dist/example
+dist/example
+```
+```text
+1080p plays
+720p plays
+2160p is ruled out
+  known fault: subtitles freeze a 4K picture
+```
+[pick.cpp](hosts/cpp/pick.cpp) is a larger caller, and the generated dist/c/playable.h documents each struct.
+
 - `choices()` has up to as many combinations as you asked for, best first, as positions in your lists.
 - `ruled_out()` has each combination that ranks above the last choice but doesn't play, with all of its reasons. If nothing plays, it has each one that the viewer would have accepted.
 - The fifth argument is the most ruled-out combinations that you want, which may be zero. You get that many from the start of the full list, and `has_more_ruled_out()` says whether any were left out. Without it you get the full list, which can take gigabytes, so a shared server should set one.
@@ -68,13 +118,17 @@ With 900 models and a title of 24 pictures, 60 sounds and 40 subtitles, `dist/sc
 If only the last of the 900 faults is triggered, the call for any language with a limit takes 0.1 s, and no more memory.
 
 ## Ladders
-A ladder is one sound, one subtitle track or none, and one or more pictures, its *rungs*, best first. The player may jump between any two rungs. `choose_ladders` takes what `choose` does.
+A ladder is one sound, one subtitle track or none, and one or more pictures, its *rungs*, best first. The player may jump between any two rungs. `choose_ladders` takes what `choose` does, so these lines can go at the end of the example's `main`.
 ```cpp
 // At most 3 ladders, and 10 ruled out, on a line of 8000 kbit/s.
 const auto found = catalog.choose_ladders(device, title, wishes, 3, 10, 8000);
 for (const auto &ladder : found.ladders()) {
-  for (int64_t rung : playable::items(ladder.rungs)) offer(pictures[rung], sounds[ladder.sound]);
+  for (int64_t rung : playable::items(ladder.rungs)) std::cout << pictures[rung].height << "p ";
+  std::cout << "with sound " << ladder.sound << '\n';
 }
+```
+```text
+1080p 720p with sound 0
 ```
 Going down the ranking, each combination that plays, and isn't a rung of an earlier ladder with that sound and those subtitles, is the *top* of the next ladder. Each picture that ranks below the top with that sound and those subtitles is then tried, in order. It's the next rung, or else it's in the ladder's `left_off`, with the first of these obstacles that's true:
 1. `does_not_play`: it doesn't play with that sound and those subtitles.

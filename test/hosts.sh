@@ -8,6 +8,24 @@ make -s -j3 -C hosts/cpp
 dist/tests
 dist/scale
 
+# Prints the blocks of one kind from one section of README.md.
+readme() {
+  sed -n "/^## $1\$/,/^## /p" README.md | sed -n '/^```'"$2"'$/,/^```$/p' | grep -v '^```'
+}
+
+run_example() {
+  readme 'Call it from C++' sh | sh -e > dist/example.txt
+}
+
+# The README's example runs as it's shown, and again with the lines on ladders at the end of main.
+readme 'Call it from C++' cpp > dist/example.cpp
+run_example
+readme 'Call it from C++' text | diff - dist/example.txt
+
+{ readme 'Call it from C++' cpp | sed '$d'; readme Ladders cpp; echo '}'; } > dist/example.cpp
+run_example
+{ readme 'Call it from C++' text; readme Ladders text; } | diff - dist/example.txt
+
 dist/pick examples/catalog.json aurora A50 3.9 subtitles > dist/pick.txt
 diff - dist/pick.txt <<'END'
 plays      HD, surround, English subtitles
