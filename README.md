@@ -1,7 +1,12 @@
 # playable
-A library for C++ servers that chooses a picture, a sound and subtitles that play together on a viewer's television. It compiles a catalog of model families, abilities, shared budgets and software faults. Given a device, a title's tracks and the viewer's preferences, it returns ranked combinations, or bitrate ladders that the set can switch through, and the reasons why better ones were ruled out. It never touches media, files or the network.
+This library helps a viewing portal's C++ server choose a picture, a sound and subtitles that play together on a viewer's television. Some sets can manage surround sound or the sharpest picture but never both, and some have faults in certain versions of their software.
+
+You describe the televisions in a *catalog*, which the library compiles once. For each viewer, the server then gives it their device, a title's tracks and their preferences. It returns the best combinations that play, and the reasons why better ones were ruled out. It can also return bitrate *ladders* that the set can switch through. It never touches media, files or the network.
+
+It's [proved](#whats-proved) that no offer exceeds a set's abilities or budgets, triggers a listed fault, or lacks the subtitles or audio description that the viewer requires. Reading the catalog's JSON, the tables of languages and the C++ layer are [only tested](#whats-only-tested).
 
 ## Try it
+These commands build the library and `pick`, a small caller that shows how one film would play. Here the set is model A50 of the aurora family, its software is version 3.9, and the viewer requires subtitles.
 ```sh
 stet release playable.stet --lib c -o dist/c
 make -C hosts/cpp
@@ -16,7 +21,7 @@ ruled out  4K, surround, English subtitles
 ruled out  4K, stereo, English subtitles
              known fault: subtitles freeze a 4K picture
 ```
-With `ladders`, the film has two smaller pictures too. `line=` gives the speed of the viewer's line.
+With `ladders`, the film has two smaller pictures too. `line=` gives the speed of the viewer's *line*, which is their connection, in kbit/s.
 ```sh
 dist/pick examples/catalog.json aurora A90 3.1 subtitles ladders line=20200
 ```
@@ -29,7 +34,7 @@ ladder     HD > 720p > 360p, surround, English subtitles
 ruled out  4K, surround, English subtitles
              needs 20384 of the line's 20200 kbit/s
 ```
-The word `auto-subtitles` turns on [automatic subtitles](#automatic-subtitles). This film's sounds are all in its viewer's language, so it gets no subtitles unless `subtitles` requires them.
+The word `auto-subtitles` turns on [automatic subtitles](#automatic-subtitles). This film's sounds are all in its viewer's language, so it gets no subtitles unless `subtitles` requires them. `description` requires audio description, and `sound-first` puts the sound's channels before the picture.
 
 ## Call it from C++
 Include [hosts/cpp/playable.hpp](hosts/cpp/playable.hpp), which needs C++20. This whole program asks what a viewer who requires subtitles can watch on an aurora A50.
@@ -97,64 +102,27 @@ dist/example
 ```
 [pick.cpp](hosts/cpp/pick.cpp) is a larger caller, and the generated dist/c/playable.h documents each struct.
 
+### What `choose` returns
 - `choices()` has up to as many combinations as you asked for, best first, as positions in your lists.
 - `ruled_out()` has each combination that ranks above the last choice but doesn't play, with all of its reasons. If nothing plays, it has each one that the viewer would have accepted.
+- `lacks()` says if the title itself has no picture, no sound, or not the subtitles or description that the viewer requires.
+- `is_model_listed()` and `is_software_known()` say whether the device was recognized. If either is false, the set may be able to do more than it was offered.
+
+### What it takes
 - The fifth argument is the most ruled-out combinations that you want, which may be zero. You get that many from the start of the full list, and `has_more_ruled_out()` says whether any were left out. Without it you get the full list, which can take gigabytes, so a shared server should set one.
 - An optional sixth argument is the speed of the viewer's line, in kbit/s. A combination whose picture and sound together need more doesn't play. Subtitles cost nothing, and the catalog's budgets still apply. In C, this call is `playable_choose_on_line`.
-- A software version is numbers with dots between them, and 3.9 is before 3.10. One that's missing or unreadable, as "3.1-beta" is, is unknown, and so is one whose numbers are all zero, such as "0.0.0". The set then has all of its model's faults, and `is_software_known()` is false.
-- `lacks()` says if the title itself has no picture, no sound, or not the subtitles or description that the viewer requires.
+- A software version is numbers with dots between them, and 3.9 is before 3.10. It's unknown if it's missing, unreadable like "3.1-beta", or all zeros like "0.0.0". The set then has all of its model's faults, and `is_software_known()` is false.
+
+### Errors and pitfalls
+- **Preferences have to be zeroed,** as by `playable_Preferences wishes{};`. Without the braces, a field that you don't set holds whatever was in memory, which can silently change the answer.
 - A mistake in the catalog throws `CatalogError`, and a family that it doesn't list throws `UnknownFamily`. A zero measurement, count or speed, a negative limit or speed, or text that isn't UTF-8, throws `Stopped`.
 - `borrow` doesn't compile for a temporary string or list, with or without braces, nor for a named string in braces.
 - **`borrow` can't tell a pointer or a view into a temporary from a good one.** If `field` returns a new string, `borrow(field("x").c_str())` and `borrow(is_set ? field("x") : a_string_view)` both compile. The library then reads freed memory, and may offer a set what freezes it. The same goes for a temporary of your own class that only converts to a pointer or a view. So give the string a name, and keep it until the call returns.
 - A `Catalog`, `Selection` or `LadderSelection` that's been moved from throws `std::logic_error`.
-
-With 900 models and a title of 24 pictures, 60 sounds and 40 subtitles, `dist/scale` compiled the catalog in about 4 ms, and answered a viewer of one language in 0.3 to 3 ms. Time and memory grow with pictures × sounds × acceptable subtitles, and with the model's faults. The worst case is when nothing plays on an unknown model with unknown software, since every combination then lists every fault that it triggers. With 900 differently named faults that every combination triggers, one call took this time, in a process that grew to this size:
-
-| The viewer requires subtitles in | With a limit of 10 | With no limit |
-|-|-|-|
-| One language | 1 ms, 7 MB | 0.1 s, 170 MB |
-| Any language | 15 ms, 19 MB | 3 s, 3.3 GB |
-
-If only the last of the 900 faults is triggered, the call for any language with a limit takes 0.1 s, and no more memory.
-
-## Ladders
-A ladder is one sound, one subtitle track or none, and one or more pictures, its *rungs*, best first. The player may jump between any two rungs. `choose_ladders` takes what `choose` does, so these lines can go at the end of the example's `main`.
-```cpp
-// At most 3 ladders, and 10 ruled out, on a line of 8000 kbit/s.
-const auto found = catalog.choose_ladders(device, title, wishes, 3, 10, 8000);
-for (const auto &ladder : found.ladders()) {
-  for (int64_t rung : playable::items(ladder.rungs)) std::cout << pictures[rung].height << "p ";
-  std::cout << "with sound " << ladder.sound << '\n';
-}
-```
-```text
-1080p 720p with sound 0
-```
-Going down the ranking, each combination that plays, and isn't a rung of an earlier ladder with that sound and those subtitles, is the *top* of the next ladder. Each picture that ranks below the top with that sound and those subtitles is then tried, in order. It's the next rung, or else it's in the ladder's `left_off`, with the first of these obstacles that's true:
-1. `does_not_play`: it doesn't play with that sound and those subtitles.
-2. `saves_no_bits`: its bitrate isn't below the last rung's.
-3. `missing_switch`: a jump between it and any rung so far needs a switch that the set lacks.
-4. `switching_fault`: such a jump triggers a switching fault.
-
-A picture may be a rung of several ladders. The rest of the answer is as for `choose`, with the ladders' tops in place of the choices, so `choices_ahead` counts ladders.
-
-On the catalog and title above, three ladders with a limit of 10 took under 1 ms for a viewer of one language. For subtitles in any language, on an unknown model with unknown software and 900 switching faults, they took 15 ms and 15 MB. Each ladder tries every picture below its top, so asking for all 48,000 ladders of a set that survived no jump took 3.4 s and 35 MB.
-
-## Automatic subtitles
-These let one saved setting show subtitles only when the viewer can't follow the sound. They're off unless you set them, and work for both choices and ladders.
-```cpp
-wishes.auto_subtitles = true;
-```
-The viewer *follows* a sound that's the same language as any of their sound languages, or every sound if they list none. Their subtitle languages don't count for this. Whether `subtitles` is `off` or `preferred`:
-- A sound that they follow is offered as with subtitles off: with forced subtitles in its language, or with none.
-- Any other sound is offered as with subtitles preferred: with those that they can read, then with forced ones, and then with none.
-
-If `subtitles` is `required`, this preference changes nothing, and every offer has subtitles. The ranking's rules are the same either way, and a combination that the preference leaves out isn't listed as ruled out.
-
-On the catalog and title above, a viewer who follows none of its 20 languages and reads them all gets five choices, or three ladders, in about 15 ms.
+- Under `-Werror`, g++ refuses a class of your own that holds the library's types, such as `struct Server { playable::Catalog catalog; };`, unless it's in an unnamed namespace. Compile with `-fvisibility=hidden` to avoid that.
 
 ## The catalog
-It's JSON with `budgets` and `families`, as in [examples/catalog.json](examples/catalog.json). A field that's misspelled or repeated is refused. A family has `models`, and both have these fields, of which only `name` is needed:
+A catalog is JSON with `budgets` and `families`, as in [examples/catalog.json](examples/catalog.json). A field that's misspelled or repeated is refused. A family has `models`, and both have these fields, of which only `name` is needed:
 
 | Field | What it says |
 |-|-|
@@ -164,7 +132,7 @@ It's JSON with `budgets` and `families`, as in [examples/catalog.json](examples/
 | `limits` | The most points that a combination may cost, by the budget's name. It replaces an inherited limit. A budget with no limit doesn't apply. |
 | `faults` | Adds to those inherited. Each has a `name`, and may have versions `since` (included) and `fixed_in` (not included), and `picture`, `sound` and `subtitle` filters, which all have to match. `"subtitle": {}` means any subtitles. With `switches`, which can't be empty, it's a switching fault. |
 
-The **switches** are `size` (width or height), `codec`, `range`, `frame_rate` and `bit_depth`. A jump between two pictures needs each one in which they differ, so a change of bitrate alone needs none. A **switching fault** rules out no combination. It forbids a jump that needs any of its switches, if either picture, with the ladder's sound and subtitles, matches its filters.
+The **switches** are `size` (width or height), `codec`, `range`, `frame_rate` and `bit_depth`. They matter for [ladders](#ladders), in which the player jumps from one picture to another. A jump between two pictures needs each one in which they differ, so a change of bitrate alone needs none. A **switching fault** rules out no combination. It forbids a jump that needs any of its switches, if either picture, with the ladder's sound and subtitles, matches its filters.
 
 A **budget** has a `name`, and lists of costs for `pictures`, `sounds` and `subtitles`. A track pays the `points` of every cost whose `when` filter it matches. With `"counts_kbps": true`, each kbit/s costs a point too. A budget that neither counts kbit/s nor has a cost above zero points is refused, whether or not anything limits it.
 
@@ -187,6 +155,8 @@ Each track's language, and each of the viewer's *wishes* in `sound_languages` an
 
 The rules for groups, scripts and dialects then apply, so `chi-TW` is just like `zh-TW`. **Nothing else is translated.** So `cmn` isn't `zh`, `fil` isn't `tl`, `nn` isn't `nb`, and `und` and `mul` are languages of their own. [src/codes.stet](src/codes.stet) has the whole table.
 
+**A sound tagged `und` is foreign to an English viewer,** even if its speech is English. It never gets forced English subtitles, and with [automatic subtitles](#automatic-subtitles) it gets full ones.
+
 A wish may be copied from a locale or a request, as `en_GB.UTF-8` and ` en;q=0.9` are. Everything from its first `.` or `;` is ignored, and then the spaces around what's left. If it's then empty or `*`, it's dropped, as if it had never been listed.
 - **Weights don't reorder a list.** With `en;q=0.1` and then `fr;q=0.9`, English comes first. Even `q=0` is ignored.
 - **Each wish names one language.** So split an Accept-Language header at its commas, and put the parts in the viewer's order.
@@ -194,7 +164,9 @@ A wish may be copied from a locale or a request, as `en_GB.UTF-8` and ` en;q=0.9
 - Tracks' tags aren't trimmed.
 
 ## The ranking
-Subtitles and description are each `off`, `preferred` or `required`. Combinations without what's required are never considered. The rest are ordered by these, where each outweighs all that follow:
+A viewer's subtitles and description are each `off`, `preferred` or `required`. *Forced* subtitles, which have only signs and foreign speech, go with a sound in their own language without being asked for, and never meet a requirement. **They take no account of what the viewer reads,** so an English viewer of a Korean sound is offered its forced Korean subtitles.
+
+A combination is *acceptable* if it has what the viewer requires, in one of their languages, and any subtitles in it are ones that they asked for, or forced ones in the sound's language. No others are considered, so if no acceptable one plays, nothing is offered, and the answer says why. Acceptable combinations are ordered by these, where each outweighs all that follow:
 1. The sound's language, in the viewer's order, and then the language of the title's first sound.
 2. Description if it's wanted, and none if it's off.
 3. Subtitles that were asked for, automatic ones included (by language, then likely script, then captions or dialogue as preferred, then dialect), then forced subtitles in the sound's language, then none. If the viewer lists no languages at all, the sound's language ranks first, and all others tie after it.
@@ -204,7 +176,7 @@ Subtitles and description are each `off`, `preferred` or `required`. Combination
 7. Between forced subtitles for one sound, with that sound's tag as the wish: likely script, and then those in its dialect.
 8. The subtitles' place in the title, and then the picture's.
 
-So a viewer of English and then French gets described English before plain French, even with description off. Having forced subtitles outweighs a sharper picture, and can move a sound ahead of one with a closer dialect or more channels.
+So a viewer of English and then French gets described English before plain French, even with description off. Having forced subtitles outweighs a sharper picture, and can move a sound ahead of one with a closer dialect or more channels. How well their tags suit the sound moves no sound or picture, unless two pictures tie in all that's ranked, and the better forced subtitles play only with the second.
 
 A tag's **likely script** is the one that it names. Failing that, one that begins with the subtag `zh` has its region's, from this table. No other script is guessed.
 
@@ -215,10 +187,63 @@ A tag's **likely script** is the one that it names. Failing that, one that begin
 
 Subtitles that were asked for are compared with the wish that gives their language its rank. Those of the same likely script come first, then those with none, then the rest. If the wish has none, they tie. This rules nothing out, and doesn't rank sounds.
 
-## What's proved
-The proofs begin at the catalog as it's written, once its JSON has been read into entries, and end at what the exported calls return. They hold for any catalog, device, title, preferences and line, when a call returns.
+## Ladders
+A ladder is one sound, one subtitle track or none, and one or more pictures, its *rungs*, best first. The player may jump between any two rungs. `choose_ladders` takes what `choose` does, so these lines can go at the end of the example's `main`.
+```cpp
+// At most 3 ladders, and 10 ruled out, on a line of 8000 kbit/s.
+const auto found = catalog.choose_ladders(device, title, wishes, 3, 10, 8000);
+for (const auto &ladder : found.ladders()) {
+  for (int64_t rung : playable::items(ladder.rungs)) std::cout << pictures[rung].height << "p ";
+  std::cout << "with sound " << ladder.sound << '\n';
+}
+```
+```text
+1080p 720p with sound 0
+```
+Going down the ranking, each combination that plays, and isn't a rung of an earlier ladder with that sound and those subtitles, is the *top* of the next ladder. Each picture that ranks below the top with that sound and those subtitles is then tried, in order. It's the next rung, or else it's in the ladder's `left_off`, with the first of these obstacles that's true:
+1. `does_not_play`: it doesn't play with that sound and those subtitles.
+2. `saves_no_bits`: its bitrate isn't below the last rung's.
+3. `missing_switch`: a jump between it and any rung so far needs a switch that the set lacks.
+4. `switching_fault`: such a jump triggers a switching fault.
 
-A combination is *acceptable* if it has what the viewer requires, and any subtitles in it are ones that they asked for, or forced ones in the sound's language.
+A picture may be a rung of several ladders. The rest of the answer is as for `choose`, with the ladders' tops in place of the choices, so `choices_ahead` counts ladders.
+
+## Automatic subtitles
+These let one saved setting show subtitles only when the viewer can't follow the sound. They're off unless you set them, and work for both choices and ladders.
+```cpp
+wishes.auto_subtitles = true;
+```
+The viewer *follows* a sound that's the same language as any of their sound languages, or every sound if they list none. Their subtitle languages don't count for this. Whether `subtitles` is `off` or `preferred`:
+- A sound that they follow is offered as with subtitles off: with forced subtitles in its language, or with none.
+- Any other sound is offered as with subtitles preferred: with those that they can read, then with forced ones, and then with none.
+
+If `subtitles` is `required`, this preference changes nothing, and every offer has subtitles. The ranking's rules are the same either way. So of two dubs that the viewer can't follow, both with subtitles that they can read, the better comes first, even if only the other has forced ones. A combination that the preference leaves out isn't listed as ruled out.
+
+## Time and memory
+These figures are for a catalog of 900 models, and a title of 24 pictures, 60 sounds and 40 subtitles in 20 languages. `dist/scale` times many of these calls on your own machine. Time and memory grow with pictures × sounds × acceptable subtitles, and with the model's faults.
+
+| The call | What it took |
+|-|-|
+| Compiling the catalog | About 4 ms |
+| Choices for a viewer of one language | 0.3 to 3 ms |
+| Three ladders for such a viewer, with at most 10 ruled out | Under 1 ms |
+| The same for subtitles in any language, on an unknown model with unknown software and 900 switching faults | 15 ms, 15 MB |
+| Five choices or three ladders with automatic subtitles, for a viewer who reads all 20 languages and follows none | About 15 ms |
+| All 48,000 ladders of a set that survives no jump, each of which tries every picture below its top | 3.4 s, 35 MB |
+
+The worst case is when nothing plays on an unknown model with unknown software, since every combination then lists every fault that it triggers. With 900 differently named faults that every combination triggers, one call took this time, in a process that grew to this size:
+
+| The viewer requires subtitles in | With a limit of 10 | With no limit |
+|-|-|-|
+| One language | 1 ms, 7 MB | 0.1 s, 170 MB |
+| Any language | 15 ms, 19 MB | 3 s, 3.3 GB |
+
+If only the last of the 900 faults is triggered, the call for any language with a limit takes 0.1 s, and no more memory.
+
+## What's proved
+`stet prove --thorough` checks the proofs, and `stet test --thorough --scripts` runs the tests.
+
+The proofs begin at the catalog as it's written, once its JSON has been read into entries, and end at what the exported calls return. They hold for any catalog, device, title, preferences and line, when a call returns.
 
 Languages are judged only by their tags, so the proofs don't say what a viewer really understands. A zh-CN viewer counts as following Cantonese that's tagged zh-yue or zh-HK. Two codes for one language count as different languages unless [Languages](#languages) joins them.
 
@@ -260,16 +285,17 @@ Languages are judged only by their tags, so the proofs don't say what a viewer r
 - Compiling, choosing and building ladders never loop forever.
 - No index or sum of the library's own goes out of range, unless a budget has billions of costs.
 
-The claims say what these words mean in spec functions that are written apart from the code, and the code is proved against them. So a slip in matching an ability or a filter, comparing languages or working out a rank fails a proof. A mistake that's made in both places wouldn't. [src/source.stet](src/source.stet) says what a catalog means, [src/order.stet](src/order.stet) gives the ranking, and [src/ladders.stet](src/ladders.stet) the rules for ladders.
+The claims say what these words mean in spec functions that are written apart from the code, and the code is proved against them. So a slip in matching an ability or a filter, comparing languages or working out a rank fails a proof. A mistake that's made in both places wouldn't. [src/promises.stet](src/promises.stet) has the terms of the exported calls' claims, [src/source.stet](src/source.stet) says what a catalog means, [src/order.stet](src/order.stet) gives the ranking, and [src/ladders.stet](src/ladders.stet) the rules for ladders.
 
 ## What's only tested
+No proof covers these, so they rest on tests:
 - Reading the JSON into entries: its field names, the defaults for what's left out, and refusing what's misspelled, repeated or out of range, or a fault's empty list of switches.
 - The wording of reasons and of a catalog's mistakes, and that a list of reasons or of lacks is in order and has no repeats.
 - That the rule for comparing languages agrees with BCP 47, by [tests/tags.tests](tests/tags.tests). The claims and the code share its list of language groups.
 - That the table of codes is the one that "Languages" describes. [tests/spellings.tests](tests/spellings.tests) checks every code of two or three letters against a second list. Both lists were made from the iso-codes project's data.
 - How long a call takes. A catalog of 900 models and a title of 57,600 combinations are run from C++.
 - That reasons which aren't listed take no memory. The worst case is run with a limit of 10 in a heap of 32 MB, for choices and for ladders.
-- The C++ layer, by [tests.cpp](hosts/cpp/tests.cpp), threads included.
+- The C++ layer, by [tests.cpp](hosts/cpp/tests.cpp), threads included. [test/hosts.sh](test/hosts.sh) also compiles and runs this page's example.
 
 Besides the examples, [tests/comparison.tests](tests/comparison.tests) compares whole answers, ladders included, with those of a [plain model](tests/model.tests), on small random catalogs that use every field of the JSON, and on random titles, viewers and lines. The library is sent each language under any of its codes, and each wish as a locale or a request might write it.
 
